@@ -1,0 +1,11 @@
+// The errors that SPEC.md lists. A case's name is its word on the wire.
+import error
+
+pub table Refusal    | status: u16 {
+  unauthorized       | 401
+  not_found          | 404
+  method_not_allowed | 405
+  too_large          | 413
+}
+
+pub fn Refusal.to_error(self) -> error.Error { error.new(@status, code: "{self}") }

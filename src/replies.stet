@@ -1,0 +1,52 @@
+// The JSON that the service sends.
+import error
+import json
+import time
+import server/http { Request, Response }
+import ./bank { Bank }
+import ./refusal { Refusal }
+import ./values { Stamp }
+
+// Starts a record with the fields that every kind has.
+fn record(id: Int, ref: Str, stamp: Stamp) -> json.Writer {
+  at = time.Timestamp.of(stamp.at).format_fixed(0)
+  json.object().put("id", id).text("ref", ref).put("by", stamp.by).put("at", at)
+}
+
+pub fn bank_json(id: Int, bank: Bank) -> Text {
+  milestones = bank.terms.milestones.map(milestone => {
+    json.object().text("name", milestone.name).int("percent", milestone.percent).finish()
+  })
+
+  record(id, bank.terms.ref, bank.stamp)
+    .text("name", bank.terms.name)
+    .text("sponsor", bank.terms.sponsor)
+    .text("watershed", bank.terms.watershed)
+    .int("total", bank.terms.total)
+    .raw_list("milestones", milestones)
+    .text("status", bank.status.name)
+    .int("passed", bank.passed)
+    .int("released", bank.released)
+    .int("available", bank.available)
+    .int("frozen", bank.frozen)
+    .int("sold", bank.sold)
+    .finish()
+}
+
+// Answers every failure. One that SPEC.md has no word for, such as a full disk, keeps the server
+// library's status and word.
+pub fn error_response(_request: Request, failure: error.Error) -> Response {
+  refusal: Refusal = match http.refusal_of(failure) {
+    some(:not_signed_in | :too_many) => :unauthorized
+    some(:no_route | :bad_path | :bad_param) => :not_found
+    some(:wrong_method) => :method_not_allowed
+    some(:too_large) => :too_large
+    else => return error_json(failure.status, failure.client_code())
+  }
+
+  error_json(refusal.status, refusal.name)
+}
+
+fn error_json(status: u16, word: Str) -> Response {
+  http.json(status, json.object().text("error", word).finish())
+}

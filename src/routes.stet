@@ -1,0 +1,46 @@
+// The service's paths, and the order in which a request is checked.
+import server/http { Request, Response, SignedIn }
+import server/verbs { Verbs }
+import ./refusal { Refusal }
+import ./replies
+import ./state { State, database }
+import ./values
+
+pub fn add_routes(edit router: http.Router<Text>) { router.read("GET /banks/:id", get_bank) }
+
+// Refuses as the top of SPEC.md's table of failures does: 401, 404, 405 and then 413.
+pub data SpecOrder {}
+
+pub SpecOrder is http.Order<Text> {
+  fn answer(self, edit arrived: http.Arrived<Text>, steps: http.OrderSteps<Text>) -> Response {
+    if arrived.caller() is none { fail Refusal.unauthorized.to_error() }
+
+    // A path with a malformed id is no path at all, so it gets 404 whatever the method is.
+    for route in arrived.routes_at(arrived.request().path) {
+      if not arrived.values(route).all(((_, id)) => is_path_id(id)) {
+        fail Refusal.not_found.to_error()
+      }
+    }
+
+    route = arrived.require_route()
+    arrived.run(steps, route)
+  }
+}
+
+fn is_path_id(text: Str) -> Bool { values.is_digits(text) and not text.starts_with("0") }
+
+// SpecOrder has checked the id's form. One that's too large for an Int names no record.
+fn path_id(digits: Str) -> Int { digits.to_int() else fail Refusal.not_found }
+
+// Answers with the JSON that `find` makes from the saved state.
+fn show(request: Request, find: pure fn(State) -> Text fails Refusal) -> Response {
+  body = database.read(request, state => find(state) catch refusal { fail refusal.to_error() })
+  http.json(200, body)
+}
+
+fn get_bank(_: SignedIn<Text>, request: Request, id: Str) -> Response {
+  show(request, state => {
+    bank_id = path_id(id)
+    replies.bank_json(bank_id, state.banks.get(bank_id) else fail Refusal.not_found)
+  })
+}
