@@ -6,6 +6,9 @@ pub table Refusal    | status: u16 {
   not_found          | 404
   method_not_allowed | 405
   too_large          | 413
+  bad_json | 400
+  missing_field | 400
+  invalid_field | 400
 }
 
 pub fn Refusal.to_error(self) -> error.Error { error.new(@status, code: "{self}") }

@@ -1,0 +1,106 @@
+import ./refusal { Refusal }
+
+const good_bank: List<(Text, Text)> = [
+  ("ref", `"b1"`),
+  ("name", `"Heron Marsh"`),
+  ("sponsor", `"ann"`),
+  ("watershed", `"0206"`),
+  ("total", "1001"),
+  ("milestones", `[{"name":"All","percent":100}]`),
+]
+
+fn object_of(members: [(Text, Text)]) -> Text {
+  "\{{members.map(((name, value)) => "\"{name}\":{value}").join(",")}}"
+}
+
+fn without(members: [(Text, Text)], name: Str) -> List<(Text, Text)> {
+  members.filter(member => member.0 != name)
+}
+
+// Returns a body in which the field `name` has this JSON as its value.
+fn changed(members: [(Text, Text)], name: Str, value: Str) -> Text {
+  object_of(without(members, name) + [("{name}", "{value}")])
+}
+
+fn bank_with(name: Str, value: Str) -> BankTerms { bank_terms(changed(good_bank, name, value)) }
+
+fn milestones_of(percents: [Int]) -> Text {
+  "[{percents.map(percent => "\{\"name\":\"m\",\"percent\":{percent}}").join(",")}]"
+}
+
+test "a body has to be a JSON object in UTF-8" {
+  body =
+    each("", " ", "[]", "null", "1", `"a"`, "\{", `{"a":1,}`, `{"a":01}`, "\{}\{}", "\u{feff}\{}")
+  expect bank_terms(body) fails Refusal.bad_json
+  expect bank_terms(concat([`{"name":"`, [u8(0xff)], `"}`])) fails Refusal.bad_json
+}
+
+test "each of a bank's fields is required, and none may be null" {
+  name = good_bank[each(0..good_bank.size)].0
+  expect bank_terms(object_of(without(good_bank, name))) fails Refusal.missing_field
+  expect bank_with(name, each("null", "true", "\{}", "[]", `""`)) fails Refusal.invalid_field
+}
+
+test "a missing field comes before an invalid one, even inside a milestone" {
+  expect bank_terms(`{"ref":7,"extra":1}`) fails Refusal.missing_field
+  bad_ref = without(good_bank, "ref") + [("ref", "7"), ("extra", "1")]
+  milestones = each(`[{"name":"a"}]`, `[5,{"name":null,"percent":0},{"percent":100}]`)
+  expect bank_terms(changed(bad_ref, "milestones", milestones)) fails Refusal.missing_field
+}
+
+test "a bank's fields are held to their forms" {
+  invalid: List<(Text, Text)> = [
+    ("extra", "1"),
+    ("ref", `"a_b"`),
+    ("ref", `"é"`),
+    ("ref", `" b1"`),
+    ("ref", "\"{"r".repeat(65)}\""),
+    ("name", "\"{"é".repeat(201)}\""),
+    ("name", `"\ud83d"`),
+    ("name", "[".repeat(30_000) + "]".repeat(30_000)),
+    ("watershed", `"020"`),
+    ("watershed", `"02060006010101"`),
+    ("watershed", `"0x"`),
+    ("watershed", `"٠٢"`),
+    ("watershed", "20"),
+    ("total", "0"),
+    ("total", "-1"),
+    ("total", "1000000001"),
+    ("total", "99999999999999999999999"),
+    ("total", "1.0"),
+    ("total", "1e2"),
+    ("total", `"5"`),
+    ("milestones", "[100]"),
+    ("milestones", "[null]"),
+    ("milestones", `[{"name":"a","percent":100,"extra":1}]`),
+    ("milestones", `[{"name":"","percent":100}]`),
+    ("milestones", milestones_of([50, 49])),
+    ("milestones", milestones_of([50, 51])),
+    ("milestones", milestones_of([100, 0])),
+    ("milestones", milestones_of([101, -1])),
+    ("milestones", milestones_of(List.filled(20, 1) + [80])),
+  ]
+
+  (name, value) = invalid[each(0..invalid.size)]
+  expect bank_with(name, value) fails Refusal.invalid_field
+}
+
+test "a bank's fields may reach their limits, and aren't trimmed" {
+  expect bank_with("ref", "\"{"aZ-9".repeat(16)}\"").ref.size == 64
+  expect bank_with("name", "\"{"🦆".repeat(200)}\"").name == "🦆".repeat(200)
+  expect bank_with("name", `" \ud83e\udd86\u0000 "`).name == " 🦆\u{0} "
+  expect bank_with("watershed", `"020600060101"`).watershed == "020600060101"
+  expect bank_with("total", "1000000000").total == 1_000_000_000
+  expect bank_with("milestones", milestones_of(List.filled(20, 5))).milestones.size == 20
+}
+
+test "if a key repeats, the last counts" {
+  expect bank_terms(object_of([("total", "null"), ("name", `"\ud83d"`)] + good_bank)).total == 1001
+  expect bank_terms(object_of(good_bank + [(`tot\u0061l`, "7")])).total == 7
+  expect bank_terms(object_of(good_bank + [("total", "0")])) fails Refusal.invalid_field
+  expect bank_with("milestones", `[{"name":"a","percent":0,"percent":100}]`).milestones.size == 1
+}
+
+test "any bytes are read or refused without a panic" (body: List<u8>) {
+  _ = bank_terms(body) catch _ { return }
+}
