@@ -1,5 +1,6 @@
 // These tests run the real server on a simulated network, disk and clock.
-import server/scenarios { Reply, TestClient, anonymous, as_user }
+import json
+import server/scenarios { Reply, TestClient, anonymous, as_user, kill, start, wait }
 
 with scenarios
 
@@ -24,6 +25,25 @@ fn refusal(reply: Reply) -> Text {
   expect reply.header("content-type") == "application/json"
   expect reply.body == "\{\"error\":\"{reply.text_at("error")}\"}"
   "{reply.status()} {reply.text_at("error")}"
+}
+
+fn bank_body(
+  ref: Str,
+  sponsor: Str = "ann",
+  watershed: Str = "02060006",
+  total: Int = 1001,
+) -> Text {
+  milestones = `[{"name":"Easement","percent":15},{"name":"Planting","percent":35},`
+    + `{"name":"Year five","percent":50}]`
+
+  json.object()
+    .text("ref", ref)
+    .text("name", "Heron Marsh")
+    .text("sponsor", sponsor)
+    .text("watershed", watershed)
+    .int("total", total)
+    .raw("milestones", milestones)
+    .finish()
 }
 
 // ## Callers and paths
@@ -69,5 +89,75 @@ test "a wrong method gets 405 before its record is looked for" {
         expect reply.header("allow").contains("GET")
       }
     }
+  })
+}
+
+// ## Banks and refs
+
+test "a regulator registers a bank, which everyone sees" {
+  with_server(() => {
+    made = caller("reg-ida").post("/banks", bank_body("b1"))
+    expect made.status() == 201 and made.header("content-type") == "application/json"
+    expect made.body
+      == `{"id":1,"ref":"b1","by":"reg-ida","at":"2027-03-01T09:00:00Z",`
+        + `"name":"Heron Marsh","sponsor":"ann","watershed":"02060006","total":1001,"milestones":[`
+        + `{"name":"Easement","percent":15},{"name":"Planting","percent":35},`
+        + `{"name":"Year five","percent":50}],`
+        + `"status":"active","passed":0,"released":0,"available":0,"frozen":0,"sold":0}`
+
+    for name in everyone { expect caller(name).get("/banks/1").body == made.body }
+    expect refusal(caller("ann").get("/banks/2")) == "404 not_found"
+  })
+}
+
+test "a bank is refused in the spec's order, and a refusal uses up no ref and no id" {
+  with_server(() => {
+    (ida, ann) = (caller("reg-ida"), caller("ann"))
+    expect refusal(ann.post("/banks", "x".repeat(65_537))) == "413 too_large"
+    expect refusal(ann.put("/banks", "x".repeat(65_537))) == "405 method_not_allowed"
+    expect refusal(ann.post("/banks", "")) == "400 bad_json"
+    expect refusal(ann.post("/banks", `{"ref":5}`)) == "400 missing_field"
+    expect refusal(ann.post("/banks", bank_body("b 1"))) == "400 invalid_field"
+    expect refusal(ann.post("/banks", bank_body("b1", sponsor: "eve"))) == "403 forbidden"
+    for sponsor in ["eve", "reg-joe", "Ann", "ann ", "e".repeat(60_000)] {
+      expect refusal(ida.post("/banks", bank_body("b1", sponsor))) == "422 unknown_party"
+    }
+
+    // The body may fill its limit, and its content type is ignored.
+    expect ida.post("/banks", bank_body("b1").pad_end(65_536), :form).int_at("id") == 1
+    expect refusal(ida.post("/banks", bank_body("b1", sponsor: "eve"))) == "409 ref_conflict"
+  })
+}
+
+test "a ref belongs to its caller, and answers only for the same write" {
+  with_server(() => {
+    ida = caller("reg-ida")
+    first = ida.post("/banks", bank_body("b1"))
+    wait(5s)
+    again = ida.post("/banks", json.normalize(bank_body("b1")))
+    expect again.status() == 200 and again.body == first.body
+    expect refusal(ida.post("/banks", bank_body("b1", total: 1002))) == "409 ref_conflict"
+    expect ida.post("/banks", bank_body("B1")).int_at("id") == 2
+    expect caller("reg-joe").post("/banks", bank_body("b1")).int_at("id") == 3
+  })
+}
+
+test "an idempotency-key header means nothing" {
+  with_server(() => {
+    ida = caller("reg-ida").with_header("idempotency-key", "k")
+    expect ["b1", "b1", "b2"].map(ref => ida.post("/banks", bank_body(ref)).status())
+      == [201, 200, 201]
+  })
+}
+
+test "a bank and its ref stay when its sponsor leaves TOKENS" {
+  with_server(() => {
+    first = caller("reg-ida").post("/banks", bank_body("b1"))
+    kill()
+    start([tokens_setting(["reg-ida"])])
+    again = caller("reg-ida").post("/banks", bank_body("b1"))
+    expect again.status() == 200 and again.body == first.body
+    expect refusal(caller("reg-ida").post("/banks", bank_body("b2"))) == "422 unknown_party"
+    expect refusal(caller("ann").get("/banks/1")) == "401 unauthorized"
   })
 }

@@ -6,9 +6,12 @@ pub table Refusal    | status: u16 {
   not_found          | 404
   method_not_allowed | 405
   too_large          | 413
-  bad_json | 400
-  missing_field | 400
-  invalid_field | 400
+  bad_json           | 400
+  missing_field      | 400
+  invalid_field      | 400
+  forbidden          | 403
+  ref_conflict       | 409
+  unknown_party      | 422
 }
 
 pub fn Refusal.to_error(self) -> error.Error { error.new(@status, code: "{self}") }

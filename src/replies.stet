@@ -5,10 +5,17 @@ import time
 import server/http { Request, Response }
 import ./bank { Bank }
 import ./refusal { Refusal }
+import ./state { RecordId, State }
 import ./values { Stamp }
 
+pub fn record_json(state: State, record: RecordId) -> Text {
+  match record {
+    :bank(id) => bank_json(id, state.bank(id))
+  }
+}
+
 // Starts a record with the fields that every kind has.
-fn record(id: Int, ref: Str, stamp: Stamp) -> json.Writer {
+fn common_fields(id: Int, ref: Str, stamp: Stamp) -> json.Writer {
   at = time.Timestamp.of(stamp.at).format_fixed(0)
   json.object().put("id", id).text("ref", ref).put("by", stamp.by).put("at", at)
 }
@@ -18,7 +25,7 @@ pub fn bank_json(id: Int, bank: Bank) -> Text {
     json.object().text("name", milestone.name).int("percent", milestone.percent).finish()
   })
 
-  record(id, bank.terms.ref, bank.stamp)
+  common_fields(id, bank.terms.ref, bank.stamp)
     .text("name", bank.terms.name)
     .text("sponsor", bank.terms.sponsor)
     .text("watershed", bank.terms.watershed)

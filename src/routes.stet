@@ -1,12 +1,19 @@
 // The service's paths, and the order in which a request is checked.
-import server/http { Request, Response, SignedIn }
+import settings
+import server/http { Body, Request, Response, SignedIn }
 import server/verbs { Verbs }
+import ./callers { Callers }
 import ./refusal { Refusal }
 import ./replies
+import ./requests
 import ./state { State, database }
-import ./values
+import ./values { Stamp }
+import ./writes { Written }
 
-pub fn add_routes(edit router: http.Router<Text>) { router.read("GET /banks/:id", get_bank) }
+pub fn add_routes(edit router: http.Router<Text>) {
+  router.write("POST /banks", post_bank)
+  router.read("GET /banks/:id", get_bank)
+}
 
 // Refuses as the top of SPEC.md's table of failures does: 401, 404, 405 and then 413.
 pub data SpecOrder {}
@@ -41,6 +48,31 @@ fn show(request: Request, find: pure fn(State) -> Text fails Refusal) -> Respons
 fn get_bank(_: SignedIn<Text>, request: Request, id: Str) -> Response {
   show(request, state => {
     bank_id = path_id(id)
-    replies.bank_json(bank_id, state.banks.get(bank_id) else fail Refusal.not_found)
+    replies.bank_json(bank_id, state.bank(bank_id))
   })
+}
+
+// Makes a write as one change, and answers with its record once that's safely stored.
+fn save(
+  caller: SignedIn<Text>,
+  request: Request,
+  write: fn(edit State, Stamp) -> Written fails Refusal,
+) -> Response {
+  database.write(request, caller, (state, tx) => {
+    {
+      written = write(edit state, Stamp { by: tx.user_id, at: tx.now })
+      http.json(
+        if written.is_repeat { 200 } else { 201 },
+        replies.record_json(state, written.record),
+      )
+    } catch refusal {
+      fail refusal.to_error()
+    }
+  })
+}
+
+fn post_bank(caller: SignedIn<Text>, request: Request, body: Body) -> Response {
+  terms = requests.bank_terms(body.bytes) catch refusal { fail refusal.to_error() }
+  known = settings.Given<Callers>.get()
+  save(caller, request, (state, stamp) => writes.add_bank(edit state, stamp, terms, known))
 }

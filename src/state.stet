@@ -2,12 +2,21 @@
 import server/saved_state { Tx }
 import server/store
 import ./bank { Bank }
+import ./refusal { Refusal }
 
-pub type State { pub banks: store.Table<Int, Bank> = store.Table() }
+pub type RecordId = bank(Int)
+
+// Ids count from 1 and nothing is deleted, so a table's next id is one more than its size.
+pub type State {
+  pub banks: store.Table<Int, Bank> = store.Table(),
+  pub refs: store.Table<(Text, Text), RecordId> = store.Table(),  // by caller and ref
+}
 
 pub State is store.Tables
 
 pub const database = saved_state.Database<State>.new()
+
+pub fn State.bank(self, id: Int) -> Bank { @banks.get(id) else fail Refusal.not_found }
 
 pub State is saved_state.Stored {
   fn rules(_before: State, _after: State, edit _tx: Tx) {}
