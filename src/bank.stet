@@ -1,8 +1,8 @@
 // A wetland bank and its credits.
 import server/store
+import ./release { Percent }
 import ./values { Amount, Label, Party, Ref, Stamp, Units, Watershed }
 
-pub type Percent = Int where 1 <= it <= 100
 pub data Milestone { name: Label, percent: Percent }
 
 pub type Schedule = List<Milestone>

@@ -1,8 +1,9 @@
 // Reads what a caller sent. Every missing field is looked for before any value is judged, since
 // `missing_field` comes before `invalid_field`.
 import json { Node }
-import ./bank { BankTerms, Milestone, Percent, Schedule }
+import ./bank { BankTerms, Milestone, Schedule }
 import ./fields { allow_only, integer, list, parse_object, require_all, text, valid }
+import ./release { Percent }
 import ./values { Amount, Label, Party, Ref, Watershed }
 
 const bank_fields: [Str] = ["ref", "name", "sponsor", "watershed", "total", "milestones"]
