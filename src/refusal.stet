@@ -12,6 +12,9 @@ pub table Refusal    | status: u16 {
   forbidden          | 403
   ref_conflict       | 409
   unknown_party      | 422
+  frozen             | 409
+  wrong_milestone    | 409
+  not_frozen         | 409
 }
 
 pub fn Refusal.to_error(self) -> error.Error { error.new(@status, code: "{self}") }
