@@ -2,7 +2,7 @@
 import server/store
 import ./refusal { Refusal }
 import ./release { Percent }
-import ./values { Amount, Label, Party, Ref, Stamp, Units, Watershed }
+import ./values { Amount, Label, Note, Party, Ref, Stamp, Units, Watershed }
 
 pub data Milestone { name: Label, percent: Percent }
 
@@ -49,6 +49,9 @@ pub fn Bank.new(take terms: BankTerms, take stamp: Stamp) -> Bank { Bank { terms
 
 // A survey's result. A pass names its milestone.
 pub type Finding = pass(Int) | failure | clear
+
+pub data SurveyTerms { ref: Ref, finding: Finding, note: Note }
+pub data Survey { terms: SurveyTerms, stamp: Stamp, units: Units }
 
 // An accepted survey has the units that it released, froze or unfroze.
 pub type SurveyVerdict = accepted(Units) | refused(Refusal)

@@ -46,6 +46,24 @@ fn bank_body(
     .finish()
 }
 
+fn pass_body(ref: Str, milestone: Int) -> Text {
+  json.object().text("ref", ref).text("result", "pass").int("milestone", milestone).finish()
+}
+
+fn survey_body(ref: Str, result: Str) -> Text {
+  json.object().text("ref", ref).text("result", result).finish()
+}
+
+// Makes a write that has to succeed.
+fn create(name: Str, path: Str, body: Str) { expect caller(name).post(path, body).status() == 201 }
+
+fn balances(bank_id: Int) -> Text {
+  bank = caller("dee").get("/banks/{bank_id}")
+  counts =
+    ["passed", "released", "available", "frozen", "sold"].map(name => "{name}={bank.int_at(name)}")
+  "{bank.text_at("status")} {counts.join(" ")}"
+}
+
 // ## Callers and paths
 
 test "a stranger gets 401 whatever they ask for" {
@@ -159,5 +177,72 @@ test "a bank and its ref stay when its sponsor leaves TOKENS" {
     expect again.status() == 200 and again.body == first.body
     expect refusal(caller("reg-ida").post("/banks", bank_body("b2"))) == "422 unknown_party"
     expect refusal(caller("ann").get("/banks/1")) == "401 unauthorized"
+  })
+}
+
+// ## Surveys
+
+test "any regulator's surveys release, freeze and unfreeze a bank's credits" {
+  with_server(() => {
+    joe = caller("reg-joe")
+    create("reg-ida", "/banks", bank_body("b1"))
+    passed = joe.post("/banks/1/surveys", pass_body("v1", 1))
+    expect passed.status() == 201
+    expect passed.body
+      == `{"id":1,"ref":"v1","by":"reg-joe","at":"2027-03-01T09:00:00Z",`
+        + `"result":"pass","milestone":1,"note":"","bank":1,"units":150}`
+    expect balances(1) == "active passed=1 released=150 available=150 frozen=0 sold=0"
+
+    failed = joe.post("/banks/1/surveys", `{"ref":"v2","result":"fail","note":"Dry"}`)
+    expect failed.body
+      == `{"id":2,"ref":"v2","by":"reg-joe","at":"2027-03-01T09:00:00Z",`
+        + `"result":"fail","note":"Dry","bank":1,"units":150}`
+    expect balances(1) == "frozen passed=1 released=150 available=0 frozen=150 sold=0"
+
+    expect refusal(joe.post("/banks/1/surveys", pass_body("v3", 2))) == "409 frozen"
+    expect joe.post("/banks/1/surveys", survey_body("v3", "clear")).int_at("id") == 3
+    expect balances(1) == "active passed=1 released=150 available=150 frozen=0 sold=0"
+
+    // Each bank numbers its own surveys.
+    create("reg-ida", "/banks", bank_body("b2"))
+    expect joe.post("/banks/2/surveys", survey_body("v4", "fail")).int_at("id") == 1
+  })
+}
+
+test "a survey is refused in the spec's order" {
+  with_server(() => {
+    (ida, ann) = (caller("reg-ida"), caller("ann"))
+    create("reg-ida", "/banks", bank_body("b1"))
+    expect refusal(ann.post("/banks/01/surveys", "")) == "404 not_found"
+    for path in ["/banks/2/surveys", "/banks/99999999999999999999999/surveys"] {
+      expect refusal(ann.post(path, pass_body("v1", 21))) == "400 invalid_field"
+      expect refusal(ann.post(path, pass_body("v1", 2))) == "404 not_found"
+    }
+
+    expect refusal(ann.post("/banks/1/surveys", pass_body("v1", 2))) == "403 forbidden"
+    expect refusal(ida.post("/banks/1/surveys", pass_body("b1", 2))) == "409 ref_conflict"
+    expect refusal(ida.post("/banks/1/surveys", pass_body("v1", 2))) == "409 wrong_milestone"
+    expect refusal(ida.post("/banks/1/surveys", survey_body("v1", "clear"))) == "409 not_frozen"
+  })
+}
+
+test "a survey's repeat has the same bank and values, with defaults filled in" {
+  with_server(() => {
+    ida = caller("reg-ida")
+    for ref in ["b1", "b2"] { create("reg-ida", "/banks", bank_body(ref)) }
+    create("reg-joe", "/banks/2/surveys", survey_body("v1", "fail"))
+    first = ida.post("/banks/1/surveys", survey_body("v1", "fail"))
+    create("reg-ida", "/banks/1/surveys", survey_body("v2", "clear"))
+
+    again = ida.post("/banks/1/surveys?x=1", `{"note":"","result":"fail","ref":"v1"}`)
+    expect again.status() == 200 and again.body == first.body
+    expect balances(1).starts_with("active")
+    expect refusal(ida.post("/banks/2/surveys", survey_body("v1", "fail"))) == "409 ref_conflict"
+    expect refusal(ida.post("/banks/1/surveys", `{"ref":"v1","result":"fail","note":" "}`))
+      == "409 ref_conflict"
+    expect refusal(ida.post("/banks", bank_body("v1"))) == "409 ref_conflict"
+
+    // A bank's repeat shows it as it now stands.
+    expect ida.post("/banks", bank_body("b2")).text_at("status") == "frozen"
   })
 }

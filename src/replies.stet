@@ -3,7 +3,7 @@ import error
 import json
 import time
 import server/http { Request, Response }
-import ./bank { Bank }
+import ./bank { Bank, Survey }
 import ./refusal { Refusal }
 import ./state { RecordId, State }
 import ./values { Stamp }
@@ -11,6 +11,7 @@ import ./values { Stamp }
 pub fn record_json(state: State, record: RecordId) -> Text {
   match record {
     :bank(id) => bank_json(id, state.bank(id))
+    :survey(bank_id, id) => survey_json(bank_id, id, state.survey(bank_id, id))
   }
 }
 
@@ -37,6 +38,20 @@ pub fn bank_json(id: Int, bank: Bank) -> Text {
     .int("available", bank.available)
     .int("frozen", bank.frozen)
     .int("sold", bank.sold)
+    .finish()
+}
+
+pub fn survey_json(bank_id: Int, id: Int, survey: Survey) -> Text {
+  common = common_fields(id, survey.terms.ref, survey.stamp)
+  with_result = match survey.terms.finding {
+    :pass(milestone) => common.text("result", "pass").int("milestone", milestone)
+    :failure => common.text("result", "fail")
+    :clear => common.text("result", "clear")
+  }
+
+  with_result.text("note", survey.terms.note)
+    .int("bank", bank_id)
+    .int("units", survey.units)
     .finish()
 }
 

@@ -1,10 +1,11 @@
 // Reads what a caller sent. Every missing field is looked for before any value is judged, since
 // `missing_field` comes before `invalid_field`.
 import json { Node }
-import ./bank { BankTerms, Milestone, Schedule }
+import ./bank { BankTerms, Finding, Milestone, Schedule, SurveyTerms }
 import ./fields { allow_only, integer, list, parse_object, require_all, text, valid }
+import ./refusal { Refusal }
 import ./release { Percent }
-import ./values { Amount, Label, Party, Ref, Watershed }
+import ./values { Amount, Label, Note, Party, Ref, Watershed }
 
 const bank_fields: [Str] = ["ref", "name", "sponsor", "watershed", "total", "milestones"]
 const milestone_fields: [Str] = ["name", "percent"]
@@ -34,5 +35,32 @@ fn milestone(object: Node) -> Milestone {
   Milestone {
     name: valid(Label.of(text(object.at("name")))),
     percent: valid(Percent.of(integer(object.at("percent")))),
+  }
+}
+
+type MilestoneNumber = Int where 1 <= it <= 20
+
+pub fn survey_terms(body: [u8]) -> SurveyTerms {
+  doc = parse_object(body)
+  require_all(doc.root(), ["ref", "result"])
+  finding: Finding = match text(doc.at("result")) {
+    "pass" => {
+      require_all(doc.root(), ["milestone"])
+      :pass(valid(MilestoneNumber.of(integer(doc.at("milestone")))))
+    }
+    "fail" => :failure
+    "clear" => :clear
+    else => fail Refusal.invalid_field
+  }
+
+  allow_only(doc.root(), ["ref", "result", "milestone", "note"])
+  if finding is not :pass(_) and doc.root().get("milestone") is not none {
+    fail Refusal.invalid_field
+  }
+
+  SurveyTerms {
+    ref: valid(Ref.of(text(doc.at("ref")))),
+    finding,
+    note: if doc.root().get("note") is some(note) { valid(Note.of(text(note))) } else { "" },
   }
 }

@@ -101,6 +101,43 @@ test "if a key repeats, the last counts" {
   expect bank_with("milestones", `[{"name":"a","percent":0,"percent":100}]`).milestones.size == 1
 }
 
+const good_survey: List<(Text, Text)> = [("ref", `"v1"`), ("result", `"pass"`), ("milestone", "20")]
+
+test "a pass needs a milestone, and the other results can't have one" {
+  expect survey_terms(object_of(good_survey))
+    == SurveyTerms { ref: "v1", finding: :pass(20), note: "" }
+  expect survey_terms(`{"ref":"v1","result":"fail"}`).finding == :failure
+  expect survey_terms(`{"ref":"v1","result":"clear"}`).finding == :clear
+  for (name, _) in good_survey {
+    expect survey_terms(object_of(without(good_survey, name))) fails Refusal.missing_field
+  }
+
+  expect survey_terms(`{"ref":7,"result":"pass","extra":1}`) fails Refusal.missing_field
+  expect survey_terms(`{"ref":"v1","result":"PASS"}`) fails Refusal.invalid_field
+  expect survey_terms(`{"ref":"v1","result":"fail","milestone":null}`) fails Refusal.invalid_field
+}
+
+test "a survey's fields are held to their forms" {
+  invalid: List<(Text, Text)> = [
+    ("result", `"fail"`),
+    ("result", `"clear"`),
+    ("result", "null"),
+    ("milestone", "0"),
+    ("milestone", "21"),
+    ("milestone", "null"),
+    ("note", "null"),
+    ("note", "\"{"n".repeat(2001)}\""),
+    ("bank", "1"),
+  ]
+
+  for (name, value) in invalid {
+    expect survey_terms(changed(good_survey, name, value)) fails Refusal.invalid_field
+  }
+
+  longest = "🦆".repeat(2000)
+  expect survey_terms(changed(good_survey, "note", json.quote(longest))).note == longest
+}
+
 test "any bytes are read or refused without a panic" (body: List<u8>) {
   _ = bank_terms(body) catch _ { return }
 }

@@ -13,6 +13,7 @@ import ./writes { Written }
 pub fn add_routes(edit router: http.Router<Text>) {
   router.write("POST /banks", post_bank)
   router.read("GET /banks/:id", get_bank)
+  router.write("POST /banks/:id/surveys", post_survey)
 }
 
 // Refuses as the top of SPEC.md's table of failures does: 401, 404, 405 and then 413.
@@ -75,4 +76,9 @@ fn post_bank(caller: SignedIn<Text>, request: Request, body: Body) -> Response {
   terms = requests.bank_terms(body.bytes) catch refusal { fail refusal.to_error() }
   known = settings.Given<Callers>.get()
   save(caller, request, (state, stamp) => writes.add_bank(edit state, stamp, terms, known))
+}
+
+fn post_survey(caller: SignedIn<Text>, request: Request, id: Str, body: Body) -> Response {
+  terms = requests.survey_terms(body.bytes) catch refusal { fail refusal.to_error() }
+  save(caller, request, (state, stamp) => writes.add_survey(edit state, stamp, path_id(id), terms))
 }

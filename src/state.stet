@@ -1,14 +1,15 @@
 // The stored records, and the rules that every change to them has to follow.
 import server/saved_state { Tx }
 import server/store
-import ./bank { Bank }
+import ./bank { Bank, Survey }
 import ./refusal { Refusal }
 
-pub type RecordId = bank(Int)
+pub type RecordId = bank(Int) | survey(bank: Int, id: Int)
 
 // Ids count from 1 and nothing is deleted, so a table's next id is one more than its size.
 pub type State {
   pub banks: store.Table<Int, Bank> = store.Table(),
+  pub surveys: store.Table<(Int, Int), Survey> = store.Table(),   // by bank and id
   pub refs: store.Table<(Text, Text), RecordId> = store.Table(),  // by caller and ref
 }
 
@@ -17,6 +18,10 @@ pub State is store.Tables
 pub const database = saved_state.Database<State>.new()
 
 pub fn State.bank(self, id: Int) -> Bank { @banks.get(id) else fail Refusal.not_found }
+
+pub fn State.survey(self, bank_id: Int, id: Int) -> Survey {
+  @surveys.get((bank_id, id)) else fail Refusal.not_found
+}
 
 pub State is saved_state.Stored {
   fn rules(_before: State, _after: State, edit _tx: Tx) {}

@@ -5,6 +5,7 @@ pub type Units = Int where 0 <= it <= 1_000_000_000
 pub type Amount = Int where 1 <= it <= 1_000_000_000
 
 pub type Label = Text where 1 <= it.char_count() <= 200
+pub type Note = Text where it.char_count() <= 2000
 pub type Party = Text where it.size >= 1
 
 pub type Ref = Text

@@ -1,6 +1,6 @@
 // The writes. Each makes its checks in the order of SPEC.md's table of failures, and runs inside
 // one change to the store, so requests act as if they were made one at a time.
-import ./bank { Bank, BankTerms }
+import ./bank { Bank, BankTerms, Survey, SurveyTerms, survey }
 import ./callers { Callers, is_regulator }
 import ./refusal { Refusal }
 import ./state { RecordId, State }
@@ -20,6 +20,28 @@ pub fn add_bank(edit state: State, stamp: Stamp, terms: BankTerms, known: Caller
   id = state.banks.size() + 1
   state.banks.insert(id, Bank(terms, stamp))
   use_ref(edit state, stamp.by, terms.ref, :bank(id))
+}
+
+pub fn add_survey(edit state: State, stamp: Stamp, bank_id: Int, terms: SurveyTerms) -> Written {
+  bank = state.bank(bank_id)
+  if not is_regulator(stamp.by) { fail Refusal.forbidden }
+  if state.refs.get((stamp.by, terms.ref)) is some(earlier) {
+    is_same = earlier is :survey(surveyed_id, id)
+      and surveyed_id == bank_id
+      and state.survey(bank_id, id).terms == terms
+    return repeat_of(earlier, is_same)
+  }
+
+  surveyed = survey(bank, terms.finding)
+  units = match surveyed.verdict {
+    :accepted(moved) => moved
+    :refused(refusal) => fail refusal
+  }
+
+  id = state.surveys.count_under(bank_id) + 1
+  state.surveys.insert((bank_id, id), Survey { terms, stamp, units })
+  state.banks.put(bank_id, surveyed.bank)
+  use_ref(edit state, stamp.by, terms.ref, :survey(bank_id, id))
 }
 
 // R10: a ref that's been used answers only for the same write again.
