@@ -54,6 +54,22 @@ fn survey_body(ref: Str, result: Str) -> Text {
   json.object().text("ref", ref).text("result", result).finish()
 }
 
+fn permit_body(
+  ref: Str,
+  holder: Str = "bob",
+  sellers: [Text] = ["ann"],
+  watershed: Str = "020600060101",
+  required: Int = 400,
+) -> Text {
+  json.object()
+    .text("ref", ref)
+    .text("holder", holder)
+    .text("watershed", watershed)
+    .int("required", required)
+    .texts("sellers", sellers)
+    .finish()
+}
+
 // Makes a write that has to succeed.
 fn create(name: Str, path: Str, body: Str) { expect caller(name).post(path, body).status() == 201 }
 
@@ -244,5 +260,44 @@ test "a survey's repeat has the same bank and values, with defaults filled in" {
 
     // A bank's repeat shows it as it now stands.
     expect ida.post("/banks", bank_body("b2")).text_at("status") == "frozen"
+  })
+}
+
+// ## Permits
+
+test "a permit is seen by regulators, its holder and its sellers" {
+  with_server(() => {
+    made = caller("reg-ida").post("/permits", permit_body("p1", sellers: ["cyd", "ann"]))
+    expect made.status() == 201
+    expect made.body
+      == `{"id":1,"ref":"p1","by":"reg-ida","at":"2027-03-01T09:00:00Z",`
+        + `"holder":"bob","watershed":"020600060101","required":400,"sellers":["cyd","ann"],`
+        + `"covered":0}`
+
+    for name in ["reg-ida", "reg-joe", "ann", "bob", "cyd"] {
+      expect caller(name).get("/permits/1").body == made.body
+    }
+
+    expect refusal(caller("dee").get("/permits/1")) == "403 forbidden"
+    expect refusal(caller("dee").get("/permits/2")) == "404 not_found"
+  })
+}
+
+test "a permit names only parties, and its repeat lists them in the same order" {
+  with_server(() => {
+    ida = caller("reg-ida")
+    expect refusal(caller("bob").post("/permits", permit_body("p1", holder: "eve")))
+      == "403 forbidden"
+    for name in ["eve", "reg-ida"] {
+      expect refusal(ida.post("/permits", permit_body("p1", holder: name))) == "422 unknown_party"
+      expect refusal(ida.post("/permits", permit_body("p1", sellers: ["ann", name])))
+        == "422 unknown_party"
+    }
+
+    expect ida.post("/permits", permit_body("p1", sellers: ["ann", "bob"])).int_at("id") == 1
+    expect ida.post("/permits", permit_body("p1", sellers: ["ann", "bob"])).status() == 200
+    expect refusal(ida.post("/permits", permit_body("p1", sellers: ["bob", "ann"])))
+      == "409 ref_conflict"
+    expect refusal(ida.post("/permits", permit_body("p1", holder: "eve"))) == "409 ref_conflict"
   })
 }

@@ -4,6 +4,7 @@ import json
 import time
 import server/http { Request, Response }
 import ./bank { Bank, Survey }
+import ./permit { Permit }
 import ./refusal { Refusal }
 import ./state { RecordId, State }
 import ./values { Stamp }
@@ -12,6 +13,7 @@ pub fn record_json(state: State, record: RecordId) -> Text {
   match record {
     :bank(id) => bank_json(id, state.bank(id))
     :survey(bank_id, id) => survey_json(bank_id, id, state.survey(bank_id, id))
+    :permit(id) => permit_json(id, state.permit(id))
   }
 }
 
@@ -52,6 +54,16 @@ pub fn survey_json(bank_id: Int, id: Int, survey: Survey) -> Text {
   with_result.text("note", survey.terms.note)
     .int("bank", bank_id)
     .int("units", survey.units)
+    .finish()
+}
+
+pub fn permit_json(id: Int, permit: Permit) -> Text {
+  common_fields(id, permit.terms.ref, permit.stamp)
+    .text("holder", permit.terms.holder)
+    .text("watershed", permit.terms.watershed)
+    .int("required", permit.terms.required)
+    .put("sellers", permit.terms.sellers)
+    .int("covered", permit.covered)
     .finish()
 }
 

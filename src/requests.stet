@@ -3,6 +3,7 @@
 import json { Node }
 import ./bank { BankTerms, Finding, Milestone, Schedule, SurveyTerms }
 import ./fields { allow_only, integer, list, parse_object, require_all, text, valid }
+import ./permit { PermitTerms, Sellers, Subwatershed }
 import ./refusal { Refusal }
 import ./release { Percent }
 import ./values { Amount, Label, Note, Party, Ref, Watershed }
@@ -23,7 +24,7 @@ pub fn bank_terms(body: [u8]) -> BankTerms {
   BankTerms {
     ref: valid(Ref.of(text(doc.at("ref")))),
     name: valid(Label.of(text(doc.at("name")))),
-    sponsor: valid(Party.of(text(doc.at("sponsor")))),
+    sponsor: party(doc.at("sponsor")),
     watershed: valid(Watershed.of(text(doc.at("watershed")))),
     total: valid(Amount.of(integer(doc.at("total")))),
     milestones: valid(Schedule.of(list(doc.at("milestones"), milestone))),
@@ -64,3 +65,20 @@ pub fn survey_terms(body: [u8]) -> SurveyTerms {
     note: if doc.root().get("note") is some(note) { valid(Note.of(text(note))) } else { "" },
   }
 }
+
+const permit_fields: [Str] = ["ref", "holder", "watershed", "required", "sellers"]
+
+pub fn permit_terms(body: [u8]) -> PermitTerms {
+  doc = parse_object(body)
+  require_all(doc.root(), permit_fields)
+  allow_only(doc.root(), permit_fields)
+  PermitTerms {
+    ref: valid(Ref.of(text(doc.at("ref")))),
+    holder: party(doc.at("holder")),
+    watershed: valid(Subwatershed.of(text(doc.at("watershed")))),
+    required: valid(Amount.of(integer(doc.at("required")))),
+    sellers: valid(Sellers.of(list(doc.at("sellers"), party))),
+  }
+}
+
+fn party(node: Node) -> Party { valid(Party.of(text(node))) }

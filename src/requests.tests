@@ -138,6 +138,43 @@ test "a survey's fields are held to their forms" {
   expect survey_terms(changed(good_survey, "note", json.quote(longest))).note == longest
 }
 
+const good_permit: List<(Text, Text)> = [
+  ("ref", `"p1"`),
+  ("holder", `"bob"`),
+  ("watershed", `"020600060101"`),
+  ("required", "400"),
+  ("sellers", `["ann"]`),
+]
+
+fn permit_with(name: Str, value: Str) -> PermitTerms {
+  permit_terms(changed(good_permit, name, value))
+}
+
+fn sellers_of(count: Size) -> Text { json.encode(List.filled_by(count, i => "seller-{i}")) }
+
+test "each of a permit's fields is required, and none may be null" {
+  name = good_permit[each(0..good_permit.size)].0
+  expect permit_terms(object_of(without(good_permit, name))) fails Refusal.missing_field
+  expect permit_with(name, each("null", "true", "\{}", "[]", `""`)) fails Refusal.invalid_field
+}
+
+test "a permit's fields are held to their forms" {
+  invalid: List<(Text, Text)> = [
+    ("covered", "0"),
+    ("watershed", `"0206000601"`),
+    ("watershed", `"02060006010x"`),
+    ("required", "0"),
+    ("sellers", `"ann"`),
+    ("sellers", `["ann",""]`),
+    ("sellers", `["ann",null]`),
+    ("sellers", `["ann","bob","\u0061nn"]`),
+    ("sellers", sellers_of(21)),
+  ]
+
+  for (name, value) in invalid { expect permit_with(name, value) fails Refusal.invalid_field }
+  expect permit_with("sellers", sellers_of(20)).sellers.size == 20
+}
+
 test "any bytes are read or refused without a panic" (body: List<u8>) {
   _ = bank_terms(body) catch _ { return }
 }

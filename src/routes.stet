@@ -3,6 +3,7 @@ import settings
 import server/http { Body, Request, Response, SignedIn }
 import server/verbs { Verbs }
 import ./callers { Callers }
+import ./reads
 import ./refusal { Refusal }
 import ./replies
 import ./requests
@@ -14,6 +15,8 @@ pub fn add_routes(edit router: http.Router<Text>) {
   router.write("POST /banks", post_bank)
   router.read("GET /banks/:id", get_bank)
   router.write("POST /banks/:id/surveys", post_survey)
+  router.write("POST /permits", post_permit)
+  router.read("GET /permits/:id", get_permit)
 }
 
 // Refuses as the top of SPEC.md's table of failures does: 401, 404, 405 and then 413.
@@ -53,6 +56,13 @@ fn get_bank(_: SignedIn<Text>, request: Request, id: Str) -> Response {
   })
 }
 
+fn get_permit(caller: SignedIn<Text>, request: Request, id: Str) -> Response {
+  show(request, state => {
+    permit_id = path_id(id)
+    replies.permit_json(permit_id, reads.visible_permit(state, caller.id, permit_id))
+  })
+}
+
 // Makes a write as one change, and answers with its record once that's safely stored.
 fn save(
   caller: SignedIn<Text>,
@@ -81,4 +91,10 @@ fn post_bank(caller: SignedIn<Text>, request: Request, body: Body) -> Response {
 fn post_survey(caller: SignedIn<Text>, request: Request, id: Str, body: Body) -> Response {
   terms = requests.survey_terms(body.bytes) catch refusal { fail refusal.to_error() }
   save(caller, request, (state, stamp) => writes.add_survey(edit state, stamp, path_id(id), terms))
+}
+
+fn post_permit(caller: SignedIn<Text>, request: Request, body: Body) -> Response {
+  terms = requests.permit_terms(body.bytes) catch refusal { fail refusal.to_error() }
+  known = settings.Given<Callers>.get()
+  save(caller, request, (state, stamp) => writes.add_permit(edit state, stamp, terms, known))
 }

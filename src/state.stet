@@ -2,14 +2,16 @@
 import server/saved_state { Tx }
 import server/store
 import ./bank { Bank, Survey }
+import ./permit { Permit }
 import ./refusal { Refusal }
 
-pub type RecordId = bank(Int) | survey(bank: Int, id: Int)
+pub type RecordId = bank(Int) | survey(bank: Int, id: Int) | permit(Int)
 
 // Ids count from 1 and nothing is deleted, so a table's next id is one more than its size.
 pub type State {
   pub banks: store.Table<Int, Bank> = store.Table(),
-  pub surveys: store.Table<(Int, Int), Survey> = store.Table(),   // by bank and id
+  pub surveys: store.Table<(Int, Int), Survey> = store.Table(),  // by bank and id
+  pub permits: store.Table<Int, Permit> = store.Table(),
   pub refs: store.Table<(Text, Text), RecordId> = store.Table(),  // by caller and ref
 }
 
@@ -22,6 +24,8 @@ pub fn State.bank(self, id: Int) -> Bank { @banks.get(id) else fail Refusal.not_
 pub fn State.survey(self, bank_id: Int, id: Int) -> Survey {
   @surveys.get((bank_id, id)) else fail Refusal.not_found
 }
+
+pub fn State.permit(self, id: Int) -> Permit { @permits.get(id) else fail Refusal.not_found }
 
 pub State is saved_state.Stored {
   fn rules(_before: State, _after: State, edit _tx: Tx) {}

@@ -2,6 +2,7 @@
 // one change to the store, so requests act as if they were made one at a time.
 import ./bank { Bank, BankTerms, Survey, SurveyTerms, survey }
 import ./callers { Callers, is_regulator }
+import ./permit { Permit, PermitTerms }
 import ./refusal { Refusal }
 import ./state { RecordId, State }
 import ./values { Stamp }
@@ -42,6 +43,21 @@ pub fn add_survey(edit state: State, stamp: Stamp, bank_id: Int, terms: SurveyTe
   state.surveys.insert((bank_id, id), Survey { terms, stamp, units })
   state.banks.put(bank_id, surveyed.bank)
   use_ref(edit state, stamp.by, terms.ref, :survey(bank_id, id))
+}
+
+pub fn add_permit(edit state: State, stamp: Stamp, terms: PermitTerms, known: Callers) -> Written {
+  if not is_regulator(stamp.by) { fail Refusal.forbidden }
+  if state.refs.get((stamp.by, terms.ref)) is some(earlier) {
+    return repeat_of(earlier, is_same: earlier is :permit(id) and state.permit(id).terms == terms)
+  }
+
+  if not known.is_party(terms.holder) or terms.sellers.any(seller => not known.is_party(seller)) {
+    fail Refusal.unknown_party
+  }
+
+  id = state.permits.size() + 1
+  state.permits.insert(id, Permit(terms, stamp))
+  use_ref(edit state, stamp.by, terms.ref, :permit(id))
 }
 
 // R10: a ref that's been used answers only for the same write again.

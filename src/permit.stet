@@ -1,0 +1,35 @@
+// A permit, whose holder has to buy credits.
+import server/store
+import ./callers { is_regulator }
+import ./values { Amount, Party, Ref, Stamp, Units, Watershed }
+
+// The smallest kind of watershed.
+pub type Subwatershed = Watershed where it.size == 12
+
+pub type Sellers = List<Party>
+  where 1 <= it.size <= 20 and it.all(seller => it.count(other => other == seller) == 1)
+
+// What the regulator sent, which never changes.
+pub data PermitTerms {
+  ref: Ref,
+  holder: Party,
+  watershed: Subwatershed,
+  required: Amount,
+  sellers: Sellers,
+}
+
+pub type Permit {
+  pub readonly terms: PermitTerms,
+  pub readonly stamp: Stamp,
+  pub readonly covered: Units = 0,
+}
+  claim @covered <= @terms.required
+
+pub Permit is store.Row
+
+pub fn Permit.new(take terms: PermitTerms, take stamp: Stamp) -> Permit { Permit { terms, stamp } }
+
+// R1.
+pub fn Permit.is_seen_by(self, name: Str) -> Bool {
+  is_regulator(name) or name == @terms.holder or @terms.sellers.has(name)
+}
