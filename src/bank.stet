@@ -47,6 +47,12 @@ pub Bank is store.Row
 
 pub fn Bank.new(take terms: BankTerms, take stamp: Stamp) -> Bank { Bank { terms, stamp } }
 
+pub fn Bank.after_selling(self, units: Amount) -> Bank {
+  require units <= @available
+
+  Bank { ..self, available: @available - units, sold: @sold + units }
+}
+
 // A survey's result. A pass names its milestone.
 pub type Finding = pass(Int) | failure | clear
 

@@ -29,7 +29,13 @@ pub Permit is store.Row
 
 pub fn Permit.new(take terms: PermitTerms, take stamp: Stamp) -> Permit { Permit { terms, stamp } }
 
+pub fn Permit.after_buying(self, units: Amount) -> Permit {
+  require @covered + units <= @terms.required
+
+  Permit { ..self, covered: @covered + units }
+}
+
 // R1.
 pub fn Permit.is_seen_by(self, name: Str) -> Bool {
-  is_regulator(name) or name == @terms.holder or @terms.sellers.has(name)
+  is_regulator(name) or name == @terms.holder or @terms.sellers.any(seller => seller == name)
 }
