@@ -1,6 +1,6 @@
 // These tests run the real server on a simulated network, disk and clock.
 import json
-import server/scenarios { Reply, TestClient, anonymous, as_user, kill, start, wait }
+import server/scenarios { Reply, TestClient, anonymous, as_user, kill, send_sigterm, start, wait }
 
 with scenarios
 
@@ -67,6 +67,15 @@ fn permit_body(
     .text("watershed", watershed)
     .int("required", required)
     .texts("sellers", sellers)
+    .finish()
+}
+
+fn sale_body(ref: Str, units: Int, bank: Int = 1, permit: Int = 1) -> Text {
+  json.object()
+    .text("ref", ref)
+    .int("bank", bank)
+    .int("permit", permit)
+    .int("units", units)
     .finish()
 }
 
@@ -299,5 +308,85 @@ test "a permit names only parties, and its repeat lists them in the same order" 
     expect refusal(ida.post("/permits", permit_body("p1", sellers: ["bob", "ann"])))
       == "409 ref_conflict"
     expect refusal(ida.post("/permits", permit_body("p1", holder: "eve"))) == "409 ref_conflict"
+  })
+}
+
+// ## Sales
+
+// Ann's bank 1 has 150 units available, and she may sell to Bob's permit 1, which requires 400.
+fn open_market() {
+  create("reg-ida", "/banks", bank_body("b1"))
+  create("reg-ida", "/permits", permit_body("p1", sellers: ["ann", "cyd"]))
+  create("reg-ida", "/banks/1/surveys", pass_body("v1", 1))
+}
+
+test "a failed survey freezes unsold credits and leaves a sale standing" {
+  with_server(() => {
+    (ida, ann) = (caller("reg-ida"), caller("ann"))
+    open_market()
+    first = ann.post("/sales", sale_body("s1", 100))
+    expect first.status() == 201
+    expect first.body
+      == `{"id":1,"ref":"s1","by":"ann","at":"2027-03-01T09:00:00Z",`
+        + `"bank":1,"permit":1,"units":100,"holder":"bob"}`
+    expect refusal(ann.post("/sales", sale_body("s2", 51))) == "409 insufficient_credits"
+
+    failed =
+      ida.post("/banks/1/surveys", `{"ref":"v2","result":"fail","note":"Water table too low"}`)
+    expect (failed.status(), failed.int_at("id"), failed.int_at("units")) == (201, 2, 50)
+    expect refusal(ann.post("/sales", sale_body("s2", 10))) == "409 frozen"
+
+    send_sigterm()
+    start([])
+    again = ann.post("/sales", sale_body("s1", 100))
+    expect again.status() == 200 and again.body == first.body
+    expect refusal(ann.post("/banks/1/surveys", survey_body("v3", "clear"))) == "403 forbidden"
+    expect balances(1) == "frozen passed=1 released=150 available=0 frozen=50 sold=100"
+    expect caller("bob").get("/permits/1").int_at("covered") == 100
+
+    cleared = ida.post("/banks/1/surveys", survey_body("v3", "clear"))
+    expect (cleared.status(), cleared.int_at("id"), cleared.int_at("units")) == (201, 3, 50)
+    expect ann.post("/sales", sale_body("s2", 50)).int_at("id") == 2
+  })
+}
+
+test "a sale is refused in the spec's order" {
+  with_server(() => {
+    (ann, cyd) = (caller("ann"), caller("cyd"))
+    open_market()
+    create("reg-ida", "/permits", permit_body("p2", sellers: ["cyd"]))
+    create("reg-ida", "/permits", permit_body("p3", watershed: "020700100101"))
+    create("reg-ida", "/permits", permit_body("p4", required: 5))
+    create("ann", "/sales", sale_body("s1", 1))
+
+    expect refusal(cyd.post("/sales", sale_body("s1", 0, bank: 9))) == "400 invalid_field"
+    expect refusal(cyd.post("/sales", sale_body("s1", 1, bank: 9))) == "404 not_found"
+    expect refusal(cyd.post("/sales", sale_body("s1", 1, permit: 9))) == "404 not_found"
+    expect refusal(cyd.post("/sales", sale_body("s1", 1))) == "403 forbidden"
+    expect refusal(caller("reg-ida").post("/sales", sale_body("b1", 1))) == "403 forbidden"
+    expect refusal(ann.post("/sales", sale_body("s1", 1, permit: 2))) == "409 ref_conflict"
+    expect refusal(ann.post("/sales", sale_body("s2", 999, permit: 2))) == "409 not_seller"
+    expect refusal(ann.post("/sales", sale_body("s2", 999, permit: 3))) == "409 wrong_watershed"
+    expect refusal(ann.post("/sales", sale_body("s2", 6, permit: 4))) == "409 over_requirement"
+  })
+}
+
+test "a sale is seen by regulators, its maker and its holder, even once the holder has left" {
+  with_server(() => {
+    open_market()
+    made = caller("ann").post("/sales", sale_body("s1", 100))
+    for name in ["reg-joe", "ann", "bob"] { expect caller(name).get("/sales/1").body == made.body }
+
+    // Cyd sees the permit, but not another seller's sale to it.
+    for name in ["cyd", "dee"] {
+      expect refusal(caller(name).get("/sales/1")) == "403 forbidden"
+    }
+
+    expect refusal(caller("dee").get("/sales/2")) == "404 not_found"
+
+    kill()
+    start([tokens_setting(["ann"])])
+    expect caller("ann").get("/sales/1").body == made.body
+    expect caller("ann").post("/sales", sale_body("s2", 1)).text_at("holder") == "bob"
   })
 }

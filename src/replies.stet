@@ -6,6 +6,7 @@ import server/http { Request, Response }
 import ./bank { Bank, Survey }
 import ./permit { Permit }
 import ./refusal { Refusal }
+import ./sale { Sale }
 import ./state { RecordId, State }
 import ./values { Stamp }
 
@@ -14,6 +15,7 @@ pub fn record_json(state: State, record: RecordId) -> Text {
     :bank(id) => bank_json(id, state.bank(id))
     :survey(bank_id, id) => survey_json(bank_id, id, state.survey(bank_id, id))
     :permit(id) => permit_json(id, state.permit(id))
+    :sale(id) => sale_json(id, state.sale(id))
   }
 }
 
@@ -64,6 +66,15 @@ pub fn permit_json(id: Int, permit: Permit) -> Text {
     .int("required", permit.terms.required)
     .put("sellers", permit.terms.sellers)
     .int("covered", permit.covered)
+    .finish()
+}
+
+pub fn sale_json(id: Int, sale: Sale) -> Text {
+  common_fields(id, sale.terms.ref, sale.stamp)
+    .int("bank", sale.terms.bank)
+    .int("permit", sale.terms.permit)
+    .int("units", sale.terms.units)
+    .text("holder", sale.holder)
     .finish()
 }
 

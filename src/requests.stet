@@ -6,6 +6,7 @@ import ./fields { allow_only, integer, list, parse_object, require_all, text, va
 import ./permit { PermitTerms, Sellers, Subwatershed }
 import ./refusal { Refusal }
 import ./release { Percent }
+import ./sale { Id, SaleTerms }
 import ./values { Amount, Label, Note, Party, Ref, Watershed }
 
 const bank_fields: [Str] = ["ref", "name", "sponsor", "watershed", "total", "milestones"]
@@ -82,3 +83,17 @@ pub fn permit_terms(body: [u8]) -> PermitTerms {
 }
 
 fn party(node: Node) -> Party { valid(Party.of(text(node))) }
+
+const sale_fields: [Str] = ["ref", "bank", "permit", "units"]
+
+pub fn sale_terms(body: [u8]) -> SaleTerms {
+  doc = parse_object(body)
+  require_all(doc.root(), sale_fields)
+  allow_only(doc.root(), sale_fields)
+  SaleTerms {
+    ref: valid(Ref.of(text(doc.at("ref")))),
+    bank: valid(Id.of(integer(doc.at("bank")))),
+    permit: valid(Id.of(integer(doc.at("permit")))),
+    units: valid(Amount.of(integer(doc.at("units")))),
+  }
+}

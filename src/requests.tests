@@ -175,6 +175,24 @@ test "a permit's fields are held to their forms" {
   expect permit_with("sellers", sellers_of(20)).sellers.size == 20
 }
 
+const good_sale: List<(Text, Text)> = [
+  ("ref", `"s1"`),
+  ("bank", "1"),
+  ("permit", "2"),
+  ("units", "3"),
+]
+
+test "a sale's fields are required, and held to their forms" {
+  expect sale_terms(object_of(good_sale)) == SaleTerms { ref: "s1", bank: 1, permit: 2, units: 3 }
+  expect sale_terms(changed(good_sale, "holder", `"bob"`)) fails Refusal.invalid_field
+
+  name = good_sale[each(0..good_sale.size)].0
+  expect sale_terms(object_of(without(good_sale, name))) fails Refusal.missing_field
+  expect sale_terms(
+    changed(good_sale, name, each("null", "0", "1000000001", "1.0", `""`))
+  ) fails Refusal.invalid_field
+}
+
 test "any bytes are read or refused without a panic" (body: List<u8>) {
   _ = bank_terms(body) catch _ { return }
 }

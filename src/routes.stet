@@ -17,6 +17,8 @@ pub fn add_routes(edit router: http.Router<Text>) {
   router.write("POST /banks/:id/surveys", post_survey)
   router.write("POST /permits", post_permit)
   router.read("GET /permits/:id", get_permit)
+  router.write("POST /sales", post_sale)
+  router.read("GET /sales/:id", get_sale)
 }
 
 // Refuses as the top of SPEC.md's table of failures does: 401, 404, 405 and then 413.
@@ -63,6 +65,13 @@ fn get_permit(caller: SignedIn<Text>, request: Request, id: Str) -> Response {
   })
 }
 
+fn get_sale(caller: SignedIn<Text>, request: Request, id: Str) -> Response {
+  show(request, state => {
+    sale_id = path_id(id)
+    replies.sale_json(sale_id, reads.visible_sale(state, caller.id, sale_id))
+  })
+}
+
 // Makes a write as one change, and answers with its record once that's safely stored.
 fn save(
   caller: SignedIn<Text>,
@@ -97,4 +106,9 @@ fn post_permit(caller: SignedIn<Text>, request: Request, body: Body) -> Response
   terms = requests.permit_terms(body.bytes) catch refusal { fail refusal.to_error() }
   known = settings.Given<Callers>.get()
   save(caller, request, (state, stamp) => writes.add_permit(edit state, stamp, terms, known))
+}
+
+fn post_sale(caller: SignedIn<Text>, request: Request, body: Body) -> Response {
+  terms = requests.sale_terms(body.bytes) catch refusal { fail refusal.to_error() }
+  save(caller, request, (state, stamp) => writes.add_sale(edit state, stamp, terms))
 }

@@ -1,8 +1,18 @@
 // A sale of a bank's credits to a permit.
 import ./bank { Bank }
+import ./callers { is_regulator }
 import ./permit { Permit }
 import ./refusal { Refusal }
-import ./values { Amount }
+import ./values { Amount, Party, Ref, Stamp }
+
+pub type Id = Int where 1 <= it <= 1_000_000_000
+pub data SaleTerms { ref: Ref, bank: Id, permit: Id, units: Amount }
+pub data Sale { terms: SaleTerms, stamp: Stamp, holder: Party }
+
+// R1.
+pub fn Sale.is_seen_by(self, name: Str) -> Bool {
+  is_regulator(name) or name == @stamp.by or name == @holder
+}
 
 pub type SaleVerdict = allowed | refused(Refusal)
 pub data Sold { verdict: SaleVerdict, bank: Bank, permit: Permit }

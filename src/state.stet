@@ -4,14 +4,16 @@ import server/store
 import ./bank { Bank, Survey }
 import ./permit { Permit }
 import ./refusal { Refusal }
+import ./sale { Sale }
 
-pub type RecordId = bank(Int) | survey(bank: Int, id: Int) | permit(Int)
+pub type RecordId = bank(Int) | survey(bank: Int, id: Int) | permit(Int) | sale(Int)
 
 // Ids count from 1 and nothing is deleted, so a table's next id is one more than its size.
 pub type State {
   pub banks: store.Table<Int, Bank> = store.Table(),
   pub surveys: store.Table<(Int, Int), Survey> = store.Table(),  // by bank and id
   pub permits: store.Table<Int, Permit> = store.Table(),
+  pub sales: store.Table<Int, Sale> = store.Table(),
   pub refs: store.Table<(Text, Text), RecordId> = store.Table(),  // by caller and ref
 }
 
@@ -26,6 +28,7 @@ pub fn State.survey(self, bank_id: Int, id: Int) -> Survey {
 }
 
 pub fn State.permit(self, id: Int) -> Permit { @permits.get(id) else fail Refusal.not_found }
+pub fn State.sale(self, id: Int) -> Sale { @sales.get(id) else fail Refusal.not_found }
 
 pub State is saved_state.Stored {
   fn rules(_before: State, _after: State, edit _tx: Tx) {}

@@ -4,6 +4,7 @@ import ./bank { Bank, BankTerms, Survey, SurveyTerms, survey }
 import ./callers { Callers, is_regulator }
 import ./permit { Permit, PermitTerms }
 import ./refusal { Refusal }
+import ./sale { Sale, SaleTerms, sell }
 import ./state { RecordId, State }
 import ./values { Stamp }
 
@@ -58,6 +59,24 @@ pub fn add_permit(edit state: State, stamp: Stamp, terms: PermitTerms, known: Ca
   id = state.permits.size() + 1
   state.permits.insert(id, Permit(terms, stamp))
   use_ref(edit state, stamp.by, terms.ref, :permit(id))
+}
+
+pub fn add_sale(edit state: State, stamp: Stamp, terms: SaleTerms) -> Written {
+  bank = state.bank(terms.bank)
+  permit = state.permit(terms.permit)
+  if stamp.by != bank.terms.sponsor { fail Refusal.forbidden }
+  if state.refs.get((stamp.by, terms.ref)) is some(earlier) {
+    return repeat_of(earlier, is_same: earlier is :sale(id) and state.sale(id).terms == terms)
+  }
+
+  sold = sell(bank, permit, terms.units)
+  if sold.verdict is :refused(refusal) { fail refusal }
+
+  id = state.sales.size() + 1
+  state.sales.insert(id, Sale { terms, stamp, holder: permit.terms.holder })
+  state.banks.put(terms.bank, sold.bank)
+  state.permits.put(terms.permit, sold.permit)
+  use_ref(edit state, stamp.by, terms.ref, :sale(id))
 }
 
 // R10: a ref that's been used answers only for the same write again.
