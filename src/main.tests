@@ -390,3 +390,83 @@ test "a sale is seen by regulators, its maker and its holder, even once the hold
     expect caller("ann").post("/sales", sale_body("s2", 1)).text_at("holder") == "bob"
   })
 }
+
+// ## Lists
+
+// Returns a page's ids and its `next`, as in "1 2 next=2".
+fn listed(name: Str, path: Str) -> Text {
+  page = caller(name).get(path)
+  expect page.status() == 200
+  ids = List.filled_by(page.int_at("items.size"), i => "{page.int_at("items.{i}.id")}")
+  (ids + ["next={page.json_at("next")}"]).join(" ")
+}
+
+test "a list comes in pages of 50, unless it's given a limit" {
+  with_server(() => {
+    expect caller("dee").get("/banks").body == `{"items":[],"next":null}`
+    for n in 1..=52 { create("reg-ida", "/banks", bank_body("b{n}")) }
+    expect listed("dee", "/banks").ends_with(" 49 50 next=50")
+    expect listed("dee", "/banks?after=2").ends_with(" 51 52 next=null")
+    expect listed("dee", "/banks?limit=200&after=0").ends_with(" 51 52 next=null")
+    expect listed("dee", "/banks?after=009&limit=02") == "10 11 next=11"
+    expect listed("dee", "/banks?after=1000000000") == "next=null"
+    expect listed("dee", "/banks?x&limit=1&x=%ff&%zz=%&Limit=0&&after[]=x") == "1 next=1"
+    expect caller("dee").get("/banks").json_at("items.6")
+      == caller("dee").get("/banks/7?limit=0").body
+  })
+}
+
+test "a list's parameters are digits within their ranges, and appear once" {
+  with_server(() => {
+    queries = [
+      "limit=0", "limit=201", "limit=", "limit", "limit=1&limit=1", "limit=&limit=1", "limit=%2B1",
+      "limit=+1", "limit=1.0", "after=-1", "after=-0", "after=1000000001",
+      "after=99999999999999999999", "after=x", "after=", "after=%ff", "after=%", "after=1&after=2",
+    ]
+
+    for path in ["/banks", "/permits", "/sales", "/banks/1/surveys"] {
+      for query in queries {
+        expect refusal(caller("ann").get("{path}?{query}")) == "400 invalid_field"
+      }
+    }
+
+    expect refusal(caller("ann").get("/banks/1/surveys")) == "404 not_found"
+  })
+}
+
+test "a bank's list has only its own surveys" {
+  with_server(() => {
+    for n in 1..=3 { create("reg-ida", "/banks", bank_body("b{n}")) }
+    for n in 1..=3 { create("reg-ida", "/banks/1/surveys", pass_body("v{n}", n)) }
+    failed = caller("reg-ida").post("/banks/3/surveys", survey_body("v4", "fail"))
+    expect listed("dee", "/banks/1/surveys?limit=2") == "1 2 next=2"
+    expect listed("dee", "/banks/1/surveys?limit=2&after=1") == "2 3 next=null"
+    expect listed("dee", "/banks/2/surveys") == "next=null"
+    expect caller("dee").get("/banks/3/surveys").json_at("items") == "[{failed.body}]"
+  })
+}
+
+test "lists of permits and sales have just what the caller may see, once each" {
+  with_server(() => {
+    open_market()
+    create("reg-ida", "/permits", permit_body("p2", holder: "ann", sellers: ["ann"]))
+    create("reg-ida", "/permits", permit_body("p3", holder: "cyd", sellers: ["ann"]))
+    for permit in 1..=3 {
+      create("ann", "/sales", sale_body("s{permit}", 1, permit: permit))
+    }
+
+    for path in ["/permits", "/sales"] {
+      for name in ["reg-joe", "ann"] {
+        expect listed(name, path) == "1 2 3 next=null"
+        expect listed(name, "{path}?after=1&limit=1") == "2 next=2"
+      }
+
+      expect listed("bob", "{path}?limit=1") == "1 next=null"
+      expect listed("dee", path) == "next=null"
+    }
+
+    expect listed("cyd", "/permits?limit=1") == "1 next=1"
+    expect listed("cyd", "/permits?limit=1&after=1") == "3 next=null"
+    expect listed("cyd", "/sales") == "3 next=null"
+  })
+}

@@ -5,6 +5,7 @@ import time
 import server/http { Request, Response }
 import ./bank { Bank, Survey }
 import ./permit { Permit }
+import ./reads { Page }
 import ./refusal { Refusal }
 import ./sale { Sale }
 import ./state { RecordId, State }
@@ -17,6 +18,11 @@ pub fn record_json(state: State, record: RecordId) -> Text {
     :permit(id) => permit_json(id, state.permit(id))
     :sale(id) => sale_json(id, state.sale(id))
   }
+}
+
+pub fn page_json<T>(page: Page<T>, item_json: fn(Int, T) -> Text) -> Text {
+  items = page.items.map(((id, item)) => item_json(id, item))
+  json.object().raw_list("items", items).int("next", page.next).finish()
 }
 
 // Starts a record with the fields that every kind has.
@@ -86,6 +92,7 @@ pub fn error_response(_request: Request, failure: error.Error) -> Response {
     some(:no_route | :bad_path | :bad_param) => :not_found
     some(:wrong_method) => :method_not_allowed
     some(:too_large) => :too_large
+    some(:bad_input) => :invalid_field
     else => return error_json(failure.status, failure.client_code())
   }
 

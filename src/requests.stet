@@ -1,13 +1,15 @@
 // Reads what a caller sent. Every missing field is looked for before any value is judged, since
 // `missing_field` comes before `invalid_field`.
 import json { Node }
+import server/http
 import ./bank { BankTerms, Finding, Milestone, Schedule, SurveyTerms }
 import ./fields { allow_only, integer, list, parse_object, require_all, text, valid }
 import ./permit { PermitTerms, Sellers, Subwatershed }
+import ./reads { Cursor, PageSize, Paging }
 import ./refusal { Refusal }
 import ./release { Percent }
 import ./sale { Id, SaleTerms }
-import ./values { Amount, Label, Note, Party, Ref, Watershed }
+import ./values { Amount, Label, Note, Party, Ref, Watershed, is_digits }
 
 const bank_fields: [Str] = ["ref", "name", "sponsor", "watershed", "total", "milestones"]
 const milestone_fields: [Str] = ["name", "percent"]
@@ -96,4 +98,21 @@ pub fn sale_terms(body: [u8]) -> SaleTerms {
     permit: valid(Id.of(integer(doc.at("permit")))),
     units: valid(Amount.of(integer(doc.at("units")))),
   }
+}
+
+// A list's parameters, with each value that they were given. They're read as text, since the spec
+// takes only digits, and refuses an empty value.
+pub data ListQuery is http.Query { after: List<Text> = [], limit: List<Text> = [] }
+
+pub fn ListQuery.paging(self) -> Paging {
+  var paging = Paging {}
+  if parameter(@after) is some(after) { paging.after = valid(Cursor.of(after)) }
+  if parameter(@limit) is some(limit) { paging.limit = valid(PageSize.of(limit)) }
+  paging
+}
+
+fn parameter(given: [Text]) -> Int? {
+  digits = try given.first()
+  if given.size > 1 or not is_digits(digits) { fail Refusal.invalid_field }
+  valid(digits.to_int())
 }

@@ -6,18 +6,22 @@ import ./callers { Callers }
 import ./reads
 import ./refusal { Refusal }
 import ./replies
-import ./requests
+import ./requests { ListQuery }
 import ./state { State, database }
 import ./values { Stamp }
 import ./writes { Written }
 
 pub fn add_routes(edit router: http.Router<Text>) {
   router.write("POST /banks", post_bank)
+  router.read("GET /banks", list_banks)
   router.read("GET /banks/:id", get_bank)
   router.write("POST /banks/:id/surveys", post_survey)
+  router.read("GET /banks/:id/surveys", list_surveys)
   router.write("POST /permits", post_permit)
+  router.read("GET /permits", list_permits)
   router.read("GET /permits/:id", get_permit)
   router.write("POST /sales", post_sale)
+  router.read("GET /sales", list_sales)
   router.read("GET /sales/:id", get_sale)
 }
 
@@ -69,6 +73,36 @@ fn get_sale(caller: SignedIn<Text>, request: Request, id: Str) -> Response {
   show(request, state => {
     sale_id = path_id(id)
     replies.sale_json(sale_id, reads.visible_sale(state, caller.id, sale_id))
+  })
+}
+
+fn list_banks(_: SignedIn<Text>, request: Request, query: ListQuery) -> Response {
+  show(
+    request,
+    state => replies.page_json(reads.bank_page(state, query.paging()), replies.bank_json),
+  )
+}
+
+fn list_surveys(_: SignedIn<Text>, request: Request, id: Str, query: ListQuery) -> Response {
+  show(request, state => {
+    paging = query.paging()  // An invalid parameter is refused before a missing bank.
+    bank_id = path_id(id)
+    replies.page_json(
+      reads.survey_page(state, bank_id, paging),
+      (survey_id, survey) => replies.survey_json(bank_id, survey_id, survey),
+    )
+  })
+}
+
+fn list_permits(caller: SignedIn<Text>, request: Request, query: ListQuery) -> Response {
+  show(request, state => {
+    replies.page_json(reads.permit_page(state, caller.id, query.paging()), replies.permit_json)
+  })
+}
+
+fn list_sales(caller: SignedIn<Text>, request: Request, query: ListQuery) -> Response {
+  show(request, state => {
+    replies.page_json(reads.sale_page(state, caller.id, query.paging()), replies.sale_json)
   })
 }
 

@@ -12,12 +12,31 @@ pub type RecordId = bank(Int) | survey(bank: Int, id: Int) | permit(Int) | sale(
 pub type State {
   pub banks: store.Table<Int, Bank> = store.Table(),
   pub surveys: store.Table<(Int, Int), Survey> = store.Table(),  // by bank and id
-  pub permits: store.Table<Int, Permit> = store.Table(),
-  pub sales: store.Table<Int, Sale> = store.Table(),
+  pub permits: store.Table<Int, Permit, store.InMemory, PermitIndexes> = store.Table(),
+  pub sales: store.Table<Int, Sale, store.InMemory, SaleIndexes> = store.Table(),
   pub refs: store.Table<(Text, Text), RecordId> = store.Table(),  // by caller and ref
 }
 
 pub State is store.Tables
+
+// `party` finds the records that someone who isn't a regulator may see.
+pub data PermitIndexes { party: store.Index<Text> }
+
+PermitIndexes is store.Indexes<Int, Permit> {
+  fn add_keys(edit self, _id: Int, permit: Permit) {
+    @party.add(permit.terms.holder)
+    for seller in permit.terms.sellers { @party.add(seller) }
+  }
+}
+
+pub data SaleIndexes { party: store.Index<Text> }
+
+SaleIndexes is store.Indexes<Int, Sale> {
+  fn add_keys(edit self, _id: Int, sale: Sale) {
+    @party.add(sale.stamp.by)
+    @party.add(sale.holder)
+  }
+}
 
 pub const database = saved_state.Database<State>.new()
 
