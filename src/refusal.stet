@@ -19,6 +19,7 @@ pub table Refusal      | status: u16 {
   wrong_watershed      | 409
   insufficient_credits | 409
   over_requirement     | 409
+  limit_reached        | 409
 }
 
 pub fn Refusal.to_error(self) -> error.Error { error.new(@status, code: "{self}") }

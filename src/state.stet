@@ -10,7 +10,7 @@ pub type RecordId = bank(Int) | survey(bank: Int, id: Int) | permit(Int) | sale(
 
 // Ids count from 1 and nothing is deleted, so a table's next id is one more than its size.
 pub type State {
-  pub banks: store.Table<Int, Bank> = store.Table(),
+  pub banks: store.Table<Int, Bank, store.InMemory, BankIndexes> = store.Table(),
   pub surveys: store.Table<(Int, Int), Survey> = store.Table(),  // by bank and id
   pub permits: store.Table<Int, Permit, store.InMemory, PermitIndexes> = store.Table(),
   pub sales: store.Table<Int, Sale, store.InMemory, SaleIndexes> = store.Table(),
@@ -19,20 +19,27 @@ pub type State {
 
 pub State is store.Tables
 
-// `party` finds the records that someone who isn't a regulator may see.
-pub data PermitIndexes { party: store.Index<Text> }
+// `party` finds the records that someone who isn't a regulator may see. `maker` counts
+// records toward a caller's limit.
+pub data BankIndexes { maker: store.Index<Text> }
+pub data PermitIndexes { maker: store.Index<Text>, party: store.Index<Text> }
+pub data SaleIndexes { maker: store.Index<Text>, party: store.Index<Text> }
+
+BankIndexes is store.Indexes<Int, Bank> {
+  fn add_keys(edit self, _id: Int, bank: Bank) { @maker.add(bank.stamp.by) }
+}
 
 PermitIndexes is store.Indexes<Int, Permit> {
   fn add_keys(edit self, _id: Int, permit: Permit) {
+    @maker.add(permit.stamp.by)
     @party.add(permit.terms.holder)
     for seller in permit.terms.sellers { @party.add(seller) }
   }
 }
 
-pub data SaleIndexes { party: store.Index<Text> }
-
 SaleIndexes is store.Indexes<Int, Sale> {
   fn add_keys(edit self, _id: Int, sale: Sale) {
+    @maker.add(sale.stamp.by)
     @party.add(sale.stamp.by)
     @party.add(sale.holder)
   }

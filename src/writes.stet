@@ -11,20 +11,46 @@ import ./values { Stamp }
 // The record that a write made, or that the write it repeats had made.
 pub data Written { record: RecordId, is_repeat: Bool }
 
-pub fn add_bank(edit state: State, stamp: Stamp, terms: BankTerms, known: Callers) -> Written {
+// How many records of one kind there may be. The limits are parameters so that a test can reach
+// them.
+pub data Quota { in_all: Int, per_caller: Int }
+
+const bank_quota = Quota { in_all: 10_000, per_caller: 2_000 }
+const permit_quota = Quota { in_all: 100_000, per_caller: 20_000 }
+const sale_quota = Quota { in_all: 1_000_000, per_caller: 100_000 }
+const surveys_per_bank = 2_000
+
+fn Quota.require_room(self, all: Int, by_caller: Int) {
+  if all >= @in_all or by_caller >= @per_caller { fail Refusal.limit_reached }
+}
+
+pub fn add_bank(
+  edit state: State,
+  stamp: Stamp,
+  terms: BankTerms,
+  known: Callers,
+  quota: Quota = bank_quota,
+) -> Written {
   if not is_regulator(stamp.by) { fail Refusal.forbidden }
   if state.refs.get((stamp.by, terms.ref)) is some(earlier) {
     return repeat_of(earlier, is_same: earlier is :bank(id) and state.bank(id).terms == terms)
   }
 
   if not known.is_party(terms.sponsor) { fail Refusal.unknown_party }
+  quota.require_room(state.banks.size(), state.banks.count_by(it => it.maker, stamp.by))
 
   id = state.banks.size() + 1
   state.banks.insert(id, Bank(terms, stamp))
   use_ref(edit state, stamp.by, terms.ref, :bank(id))
 }
 
-pub fn add_survey(edit state: State, stamp: Stamp, bank_id: Int, terms: SurveyTerms) -> Written {
+pub fn add_survey(
+  edit state: State,
+  stamp: Stamp,
+  bank_id: Int,
+  terms: SurveyTerms,
+  limit: Int = surveys_per_bank,
+) -> Written {
   bank = state.bank(bank_id)
   if not is_regulator(stamp.by) { fail Refusal.forbidden }
   if state.refs.get((stamp.by, terms.ref)) is some(earlier) {
@@ -41,12 +67,21 @@ pub fn add_survey(edit state: State, stamp: Stamp, bank_id: Int, terms: SurveyTe
   }
 
   id = state.surveys.count_under(bank_id) + 1
+  is_freeze = bank.status == :active and terms.finding == :failure
+  if id > limit and not is_freeze { fail Refusal.limit_reached }
+
   state.surveys.insert((bank_id, id), Survey { terms, stamp, units })
   state.banks.put(bank_id, surveyed.bank)
   use_ref(edit state, stamp.by, terms.ref, :survey(bank_id, id))
 }
 
-pub fn add_permit(edit state: State, stamp: Stamp, terms: PermitTerms, known: Callers) -> Written {
+pub fn add_permit(
+  edit state: State,
+  stamp: Stamp,
+  terms: PermitTerms,
+  known: Callers,
+  quota: Quota = permit_quota,
+) -> Written {
   if not is_regulator(stamp.by) { fail Refusal.forbidden }
   if state.refs.get((stamp.by, terms.ref)) is some(earlier) {
     return repeat_of(earlier, is_same: earlier is :permit(id) and state.permit(id).terms == terms)
@@ -56,12 +91,19 @@ pub fn add_permit(edit state: State, stamp: Stamp, terms: PermitTerms, known: Ca
     fail Refusal.unknown_party
   }
 
+  quota.require_room(state.permits.size(), state.permits.count_by(it => it.maker, stamp.by))
+
   id = state.permits.size() + 1
   state.permits.insert(id, Permit(terms, stamp))
   use_ref(edit state, stamp.by, terms.ref, :permit(id))
 }
 
-pub fn add_sale(edit state: State, stamp: Stamp, terms: SaleTerms) -> Written {
+pub fn add_sale(
+  edit state: State,
+  stamp: Stamp,
+  terms: SaleTerms,
+  quota: Quota = sale_quota,
+) -> Written {
   bank = state.bank(terms.bank)
   permit = state.permit(terms.permit)
   if stamp.by != bank.terms.sponsor { fail Refusal.forbidden }
@@ -71,6 +113,7 @@ pub fn add_sale(edit state: State, stamp: Stamp, terms: SaleTerms) -> Written {
 
   sold = sell(bank, permit, terms.units)
   if sold.verdict is :refused(refusal) { fail refusal }
+  quota.require_room(state.sales.size(), state.sales.count_by(it => it.maker, stamp.by))
 
   id = state.sales.size() + 1
   state.sales.insert(id, Sale { terms, stamp, holder: permit.terms.holder })

@@ -1,0 +1,81 @@
+import ./bank { Finding }
+import ./samples { bank_terms, permit_terms, stamp_of }
+import ./values { Amount, Party, Ref }
+
+const small = Quota { in_all: 3, per_caller: 2 }
+
+fn known() -> Callers {
+  Callers { names: Set.of(["reg-ida", "reg-joe", "ann", "bob", "cyd"]) }
+}
+
+fn register_bank(edit state: State, by: Str, ref: Ref, sponsor: Party = "ann") -> Written {
+  add_bank(edit state, stamp_of(by), BankTerms { ..bank_terms(), ref, sponsor }, known(), small)
+}
+
+fn register_permit(edit state: State, by: Str, ref: Ref, holder: Party = "bob") -> Written {
+  terms = PermitTerms { ..permit_terms(), ref, holder, sellers: ["ann", "cyd"] }
+  add_permit(edit state, stamp_of(by), terms, known(), small)
+}
+
+// A bank may have two surveys here.
+fn file_survey(edit state: State, bank_id: Int, ref: Ref, finding: Finding) -> Written {
+  add_survey(edit state, stamp_of("reg-ida"), bank_id, SurveyTerms { ref, finding, note: "" }, 2)
+}
+
+// Ann sells from bank 1, and Cyd from bank 2.
+fn make_sale(edit state: State, by: Str, ref: Ref, units: Amount = 1) -> Written {
+  terms = SaleTerms { ref, bank: if by == "ann" { 1 } else { 2 }, permit: 1, units }
+  add_sale(edit state, stamp_of(by), terms, small)
+}
+
+test "banks are limited for each regulator and in all" {
+  var state = State {}
+  for ref in ["a", "b"] { _ = register_bank(edit state, "reg-ida", ref) }
+  expect register_bank(edit state, "reg-ida", "c") fails Refusal.limit_reached
+  expect register_bank(edit state, "reg-joe", "a").record == :bank(3)
+  expect register_bank(edit state, "reg-joe", "b") fails Refusal.limit_reached
+  expect register_bank(edit state, "reg-joe", "b", sponsor: "eve") fails Refusal.unknown_party
+  expect register_bank(edit state, "reg-ida", "a").is_repeat
+}
+
+test "permits are limited for each regulator and in all" {
+  var state = State {}
+  for ref in ["a", "b"] { _ = register_permit(edit state, "reg-ida", ref) }
+  expect register_permit(edit state, "reg-ida", "c") fails Refusal.limit_reached
+  expect register_permit(edit state, "reg-joe", "a").record == :permit(3)
+  expect register_permit(edit state, "reg-joe", "b") fails Refusal.limit_reached
+  expect register_permit(edit state, "reg-joe", "b", holder: "eve") fails Refusal.unknown_party
+  expect register_permit(edit state, "reg-ida", "a").is_repeat
+}
+
+test "sales are limited for each sponsor and in all, and buying doesn't count" {
+  var state = State {}
+  _ = register_bank(edit state, "reg-ida", "b1")
+  _ = register_bank(edit state, "reg-ida", "b2", sponsor: "cyd")
+  _ = register_permit(edit state, "reg-ida", "p1", holder: "cyd")
+  for bank_id in 1..=2 { _ = file_survey(edit state, bank_id, "v{bank_id}", :pass(1)) }
+
+  for ref in ["a", "b"] { _ = make_sale(edit state, "ann", ref) }
+  expect make_sale(edit state, "ann", "c") fails Refusal.limit_reached
+  expect make_sale(edit state, "cyd", "a").record == :sale(3)
+  expect make_sale(edit state, "cyd", "b") fails Refusal.limit_reached
+  expect make_sale(edit state, "cyd", "b", units: 150) fails Refusal.insufficient_credits
+  expect make_sale(edit state, "ann", "a").is_repeat
+}
+
+test "the limit on a bank's surveys never blocks a freeze, and lets nothing else by" {
+  var state = State {}
+  for ref in ["b1", "b2"] { _ = register_bank(edit state, "reg-ida", ref) }
+  for milestone in 1..=2 {
+    _ = file_survey(edit state, 1, "v{milestone}", :pass(milestone))
+  }
+
+  expect file_survey(edit state, 1, "v3", :pass(3)) fails Refusal.limit_reached
+  expect file_survey(edit state, 1, "v3", :clear) fails Refusal.not_frozen
+
+  expect file_survey(edit state, 1, "v3", :failure).record == :survey(1, 3)
+  expect file_survey(edit state, 1, "v4", :failure) fails Refusal.limit_reached
+  expect file_survey(edit state, 1, "v4", :clear) fails Refusal.limit_reached
+  expect file_survey(edit state, 1, "v3", :failure).is_repeat
+  expect file_survey(edit state, 2, "v4", :pass(1)).record == :survey(2, 1)
+}
