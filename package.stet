@@ -6,3 +6,4 @@ limits src/main.stet
   may edit ($DATA or data)
   // The store looks for a backup's receipt there as it opens, if an operator has set this.
   may read $BACKUP_SENT
+  nobody may use saved_state.Tx.skip_proof

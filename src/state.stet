@@ -2,6 +2,7 @@
 import server/saved_state { Tx }
 import server/store
 import ./bank { Bank, Survey }
+import ./callers { is_regulator }
 import ./permit { Permit }
 import ./refusal { Refusal }
 import ./sale { Sale }
@@ -57,5 +58,125 @@ pub fn State.permit(self, id: Int) -> Permit { @permits.get(id) else fail Refusa
 pub fn State.sale(self, id: Int) -> Sale { @sales.get(id) else fail Refusal.not_found }
 
 pub State is saved_state.Stored {
-  fn rules(_before: State, _after: State, edit _tx: Tx) {}
+  // These are proved for every route, including any that's added later.
+  fn rules(before: State, after: State, edit tx: Tx) {
+    kept_history = tx.keeps_rule("no record is deleted or rewritten", keeps_history(before, after))
+    proved require kept_history
+
+    kept_totals =
+      tx.keeps_rule("sold and covered are the sums of their sales", totals_add_up(before, after))
+    proved require kept_totals
+
+    kept_regulation = tx.keeps_rule(
+      "only a regulator registers or surveys",
+      is_regulator(tx.user_id) or is_only_trade(before, after),
+    )
+    proved require kept_regulation
+
+    kept_sales = tx.keeps_rule(
+      "only a sponsor sells, where they may",
+      sales_are_lawful(before, after, tx.user_id),
+    )
+    proved require kept_sales
+
+    kept_refs =
+      tx.keeps_rule("each record uses up a ref", refs_are_used_up(before, after, tx.user_id))
+    proved require kept_refs
+  }
+}
+
+// R9. Only a bank's or a permit's running figures may change.
+fn keeps_history(before: State, after: State) -> Bool {
+  // A new table won't compile until it's listed here.
+  State { banks, surveys, permits, sales, refs } = after
+
+  surveys.all_old_rows(before.surveys, _ => false)
+    and sales.all_old_rows(before.sales, _ => false)
+    and refs.all_old_rows(before.refs, _ => false)
+    and banks.all_changes(before.banks, (_, old_bank, new_bank) => {
+      was = old_bank else return true
+      new_bank is some(bank) and bank.terms == was.terms and bank.stamp == was.stamp
+    })
+    and permits.all_changes(before.permits, (_, old_permit, new_permit) => {
+      was = old_permit else return true
+      new_permit is some(permit) and permit.terms == was.terms and permit.stamp == was.stamp
+    })
+}
+
+// P4. Bank's and Permit's own claims keep these totals within `released` and `required`.
+fn totals_add_up(before: State, after: State) -> Bool {
+  sold_adds_up = after.sales.totals_match(
+    before.sales,
+    key: sale => Int(sale.terms.bank),
+    amount: sale => sale.terms.units,
+    totals: after.banks,
+    totals_before: before.banks,
+    total: bank => bank.sold,
+  )
+
+  covered_adds_up = after.sales.totals_match(
+    before.sales,
+    key: sale => Int(sale.terms.permit),
+    amount: sale => sale.terms.units,
+    totals: after.permits,
+    totals_before: before.permits,
+    total: permit => permit.covered,
+  )
+
+  sold_adds_up and covered_adds_up
+}
+
+// Whether a change adds no bank, permit or survey, and releases, freezes and unfreezes nothing.
+fn is_only_trade(before: State, after: State) -> Bool {
+  after.surveys.all_changes(before.surveys, (_, _, _) => false)
+    and after.permits.all_changes(before.permits, (_, old_permit, _) => old_permit is not none)
+    and after.banks.all_changes(before.banks, (_, old_bank, new_bank) => {
+      old_bank is some(was)
+        and new_bank is some(bank)
+        and bank.passed == was.passed
+        and bank.status == was.status
+    })
+}
+
+fn sales_are_lawful(before: State, after: State, caller: Str) -> Bool {
+  after.sales.all_changes(before.sales, (_, _, new_sale) => {
+    sale = new_sale else return true
+    bank = before.banks.get(sale.terms.bank) else return false
+    permit = before.permits.get(sale.terms.permit) else return false
+    caller == bank.terms.sponsor
+      and bank.status == :active
+      and permit.terms.sellers.has(bank.terms.sponsor)
+      and permit.terms.watershed.starts_with(bank.terms.watershed)
+      and sale.holder == permit.terms.holder
+  })
+}
+
+// P6. Each new record is in its caller's name, and takes a ref that they hadn't used. Since a ref
+// is never given up, they can't make a second record with it.
+fn refs_are_used_up(before: State, after: State, caller: Str) -> Bool {
+  after.banks.all_changes(before.banks, (id, old_bank, new_bank) => {
+    if old_bank is not none { return true }
+    new_bank is some(bank)
+      and bank.stamp.by == caller
+      and takes_ref(before, after, caller, bank.terms.ref, :bank(id))
+  })
+    and after.permits.all_changes(before.permits, (id, old_permit, new_permit) => {
+      if old_permit is not none { return true }
+      new_permit is some(permit)
+        and permit.stamp.by == caller
+        and takes_ref(before, after, caller, permit.terms.ref, :permit(id))
+    })
+    and after.surveys.all_changes(before.surveys, ((bank_id, id), _, new_survey) => {
+      survey = new_survey else return true
+      survey.stamp.by == caller
+        and takes_ref(before, after, caller, survey.terms.ref, :survey(bank_id, id))
+    })
+    and after.sales.all_changes(before.sales, (id, _, new_sale) => {
+      sale = new_sale else return true
+      sale.stamp.by == caller and takes_ref(before, after, caller, sale.terms.ref, :sale(id))
+    })
+}
+
+fn takes_ref(before: State, after: State, caller: Str, ref: Str, record: RecordId) -> Bool {
+  not before.refs.has((caller, ref)) and after.refs.get((caller, ref)) == some(record)
 }

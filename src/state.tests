@@ -1,0 +1,100 @@
+// These tests break each rule on purpose. The routes never do, so nothing else would notice if one
+// were weakened.
+import ./bank { Finding, SurveyTerms, survey }
+import ./sale { SaleTerms }
+import ./samples { bank_terms, new_bank, new_permit, stamp_of }
+import ./values { Ref }
+
+// Ann's bank 1 has released 150 units, and she has sold 10 of them to permit 1. She isn't one of
+// permit 2's sellers, and permit 3 is in another watershed.
+fn market() -> State {
+  var state = State {}
+  state.banks.insert(1, survey(new_bank(), :pass(1)).bank)
+  state.permits.insert(1, new_permit())
+  state.permits.insert(2, new_permit(seller: "cyd"))
+  state.permits.insert(3, new_permit(watershed: "020700100101"))
+  force_sale(edit state, "ann", "s1", 1)
+  force_survey(edit state, "reg-ida", "v1", :pass(2))
+  state
+}
+
+// These two save a write without asking whether it's allowed.
+fn force_sale(edit state: State, by: Str, ref: Ref, permit_id: Int) {
+  id = state.sales.size() + 1
+  terms = SaleTerms { ref, bank: 1, permit: permit_id, units: 10 }
+  state.sales.insert(id, Sale { terms, stamp: stamp_of(by), holder: "bob" })
+  state.banks.put(1, state.bank(1).after_selling(10))
+  state.permits.put(permit_id, state.permit(permit_id).after_buying(10))
+  state.refs.put((by, ref), :sale(id))
+}
+
+fn force_survey(edit state: State, by: Str, ref: Ref, finding: Finding) {
+  id = state.surveys.size() + 1
+  terms = SurveyTerms { ref, finding, note: "" }
+  state.surveys.insert((1, id), Survey { terms, stamp: stamp_of(by), units: 0 })
+  state.banks.put(1, survey(state.bank(1), finding).bank)
+  state.refs.put((by, ref), :survey(1, id))
+}
+
+// Returns the name of the first rule that a change breaks, or "".
+fn broken_rule(by: Str, change: fn(edit State) fails Refusal, before: State = market()) -> Text {
+  var after = copy before, tx = saved_state.fake_tx(by, Moment.epoch())
+  change(edit after)
+  saved_state.run_rules(before, after, edit tx)
+  if tx.broken_rule is some(rule) { "{rule.text()}" } else { "" }
+}
+
+test "the rules allow a sale and a survey" {
+  expect broken_rule("ann", state => force_sale(edit state, "ann", "s2", 1)) == ""
+  expect broken_rule("reg-joe", state => force_survey(edit state, "reg-joe", "v1", :failure)) == ""
+}
+
+test "no record is deleted or rewritten" {
+  rule = "no record is deleted or rewritten"
+  expect broken_rule("reg-ida", state => state.sales.remove(1)) == rule
+  expect broken_rule("reg-ida", state => state.surveys.remove((1, 1))) == rule
+  expect broken_rule("reg-ida", state => state.refs.remove(("ann", "s1"))) == rule
+  expect broken_rule("reg-ida", state => state.permits.remove(2)) == rule
+  expect broken_rule("reg-ida", state => state.permits.put(2, new_permit())) == rule
+  expect broken_rule("reg-ida", state => state.banks.put(1, new_bank(bank_terms(total: 5)))) == rule
+}
+
+test "sold and covered move only with a sale" {
+  rule = "sold and covered are the sums of their sales"
+  expect broken_rule("ann", state => state.banks.put(1, state.bank(1).after_selling(1))) == rule
+  expect broken_rule("ann", state => state.permits.put(1, state.permit(1).after_buying(1))) == rule
+}
+
+test "only a regulator registers or surveys" {
+  rule = "only a regulator registers or surveys"
+  expect broken_rule("ann", state => state.banks.insert(2, new_bank())) == rule
+  expect broken_rule("ann", state => state.permits.insert(4, new_permit())) == rule
+  expect broken_rule("ann", state => force_survey(edit state, "ann", "v2", :pass(9))) == rule
+  finding = each(Finding.pass(3), Finding.failure)
+  expect broken_rule("ann", state => state.banks.put(1, survey(state.bank(1), finding).bank))
+    == rule
+}
+
+test "only a sponsor sells, from an active bank to a permit that may buy from it" {
+  rule = "only a sponsor sells, where they may"
+  expect broken_rule("cyd", state => force_sale(edit state, "cyd", "s2", 1)) == rule
+  expect broken_rule("ann", state => force_sale(edit state, "ann", "s2", each(2, 3))) == rule
+
+  // Nothing is available while a bank is frozen, so the sale has to be written some other way.
+  var frozen = market(), traded = market()
+  force_survey(edit frozen, "reg-ida", "v2", :failure)
+  force_sale(edit traded, "ann", "s2", 1)
+  expect not sales_are_lawful(frozen, traded, "ann")
+}
+
+test "each record uses up a ref" {
+  rule = "each record uses up a ref"
+  expect broken_rule("reg-ida", state => state.banks.insert(2, new_bank())) == rule
+  expect broken_rule("reg-ida", state => state.permits.insert(4, new_permit())) == rule
+  expect broken_rule("reg-joe", state => force_survey(edit state, "reg-ida", "v2", :failure))
+    == rule
+  expect broken_rule("ann", state => {
+    force_sale(edit state, "ann", "s1", 1)
+    state.refs.put(("ann", "s1"), :sale(1))
+  }) == rule
+}
