@@ -6,13 +6,30 @@ import ./refusal { Refusal }
 import ./sale { Sale }
 import ./state { State }
 
+// R1 in the spec's words. The claims below hold both `is_seen_by` and the indexes to these.
+spec fn may_see_permit(viewer: Str, permit: Permit) -> Bool {
+  viewer.starts_with("reg-")
+    or viewer == permit.terms.holder
+    or any seller in permit.terms.sellers { seller == viewer }
+}
+
+spec fn may_see_sale(viewer: Str, sale: Sale) -> Bool {
+  viewer.starts_with("reg-") or viewer == sale.stamp.by or viewer == sale.holder
+}
+
 pub fn visible_permit(state: State, viewer: Str, id: Int) -> Permit {
+  claim succeeds == (state.permits.row(id) is some(found) and may_see_permit(viewer, found))
+  claim if succeeds { state.permits.row(id) == some(result) }
+
   permit = state.permit(id)
   if not permit.is_seen_by(viewer) { fail Refusal.forbidden }
   permit
 }
 
 pub fn visible_sale(state: State, viewer: Str, id: Int) -> Sale {
+  claim succeeds == (state.sales.row(id) is some(found) and may_see_sale(viewer, found))
+  claim if succeeds { state.sales.row(id) == some(result) }
+
   sale = state.sale(id)
   if not sale.is_seen_by(viewer) { fail Refusal.forbidden }
   sale
@@ -47,6 +64,8 @@ pub fn survey_page(state: State, bank_id: Int, paging: Paging) -> Page<Survey> {
 }
 
 pub fn permit_page(state: State, viewer: Str, paging: Paging) -> Page<Permit> {
+  claim every item in result.items { may_see_permit(viewer, item.1) }
+
   rows = if is_regulator(viewer) {
     state.permits.all().after(paging.after).limit(paging.rows_to_read()).to_list()
   } else {
@@ -61,6 +80,8 @@ pub fn permit_page(state: State, viewer: Str, paging: Paging) -> Page<Permit> {
 }
 
 pub fn sale_page(state: State, viewer: Str, paging: Paging) -> Page<Sale> {
+  claim every item in result.items { may_see_sale(viewer, item.1) }
+
   rows = if is_regulator(viewer) {
     state.sales.all().after(paging.after).limit(paging.rows_to_read()).to_list()
   } else {

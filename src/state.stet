@@ -32,9 +32,25 @@ BankIndexes is store.Indexes<Int, Bank> {
 
 PermitIndexes is store.Indexes<Int, Permit> {
   fn add_keys(edit self, _id: Int, permit: Permit) {
+    claim every name: Text {
+      @party.has(name)
+        == ((old @party).has(name)
+          or name == permit.terms.holder
+          or any seller in permit.terms.sellers { seller == name })
+    }
+
     @maker.add(permit.stamp.by)
     @party.add(permit.terms.holder)
-    for seller in permit.terms.sellers { @party.add(seller) }
+    for done, seller in permit.terms.sellers {
+      invariant every name: Text {
+        @party.has(name)
+          == ((old @party).has(name)
+            or name == permit.terms.holder
+            or any i in 0..done { permit.terms.sellers[i] == name })
+      }
+
+      @party.add(seller)
+    }
   }
 }
 
