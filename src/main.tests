@@ -1,93 +1,12 @@
-// These tests run the real server on a simulated network, disk and clock.
+// The API, a request at a time. The cases in examples.jsonl are among these.
 import json
-import server/scenarios { Reply, TestClient, anonymous, as_user, kill, send_sigterm, start, wait }
+import server/scenarios { anonymous, kill, send_sigterm, start, wait }
+import ./client {
+  balances, bank_body, caller, create, everyone, open_market, pass_body, permit_body, refusal,
+  sale_body, survey_body, token_of, tokens_setting, with_server,
+}
 
 with scenarios
-
-const everyone: List<Text> = ["reg-ida", "reg-joe", "ann", "bob", "cyd", "dee"]
-
-fn token_of(name: Str) -> Text { "token-of-{name}-0123456789" }
-
-fn tokens_setting(names: [Text]) -> Text {
-  "TOKENS={names.map(name => "{name}:{token_of(name)}").join(",")}"
-}
-
-fn with_server(scene: fn()) {
-  scenarios.run(main, settings: [tokens_setting(everyone)], scene)
-}
-
-fn caller(name: Str) -> TestClient {
-  as_user(name).with_header("authorization", "Bearer {token_of(name)}")
-}
-
-// Returns an error's status and word, having checked that it holds nothing else.
-fn refusal(reply: Reply) -> Text {
-  expect reply.header("content-type") == "application/json"
-  expect reply.body == "\{\"error\":\"{reply.text_at("error")}\"}"
-  "{reply.status()} {reply.text_at("error")}"
-}
-
-fn bank_body(
-  ref: Str,
-  sponsor: Str = "ann",
-  watershed: Str = "02060006",
-  total: Int = 1001,
-) -> Text {
-  milestones = `[{"name":"Easement","percent":15},{"name":"Planting","percent":35},`
-    + `{"name":"Year five","percent":50}]`
-
-  json.object()
-    .text("ref", ref)
-    .text("name", "Heron Marsh")
-    .text("sponsor", sponsor)
-    .text("watershed", watershed)
-    .int("total", total)
-    .raw("milestones", milestones)
-    .finish()
-}
-
-fn pass_body(ref: Str, milestone: Int) -> Text {
-  json.object().text("ref", ref).text("result", "pass").int("milestone", milestone).finish()
-}
-
-fn survey_body(ref: Str, result: Str) -> Text {
-  json.object().text("ref", ref).text("result", result).finish()
-}
-
-fn permit_body(
-  ref: Str,
-  holder: Str = "bob",
-  sellers: [Text] = ["ann"],
-  watershed: Str = "020600060101",
-  required: Int = 400,
-) -> Text {
-  json.object()
-    .text("ref", ref)
-    .text("holder", holder)
-    .text("watershed", watershed)
-    .int("required", required)
-    .texts("sellers", sellers)
-    .finish()
-}
-
-fn sale_body(ref: Str, units: Int, bank: Int = 1, permit: Int = 1) -> Text {
-  json.object()
-    .text("ref", ref)
-    .int("bank", bank)
-    .int("permit", permit)
-    .int("units", units)
-    .finish()
-}
-
-// Makes a write that has to succeed.
-fn create(name: Str, path: Str, body: Str) { expect caller(name).post(path, body).status() == 201 }
-
-fn balances(bank_id: Int) -> Text {
-  bank = caller("dee").get("/banks/{bank_id}")
-  counts =
-    ["passed", "released", "available", "frozen", "sold"].map(name => "{name}={bank.int_at(name)}")
-  "{bank.text_at("status")} {counts.join(" ")}"
-}
 
 // ## Callers and paths
 
@@ -312,13 +231,6 @@ test "a permit names only parties, and its repeat lists them in the same order" 
 }
 
 // ## Sales
-
-// Ann's bank 1 has 150 units available, and she may sell to Bob's permit 1, which requires 400.
-fn open_market() {
-  create("reg-ida", "/banks", bank_body("b1"))
-  create("reg-ida", "/permits", permit_body("p1", sellers: ["ann", "cyd"]))
-  create("reg-ida", "/banks/1/surveys", pass_body("v1", 1))
-}
 
 test "a failed survey freezes unsold credits and leaves a sale standing" {
   with_server(() => {
