@@ -1,0 +1,115 @@
+"""Runs the built program, whose path is in PROGRAM, on the port in PORT, and calls it."""
+import json
+import os
+import socket
+import subprocess
+import time
+from concurrent.futures import ThreadPoolExecutor
+
+PORT = int(os.environ["PORT"])
+REGULATORS = [f"reg-{n}" for n in range(6)]
+SPONSORS = [f"sponsor-{n}" for n in range(20)]
+
+
+def token(name):
+    return f"token-of-{name}-0123456789"
+
+
+class Server:
+    """Runs for the length of a `with`, on the folder `data` in the current one."""
+
+    def __enter__(self):
+        tokens = ",".join(f"{name}:{token(name)}" for name in REGULATORS + SPONSORS + ["holder"])
+        settings = {"PORT": str(PORT), "DATA": "data", "TOKENS": tokens}
+        with open("server.log", "ab") as log:
+            self.process = subprocess.Popen(
+                [os.environ["PROGRAM"]], env=os.environ | settings, stdout=log, stderr=log
+            )
+        while self.process.poll() is None:
+            try:
+                Client("holder").close()
+                return self
+            except ConnectionRefusedError:
+                time.sleep(0.05)
+        raise SystemExit(f"the server exited with {self.process.returncode}")
+
+    def __exit__(self, *_):
+        self.kill()
+
+    def kill(self):
+        self.process.kill()
+        self.process.wait()
+
+
+class Client:
+    """One caller's connection. A call returns the status and the JSON of its reply."""
+
+    def __init__(self, name):
+        self.name = name
+        self.socket = socket.create_connection(("127.0.0.1", PORT), timeout=60)
+        self.replies = self.socket.makefile("rb")
+
+    def close(self):
+        self.replies.close()
+        self.socket.close()
+
+    def call(self, method, path, body=b""):
+        self.socket.sendall(
+            f"{method} {path} HTTP/1.1\r\nHost: 127.0.0.1\r\nContent-Length: {len(body)}\r\n"
+            f"Authorization: Bearer {token(self.name)}\r\n\r\n".encode() + body
+        )
+        status = self.read_line().split()[1]
+        headers = dict(line.lower().split(b": ", 1) for line in iter(self.read_line, b""))
+        length = int(headers[b"content-length"])
+        reply = self.replies.read(length)
+        if len(reply) < length:
+            raise ConnectionError("the reply was cut short")
+        return int(status), json.loads(reply)
+
+    def read_line(self):
+        line = self.replies.readline()
+        if not line.endswith(b"\r\n"):
+            raise ConnectionError("the reply was cut short")
+        return line[:-2]
+
+    def post(self, path, fields):
+        return self.call("POST", path, json.dumps(fields, ensure_ascii=False).encode())
+
+    def create(self, path, fields):
+        status, record = self.post(path, fields)
+        assert status == 201, (status, record)
+        return record
+
+    def list_all(self, path):
+        after = 0
+        while after is not None:
+            status, page = self.call("GET", f"{path}?limit=200&after={after}")
+            assert status == 200, (status, page)
+            yield from page["items"]
+            after = page["next"]
+
+
+def create_many(name, path, count, fields_of, connections=16):
+    def create_share(first):
+        client = Client(name)
+        for n in range(first, count, connections):
+            client.create(path, fields_of(n))
+        client.close()
+
+    with ThreadPoolExecutor(connections) as pool:
+        list(pool.map(create_share, range(connections)))
+
+
+def bank(ref, sponsor=SPONSORS[0], **changes):
+    milestones = [{"name": "All", "percent": 100}]
+    return dict(
+        ref=ref, name="Marsh", sponsor=sponsor, watershed="02", total=10**9, milestones=milestones
+    ) | changes
+
+
+def permit(ref):
+    return dict(ref=ref, holder="holder", watershed="02" * 6, required=10**9, sellers=SPONSORS)
+
+
+def first_pass(ref):
+    return dict(ref=ref, result="pass", milestone=1)
