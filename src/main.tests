@@ -1,6 +1,6 @@
 // The API, a request at a time. The cases in examples.jsonl are among these.
 import json
-import server/scenarios { anonymous, kill, send_sigterm, start, wait }
+import server/scenarios { anonymous, kill, send_sigterm, set_disk_fault, start, wait }
 import ./client {
   balances, bank_body, caller, create, everyone, open_market, pass_body, permit_body, refusal,
   sale_body, survey_body, token_of, tokens_setting, with_server,
@@ -51,6 +51,18 @@ test "a wrong method gets 405 before its record is looked for" {
         expect reply.header("allow").contains("GET")
       }
     }
+  })
+}
+
+test "a failure that the spec doesn't list still has a word" {
+  with_server(() => {
+    expect refusal(caller("ann").get("/banks/{"9".repeat(5000)}")) == "414 malformed"
+    expect refusal(caller("ann").call("OPTIONS", "*", "")) == "404 not_found"
+
+    set_disk_fault(:full)
+    expect refusal(caller("reg-ida").post("/banks", bank_body("b1"))) == "507 storage_full"
+    set_disk_fault(:ok)
+    expect caller("reg-ida").post("/banks", bank_body("b1")).int_at("id") == 1
   })
 }
 

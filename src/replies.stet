@@ -85,7 +85,7 @@ pub fn sale_json(id: Int, sale: Sale) -> Text {
 }
 
 // Answers every failure. One that SPEC.md has no word for, such as a full disk, keeps the server
-// library's status and word.
+// library's status.
 pub fn error_response(_request: Request, failure: error.Error) -> Response {
   refusal: Refusal = match http.refusal_of(failure) {
     some(:not_signed_in | :too_many) => :unauthorized
@@ -93,10 +93,18 @@ pub fn error_response(_request: Request, failure: error.Error) -> Response {
     some(:wrong_method) => :method_not_allowed
     some(:too_large) => :too_large
     some(:bad_input) => :invalid_field
-    else => return error_json(failure.status, failure.client_code())
+    some(other) => return error_json(failure.status, other.name)
+    none => Refusal.from_name(failure.client_code())
+      else return error_json(failure.status, server_trouble(failure.status))
   }
 
   error_json(refusal.status, refusal.name)
+}
+
+table server_trouble(status: u16) -> Str {
+  503 or 504 => "unavailable"
+  507        => "storage_full"
+  else       => "server_error"
 }
 
 fn error_json(status: u16, word: Str) -> Response {

@@ -33,11 +33,10 @@ pub SpecOrder is http.Order<Text> {
     if arrived.caller() is none { fail Refusal.unauthorized.to_error() }
 
     // A path with a malformed id is no path at all, so it gets 404 whatever the method is.
-    for route in arrived.routes_at(arrived.request().path) {
-      if not arrived.values(route).all(((_, id)) => is_path_id(id)) {
-        fail Refusal.not_found.to_error()
-      }
-    }
+    path_exists = arrived.routes_at(arrived.request().path)
+      .any(route => { arrived.values(route).all(((_, id)) => is_path_id(id)) })
+
+    if not path_exists { fail Refusal.not_found.to_error() }
 
     route = arrived.require_route()
     arrived.run(steps, route)
