@@ -105,22 +105,23 @@ fn list_sales(caller: SignedIn<Text>, request: Request, query: ListQuery) -> Res
   })
 }
 
-// Makes a write as one change, and answers with its record once that's safely stored.
+// Makes a write as one change, and answers with its record once that's safely stored. An urgent
+// one may use the room that the store holds back for when memory is full.
 fn save(
   caller: SignedIn<Text>,
   request: Request,
   write: fn(edit State, Stamp) -> Written fails Refusal,
+  is_urgent: Bool = false,
 ) -> Response {
   database.write(request, caller, (state, tx) => {
-    {
-      written = write(edit state, Stamp { by: tx.user_id, at: tx.now })
-      http.json(
-        if written.is_repeat { 200 } else { 201 },
-        replies.record_json(state, written.record),
-      )
-    } catch refusal {
-      fail refusal.to_error()
+    if is_urgent { tx.allow_when_full() }
+    stamp = Stamp { by: tx.user_id, at: tx.now }
+    written = write(edit state, stamp) catch refusal { fail refusal.to_error() }
+    body = replies.record_json(state, written.record) catch _ {
+      panic("a ref names a stored record")
     }
+
+    http.json(if written.is_repeat { 200 } else { 201 }, body)
   })
 }
 
@@ -132,7 +133,12 @@ fn post_bank(caller: SignedIn<Text>, request: Request, body: Body) -> Response {
 
 fn post_survey(caller: SignedIn<Text>, request: Request, id: Str, body: Body) -> Response {
   terms = requests.survey_terms(body.bytes) catch refusal { fail refusal.to_error() }
-  save(caller, request, (state, stamp) => writes.add_survey(edit state, stamp, path_id(id), terms))
+  save(
+    caller,
+    request,
+    (state, stamp) => writes.add_survey(edit state, stamp, path_id(id), terms),
+    is_urgent: terms.finding == :failure,
+  )
 }
 
 fn post_permit(caller: SignedIn<Text>, request: Request, body: Body) -> Response {
