@@ -38,7 +38,8 @@ pub type Bank {
 
   // What's released is just what the passed milestones allow.
   claim @passed <= @terms.milestones.size
-    and @released == @terms.total * @terms.percents()[..@passed].sum() / 100
+    and @released
+      == @terms.total * @terms.milestones[..@passed].sum(milestone => milestone.percent) / 100
 
   // Unsold units are all frozen or all available.
   claim if @status == :frozen { @available == 0 } else { @frozen == 0 }

@@ -2,6 +2,9 @@
 
 pub fn is_regulator(name: Str) -> Bool { name.starts_with("reg-") }
 
+expect ["reg-ida", "reg-"].all(name => is_regulator(name))
+expect not ["", "reg", "regina", "Reg-ida", "greg-ida"].any(name => is_regulator(name))
+
 // The names in TOKENS.
 pub data Callers { names: Set<Text> }
 

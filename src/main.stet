@@ -1,5 +1,7 @@
 // A registry of wetland mitigation credits. SPEC.md has its API, and NOTES.md has the rules that
 // must always hold.
+must only panic explicitly
+
 import cores
 import settings
 import system
