@@ -12,3 +12,15 @@
 5. Nobody sees a permit or a sale that they have no part in, apart from regulators.
 6. Sending a write again never does it twice.
 7. A write that was acknowledged is never lost or rewritten, and no write is half done.
+
+## Where the spec is silent
+- A path id of `0` counts as having a leading zero. An id with more digits than any record has is a path whose record doesn't exist.
+- `after` and `limit` may have leading zeros. Only lists read them.
+- A string that holds half a surrogate pair, such as `"\ud83d"`, is `invalid_field`. A body that begins with a byte-order mark is `bad_json`.
+- HEAD works wherever GET does, as RFC 9110 asks.
+- A permit can still buy once its holder has left TOKENS.
+- A write gets 507 `storage_full` if the disk is full, or if records fill three quarters of the memory (the machine's, or STET_MEMORY). A `fail` survey may use a reserve of memory, but a full disk stops it too.
+- Other failures outside the spec's table keep the server library's status, in the same JSON form: `malformed` for what isn't valid HTTP or has a path over 4,096 bytes, `unavailable` under overload, and so on. After a 5xx, send the write again with the same ref.
+- A write that has both a cookie and another site's `Origin` is `unauthorized`, even with a good token.
+- PORT defaults to 8080 and DATA to `data`. It won't start without TOKENS, or if a token appears twice.
+- The server library also reads its own optional settings, such as STET_MEMORY and BACKUP_SENT, and prints `ready` and the port to standard output.
