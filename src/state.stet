@@ -98,6 +98,9 @@ pub State is saved_state.Stored {
     kept_refs =
       tx.keeps_rule("each record uses up a ref", refs_are_used_up(before, after, tx.user_id))
     proved require kept_refs
+
+    kept_surveys = tx.keeps_rule("a bank follows its surveys", banks_follow_surveys(before, after))
+    proved require kept_surveys
   }
 }
 
@@ -195,4 +198,38 @@ fn refs_are_used_up(before: State, after: State, caller: Str) -> Bool {
 
 fn takes_ref(before: State, after: State, caller: Str, ref: Str, record: RecordId) -> Bool {
   not before.refs.has((caller, ref)) and after.refs.get((caller, ref)) == some(record)
+}
+
+// R3 to R6. A new survey is its bank's next, and has its effect. Nothing else moves a bank's
+// `status` or `passed`, from which Bank's own claims fix `released`, `available` and `frozen`.
+fn banks_follow_surveys(before: State, after: State) -> Bool {
+  after.surveys.all_changes(before.surveys, ((bank_id, id), _, new_survey) => {
+    survey = new_survey else return true
+    was = before.banks.get(bank_id) else return false
+    bank = after.banks.get(bank_id) else return false
+    id == before.surveys.count_under(bank_id) + 1 and has_effect(survey, was, bank)
+  })
+    and after.banks.all_changes(before.banks, (id, old_bank, new_bank) => {
+      bank = new_bank else return true
+      was = old_bank else return bank.status == :active and bank.passed == 0
+      after.surveys.count_under(id) > before.surveys.count_under(id)
+        or (bank.status == was.status and bank.passed == was.passed)
+    })
+}
+
+// This doesn't call `bank.survey`, or a mistake there would change the rule along with the code.
+fn has_effect(survey: Survey, was: Bank, bank: Bank) -> Bool {
+  match survey.terms.finding {
+    :pass(milestone) => was.status == :active
+      and bank.status == :active
+      and milestone == was.passed + 1
+      and bank.passed == milestone
+      and survey.units == bank.released - was.released
+    :failure =>
+      bank.status == :frozen and bank.passed == was.passed and survey.units == was.available
+    :clear => was.status == :frozen
+      and bank.status == :active
+      and bank.passed == was.passed
+      and survey.units == was.frozen
+  }
 }

@@ -3,7 +3,7 @@
 import ./bank { Finding, SurveyTerms, survey }
 import ./sale { SaleTerms }
 import ./samples { bank_terms, new_bank, new_permit, stamp_of }
-import ./values { Ref }
+import ./values { Ref, Units }
 
 // Ann's bank 1 has released 150 units, and she has sold 10 of them to permit 1. She isn't one of
 // permit 2's sellers, and permit 3 is in another watershed.
@@ -29,11 +29,37 @@ fn force_sale(edit state: State, by: Str, ref: Ref, permit_id: Int) {
 }
 
 fn force_survey(edit state: State, by: Str, ref: Ref, finding: Finding) {
-  id = state.surveys.size() + 1
+  surveyed = survey(state.bank(1), finding)
+  units = if surveyed.verdict is :accepted(moved) { moved } else { 0 }
+  record_survey(edit state, finding, units, by, ref)
+  state.banks.put(1, surveyed.bank)
+}
+
+// Saves a survey, and leaves its bank as it was.
+fn record_survey(
+  edit state: State,
+  finding: Finding,
+  units: Units,
+  by: Str = "reg-ida",
+  ref: Ref = "new",
+  key: (Int, Int)? = none,
+) {
+  (bank_id, id) = key else (1, state.surveys.size() + 1)
   terms = SurveyTerms { ref, finding, note: "" }
-  state.surveys.insert((1, id), Survey { terms, stamp: stamp_of(by), units: 0 })
-  state.banks.put(1, survey(state.bank(1), finding).bank)
-  state.refs.put((by, ref), :survey(1, id))
+  state.surveys.insert((bank_id, id), Survey { terms, stamp: stamp_of(by), units })
+  state.refs.put((by, ref), :survey(bank_id, id))
+}
+
+// Changes bank 1 as these surveys would, and saves none of them.
+fn move_bank(edit state: State, findings: [Finding]) {
+  for finding in findings { state.banks.put(1, survey(state.bank(1), finding).bank) }
+}
+
+// The same market once its 490 unsold units are frozen.
+fn frozen_market() -> State {
+  var state = market()
+  force_survey(edit state, "reg-ida", "v2", :failure)
+  state
 }
 
 // Returns the name of the first rule that a change breaks, or "".
@@ -81,10 +107,9 @@ test "only a sponsor sells, from an active bank to a permit that may buy from it
   expect broken_rule("ann", state => force_sale(edit state, "ann", "s2", each(2, 3))) == rule
 
   // Nothing is available while a bank is frozen, so the sale has to be written some other way.
-  var frozen = market(), traded = market()
-  force_survey(edit frozen, "reg-ida", "v2", :failure)
+  var traded = market()
   force_sale(edit traded, "ann", "s2", 1)
-  expect not sales_are_lawful(frozen, traded, "ann")
+  expect not sales_are_lawful(frozen_market(), traded, "ann")
 }
 
 test "each record uses up a ref" {
@@ -97,4 +122,66 @@ test "each record uses up a ref" {
     force_sale(edit state, "ann", "s1", 1)
     state.refs.put(("ann", "s1"), :sale(1))
   }) == rule
+}
+
+const follows_surveys = "a bank follows its surveys"
+
+test "without a survey, not even a regulator releases, freezes, unfreezes or takes back" {
+  expect broken_rule("reg-ida", state => move_bank(edit state, [each(:pass(3), :failure)]))
+    == follows_surveys
+  expect broken_rule("reg-ida", state => move_bank(edit state, [:clear]), frozen_market())
+    == follows_surveys
+
+  at_first_milestone = survey(new_bank(), :pass(1)).bank.after_selling(10)
+  expect broken_rule("reg-ida", state => state.banks.put(1, at_first_milestone)) == follows_surveys
+}
+
+test "a new bank is active, and has passed nothing" {
+  bank = survey(new_bank(), each(Finding.pass(1), Finding.failure)).bank
+  expect broken_rule("reg-ida", state => {
+    state.banks.insert(2, bank)
+    state.refs.put(("reg-ida", bank.terms.ref), :bank(2))
+  }) == follows_surveys
+}
+
+// Whether the rules let a survey be saved while its bank changes as `moves` would change it.
+fn allows_survey(before: State, finding: Finding, units: Units, moves: [Finding]) -> Bool {
+  rule = broken_rule("reg-ida", state => {
+    record_survey(edit state, finding, units)
+    move_bank(edit state, moves)
+  }, before)
+
+  expect rule == "" or rule == follows_surveys
+  rule == ""
+}
+
+test "a pass is for an active bank's next milestone, and has the units that it released" {
+  expect allows_survey(market(), :pass(3), 501, [:pass(3)])
+  expect not allows_survey(market(), :pass(3), each(0, 500, 502), [:pass(3)])
+  expect not allows_survey(market(), :pass(each(2, 3)), 0, [])
+  expect not allows_survey(market(), :pass(3), 501, [:pass(3), :failure])
+  expect not allows_survey(frozen_market(), :pass(3), 501, [:clear, :pass(3)])
+}
+
+test "a fail freezes its bank, passes nothing, and has the units that it froze" {
+  expect allows_survey(market(), :failure, 490, [:failure])
+  expect allows_survey(frozen_market(), :failure, 0, [])
+  expect not allows_survey(market(), :failure, each(0, 490), [])
+  expect not allows_survey(market(), :failure, 500, [:failure])
+  expect not allows_survey(market(), :failure, 490, [:pass(3), :failure])
+  expect not allows_survey(frozen_market(), :failure, 490, [])
+}
+
+test "a clear unfreezes a frozen bank, passes nothing, and has the units that it unfroze" {
+  expect allows_survey(frozen_market(), :clear, 490, [:clear])
+  expect not allows_survey(frozen_market(), :clear, 0, [:clear])
+  expect not allows_survey(frozen_market(), :clear, 490, [])
+  expect not allows_survey(frozen_market(), :clear, 490, [:clear, :pass(3)])
+  expect not allows_survey(market(), :clear, 0, [])
+}
+
+test "a survey is the next one of a bank that exists" {
+  (before, key) = (frozen_market(), each((1, 0), (1, 4), (2, 1)))
+  expect broken_rule("reg-ida", state => record_survey(edit state, :failure, 0, key: key), before)
+    == follows_surveys
 }
