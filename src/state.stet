@@ -101,6 +101,13 @@ pub State is saved_state.Stored {
 
     kept_surveys = tx.keeps_rule("a bank follows its surveys", banks_follow_surveys(before, after))
     proved require kept_surveys
+
+    kept_ids = tx.keeps_rule("ids count from 1 without gaps", ids_have_no_gaps(before, after))
+    proved require kept_ids
+
+    if not tx.skips_proof {
+      proved require if before.has_sound_refs() { after.has_sound_refs() }
+    }
   }
 }
 
@@ -233,3 +240,37 @@ fn has_effect(survey: Survey, was: Bank, bank: Bank) -> Bool {
       and survey.units == was.frozen
   }
 }
+
+// A survey's id is left to `banks_follow_surveys`.
+fn ids_have_no_gaps(before: State, after: State) -> Bool {
+  after.banks.all_changes(before.banks, (id, was, _) => {
+    was is not none or before.banks.size() < id <= after.banks.size()
+  })
+    and after.permits.all_changes(before.permits, (id, was, _) => {
+      was is not none or before.permits.size() < id <= after.permits.size()
+    })
+    and after.sales.all_changes(before.sales, (id, was, _) => {
+      was is not none or before.sales.size() < id <= after.sales.size()
+    })
+}
+
+// A caller's ref names a record that they made with it, so a repeat can't show them another's.
+pub spec fn State.has_sound_refs(self) -> Bool {
+  every key: (Text, Text) {
+    if @refs.row(key) is some(record) { @was_made_with(record, key.0, key.1) }
+  }
+}
+
+pub spec fn State.was_made_with(self, record: RecordId, by: Text, ref: Text) -> Bool {
+  match record {
+    :bank(id) => @banks.row(id) is some(bank) and bank.stamp.by == by and bank.terms.ref == ref
+    :survey(bank_id, id) => @surveys.row((bank_id, id)) is some(survey)
+      and survey.stamp.by == by
+      and survey.terms.ref == ref
+    :permit(id) =>
+      @permits.row(id) is some(permit) and permit.stamp.by == by and permit.terms.ref == ref
+    :sale(id) => @sales.row(id) is some(sale) and sale.stamp.by == by and sale.terms.ref == ref
+  }
+}
+
+pub proof fn new_state_has_sound_refs() { claim State {}.has_sound_refs() }

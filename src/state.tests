@@ -185,3 +185,25 @@ test "a survey is the next one of a bank that exists" {
   expect broken_rule("reg-ida", state => record_survey(edit state, :failure, 0, key: key), before)
     == follows_surveys
 }
+
+test "ids count from 1 without gaps" {
+  (rule, gap) = ("ids count from 1 without gaps", each(0, 1, -9))
+  expected = if gap == 0 { "" } else { rule }
+  expect broken_rule("reg-ida", state => {
+    state.banks.insert(2 + gap, new_bank())
+    state.refs.put(("reg-ida", "b"), :bank(2 + gap))
+  }) == expected
+
+  expect broken_rule("reg-ida", state => {
+    state.permits.insert(4 + gap, new_permit())
+    state.refs.put(("reg-ida", "p"), :permit(4 + gap))
+  }) == expected
+
+  expect broken_rule("ann", state => {
+    force_sale(edit state, "ann", "s2", 1)
+    sale = state.sale(2)
+    state.sales.remove(2)
+    state.sales.insert(2 + gap, sale)
+    state.refs.put(("ann", "s2"), :sale(2 + gap))
+  }) == expected
+}
