@@ -1,5 +1,6 @@
 // The writes. Each makes its checks in the order of SPEC.md's table of failures, and runs inside
-// one change to the store, so requests act as if they were made one at a time.
+// one change to the store, so requests act as if they were made one at a time. Each one's claims
+// give its exact answer, so none can refuse a write that the spec accepts.
 import ./bank { Bank, BankTerms, Survey, SurveyTerms, survey }
 import ./callers { Callers, is_regulator }
 import ./permit { Permit, PermitTerms }
@@ -24,6 +25,15 @@ fn Quota.require_room(self, all: Int, by_caller: Int) {
   if all >= @in_all or by_caller >= @per_caller { fail Refusal.limit_reached }
 }
 
+spec fn Quota.is_used_up(self, all: Int, by_caller: Int) -> Bool {
+  all >= @in_all or by_caller >= @per_caller
+}
+
+// R2.
+spec fn may_be_named(known: Callers, name: Str) -> Bool {
+  known.names.has(name) and not name.starts_with("reg-")
+}
+
 pub fn add_bank(
   edit state: State,
   stamp: Stamp,
@@ -31,6 +41,31 @@ pub fn add_bank(
   known: Callers,
   quota: Quota = bank_quota,
 ) -> Written {
+  spec before = old state
+  claim if not stamp.by.starts_with("reg-") {
+    fails Refusal.forbidden
+  } else if before.refs.row((stamp.by, terms.ref)) is some(earlier) {
+    if earlier is :bank(id) and before.banks.row(id)?.terms == terms {
+      succeeds and result.is_repeat and result.record == earlier
+    } else {
+      fails and if before.has_sound_refs() { fails Refusal.ref_conflict }
+    }
+  } else if not may_be_named(known, terms.sponsor) {
+    fails Refusal.unknown_party
+  } else if quota.is_used_up(before.banks.size(), before.banks.count_by(it => it.maker, stamp.by)) {
+    fails Refusal.limit_reached
+  } else {
+    succeeds
+      and not result.is_repeat
+      and result.record is :bank(id)
+      and not before.banks.has(id)
+      and state.banks.row(id) is some(made)
+      and made.terms == terms
+      and made.stamp == stamp
+  }
+
+  claim if fails or result.is_repeat { identical(state, before) }
+
   if not is_regulator(stamp.by) { fail Refusal.forbidden }
   if state.refs.get((stamp.by, terms.ref)) is some(earlier) {
     return repeat_of(earlier, is_same: earlier is :bank(id) and state.bank(id).terms == terms)
@@ -51,6 +86,39 @@ pub fn add_survey(
   terms: SurveyTerms,
   limit: Int = surveys_per_bank,
 ) -> Written {
+  spec before = old state
+  claim if before.banks.row(bank_id) is some(was) {
+    if not stamp.by.starts_with("reg-") {
+      fails Refusal.forbidden
+    } else if before.refs.row((stamp.by, terms.ref)) is some(earlier) {
+      if earlier is :survey(of_bank, id)
+          and of_bank == bank_id
+          and before.surveys.row((bank_id, id))?.terms == terms {
+        succeeds and result.is_repeat and result.record == earlier
+      } else {
+        fails and if before.has_sound_refs() { fails Refusal.ref_conflict }
+      }
+    } else if survey(was, terms.finding).verdict is :refused(refusal) {
+      fails Refusal(word) and word == refusal
+    } else if before.surveys.count_under(bank_id) >= limit
+        and not (terms.finding == :failure and was.status == :active) {
+      fails Refusal.limit_reached
+    } else {
+      succeeds
+        and not result.is_repeat
+        and result.record is :survey(of_bank, id)
+        and of_bank == bank_id
+        and not before.surveys.has((bank_id, id))
+        and state.surveys.row((bank_id, id)) is some(made)
+        and made.terms == terms
+        and made.stamp == stamp
+    }
+  } else {
+    fails Refusal.not_found
+  }
+
+  claim if fails or result.is_repeat { identical(state, before) }
+
   bank = state.bank(bank_id)
   if not is_regulator(stamp.by) { fail Refusal.forbidden }
   if state.refs.get((stamp.by, terms.ref)) is some(earlier) {
@@ -82,6 +150,35 @@ pub fn add_permit(
   known: Callers,
   quota: Quota = permit_quota,
 ) -> Written {
+  spec before = old state
+  claim if not stamp.by.starts_with("reg-") {
+    fails Refusal.forbidden
+  } else if before.refs.row((stamp.by, terms.ref)) is some(earlier) {
+    if earlier is :permit(id) and before.permits.row(id)?.terms == terms {
+      succeeds and result.is_repeat and result.record == earlier
+    } else {
+      fails and if before.has_sound_refs() { fails Refusal.ref_conflict }
+    }
+  } else if not may_be_named(known, terms.holder)
+      or any seller in terms.sellers { not may_be_named(known, seller) } {
+    fails Refusal.unknown_party
+  } else if quota.is_used_up(
+    before.permits.size(),
+    before.permits.count_by(it => it.maker, stamp.by),
+  ) {
+    fails Refusal.limit_reached
+  } else {
+    succeeds
+      and not result.is_repeat
+      and result.record is :permit(id)
+      and not before.permits.has(id)
+      and state.permits.row(id) is some(made)
+      and made.terms == terms
+      and made.stamp == stamp
+  }
+
+  claim if fails or result.is_repeat { identical(state, before) }
+
   if not is_regulator(stamp.by) { fail Refusal.forbidden }
   if state.refs.get((stamp.by, terms.ref)) is some(earlier) {
     return repeat_of(earlier, is_same: earlier is :permit(id) and state.permit(id).terms == terms)
@@ -104,6 +201,39 @@ pub fn add_sale(
   terms: SaleTerms,
   quota: Quota = sale_quota,
 ) -> Written {
+  spec before = old state
+  claim if before.banks.row(terms.bank) is some(from)
+      and before.permits.row(terms.permit) is some(to) {
+    if stamp.by != from.terms.sponsor {
+      fails Refusal.forbidden
+    } else if before.refs.row((stamp.by, terms.ref)) is some(earlier) {
+      if earlier is :sale(id) and before.sales.row(id)?.terms == terms {
+        succeeds and result.is_repeat and result.record == earlier
+      } else {
+        fails and if before.has_sound_refs() { fails Refusal.ref_conflict }
+      }
+    } else if sell(from, to, terms.units).verdict is :refused(refusal) {
+      fails Refusal(word) and word == refusal
+    } else if quota.is_used_up(
+      before.sales.size(),
+      before.sales.count_by(it => it.maker, stamp.by),
+    ) {
+      fails Refusal.limit_reached
+    } else {
+      succeeds
+        and not result.is_repeat
+        and result.record is :sale(id)
+        and not before.sales.has(id)
+        and state.sales.row(id) is some(made)
+        and made.terms == terms
+        and made.stamp == stamp
+    }
+  } else {
+    fails Refusal.not_found
+  }
+
+  claim if fails or result.is_repeat { identical(state, before) }
+
   bank = state.bank(terms.bank)
   permit = state.permit(terms.permit)
   if stamp.by != bank.terms.sponsor { fail Refusal.forbidden }
