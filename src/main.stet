@@ -13,6 +13,21 @@ import ./callers { Callers }
 import ./replies
 import ./routes
 import ./state { database }
+import ./writes
+
+// Every route gives its write the limits in SPEC.md. The writes' own claims say that they refuse
+// exactly at the limit that they're given.
+claim before writes.add_bank(quota: given) { given.in_all == 10_000 and given.per_caller == 2_000 }
+
+claim before writes.add_permit(quota: given) {
+  given.in_all == 100_000 and given.per_caller == 20_000
+}
+
+claim before writes.add_sale(quota: given) {
+  given.in_all == 1_000_000 and given.per_caller == 100_000
+}
+
+claim before writes.add_survey(limit: given) { given == 2_000 }
 
 const host = "127.0.0.1"
 

@@ -39,6 +39,10 @@ PermitIndexes is store.Indexes<Int, Permit> {
           or any seller in permit.terms.sellers { seller == name })
     }
 
+    claim every name: Text {
+      @maker.has(name) == ((old @maker).has(name) or name == permit.stamp.by)
+    }
+
     @maker.add(permit.stamp.by)
     @party.add(permit.terms.holder)
     for done, seller in permit.terms.sellers {
@@ -72,6 +76,26 @@ pub fn State.survey(self, bank_id: Int, id: Int) -> Survey {
 
 pub fn State.permit(self, id: Int) -> Permit { @permits.get(id) else fail Refusal.not_found }
 pub fn State.sale(self, id: Int) -> Sale { @sales.get(id) else fail Refusal.not_found }
+
+// What counts toward a caller's limits. The store counts no higher than 1 << 50.
+pub fn State.banks_made_by(self, name: Str) -> Int {
+  claim result == min(@banks.contents().filter((_, bank) => bank.stamp.by == name).size(), 1 << 50)
+
+  @banks.count_by(it => it.maker, name)
+}
+
+pub fn State.permits_made_by(self, name: Str) -> Int {
+  claim result
+    == min(@permits.contents().filter((_, permit) => permit.stamp.by == name).size(), 1 << 50)
+
+  @permits.count_by(it => it.maker, name)
+}
+
+pub fn State.sales_made_by(self, name: Str) -> Int {
+  claim result == min(@sales.contents().filter((_, sale) => sale.stamp.by == name).size(), 1 << 50)
+
+  @sales.count_by(it => it.maker, name)
+}
 
 pub State is saved_state.Stored {
   // These are proved for every route, including any that's added later.

@@ -52,7 +52,7 @@ pub fn add_bank(
     }
   } else if not may_be_named(known, terms.sponsor) {
     fails Refusal.unknown_party
-  } else if quota.is_used_up(before.banks.size(), before.banks.count_by(it => it.maker, stamp.by)) {
+  } else if quota.is_used_up(before.banks.size(), before.banks_made_by(stamp.by)) {
     fails Refusal.limit_reached
   } else {
     succeeds
@@ -72,7 +72,7 @@ pub fn add_bank(
   }
 
   if not known.is_party(terms.sponsor) { fail Refusal.unknown_party }
-  quota.require_room(state.banks.size(), state.banks.count_by(it => it.maker, stamp.by))
+  quota.require_room(state.banks.size(), state.banks_made_by(stamp.by))
 
   id = state.banks.size() + 1
   state.banks.insert(id, Bank(terms, stamp))
@@ -162,10 +162,7 @@ pub fn add_permit(
   } else if not may_be_named(known, terms.holder)
       or any seller in terms.sellers { not may_be_named(known, seller) } {
     fails Refusal.unknown_party
-  } else if quota.is_used_up(
-    before.permits.size(),
-    before.permits.count_by(it => it.maker, stamp.by),
-  ) {
+  } else if quota.is_used_up(before.permits.size(), before.permits_made_by(stamp.by)) {
     fails Refusal.limit_reached
   } else {
     succeeds
@@ -188,7 +185,7 @@ pub fn add_permit(
     fail Refusal.unknown_party
   }
 
-  quota.require_room(state.permits.size(), state.permits.count_by(it => it.maker, stamp.by))
+  quota.require_room(state.permits.size(), state.permits_made_by(stamp.by))
 
   id = state.permits.size() + 1
   state.permits.insert(id, Permit(terms, stamp))
@@ -214,10 +211,7 @@ pub fn add_sale(
       }
     } else if sell(from, to, terms.units).verdict is :refused(refusal) {
       fails Refusal(word) and word == refusal
-    } else if quota.is_used_up(
-      before.sales.size(),
-      before.sales.count_by(it => it.maker, stamp.by),
-    ) {
+    } else if quota.is_used_up(before.sales.size(), before.sales_made_by(stamp.by)) {
       fails Refusal.limit_reached
     } else {
       succeeds
@@ -243,7 +237,7 @@ pub fn add_sale(
 
   sold = sell(bank, permit, terms.units)
   if sold.verdict is :refused(refusal) { fail refusal }
-  quota.require_room(state.sales.size(), state.sales.count_by(it => it.maker, stamp.by))
+  quota.require_room(state.sales.size(), state.sales_made_by(stamp.by))
 
   id = state.sales.size() + 1
   state.sales.insert(id, Sale { terms, stamp, holder: permit.terms.holder })
