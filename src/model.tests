@@ -2,7 +2,8 @@
 // none of the server's code. It keeps just the accepted writes, and works everything out from them.
 import json
 import random
-import server/scenarios { kill, start }
+import time
+import server/scenarios { Reply, kill, start, wait }
 import ./client {
   balances, bank_body, caller, everyone, pass_body, permit_body, refusal, sale_body, survey_body,
   with_server,
@@ -19,8 +20,11 @@ data Write { by: Text, ref: Text, action: Action }
 
 // ## The model
 
+// `id` counts the records at the write's path. `units` is what a survey moved.
+data Record { write: Write, id: Int, at: Text, units: Int }
+
 data Model {
-  accepted: List<Write> = [],
+  records: List<Record> = [],
   banks: List<NewBank> = [],
   surveys: List<NewSurvey> = [],
   permits: List<NewPermit> = [],
@@ -48,11 +52,8 @@ fn Model.covered(self, permit: Int) -> Int {
   @sales.filter(sale => sale.permit == permit).sum(sale => sale.units)
 }
 
-fn Model.balances(self, bank: Int) -> Text {
-  unsold = @released(bank) - @sold(bank)
-  (status, available) = if @is_frozen(bank) { ("frozen", 0) } else { ("active", unsold) }
-  "{status} passed={@passed(bank)} released={@released(bank)} available={available} "
-    + "frozen={unsold - available} sold={@sold(bank)}"
+fn Model.available(self, bank: Int) -> Int {
+  if @is_frozen(bank) { 0 } else { @released(bank) - @sold(bank) }
 }
 
 fn Model.answer(self, write: Write) -> Text {
@@ -67,8 +68,8 @@ fn Model.answer(self, write: Write) -> Text {
 
   if not exists { return "404 not_found" }
   if not may_write { return "403 forbidden" }
-  if @accepted.has(write) { return "200" }
-  if @accepted.any(earlier => earlier.by == write.by and earlier.ref == write.ref) {
+  if @records.any(record => record.write == write) { return "200" }
+  if @records.any(record => record.write.by == write.by and record.write.ref == write.ref) {
     return "409 ref_conflict"
   }
 
@@ -106,31 +107,56 @@ fn Model.sale_answer(self, sale: NewSale) -> Text {
   "201"
 }
 
-fn Model.accept(edit self, write: Write) {
-  @accepted.push(write)
+fn Model.accept(edit self, write: Write, at: Text) {
+  var units = 0
   match write.action {
     :bank(bank) => @banks.push(bank)
-    :survey(survey) => @surveys.push(survey)
+    :survey(survey) => {
+      available_before = @available(survey.bank)
+      @surveys.push(survey)
+      units = (@available(survey.bank) - available_before).abs()
+    }
     :permit(permit) => @permits.push(permit)
     :sale(sale) => @sales.push(sale)
   }
+
+  @records.push(Record { write, id: @records_at(write.path()).size + 1, at, units })
 }
 
-// The ids of the permits and of the sales that this caller sees.
-fn Model.seen_by(self, name: Text) -> (List<Int>, List<Int>) {
-  var permits = List<Int>(), sales = List<Int>()
-  for i, permit in @permits {
-    if name.starts_with("reg-") or (permit.sellers + [permit.holder]).has(name) {
-      permits.push(i + 1)
-    }
+fn Model.records_at(self, path: Str) -> List<Record> {
+  @records.filter(record => record.write.path() == path)
+}
+
+// A record as it now stands: the fields that were sent, and those that the spec adds.
+fn Model.json_of(self, record: Record) -> Text {
+  id = record.id
+  common = json.object().int("id", id).text("by", record.write.by).text("at", record.at)
+  added = match record.write.action {
+    :bank(_) => common.text("status", if @is_frozen(id) { "frozen" } else { "active" })
+      .int("passed", @passed(id))
+      .int("released", @released(id))
+      .int("available", @available(id))
+      .int("frozen", @released(id) - @sold(id) - @available(id))
+      .int("sold", @sold(id))
+    :survey(survey) => common.text("note", "").int("bank", survey.bank).int("units", record.units)
+    :permit(_) => common.int("covered", @covered(id))
+    :sale(sale) => common.text("holder", @permits[sale.permit - 1].holder)
   }
 
-  for i, sale in @sales {
-    parties = [@banks[sale.bank - 1].sponsor, @permits[sale.permit - 1].holder]
-    if name.starts_with("reg-") or parties.has(name) { sales.push(i + 1) }
-  }
+  sorted(record.write.body().trim_suffix("}") + "," + added.finish().trim_prefix("\{"))
+}
 
-  (permits, sales)
+// Key order is free.
+fn sorted(object: Str) -> Text {
+  json.sort_keys(object) else panic("it's JSON, with no key twice")
+}
+
+fn Model.shows(self, record: Record, name: Text) -> Bool {
+  name.starts_with("reg-") or match record.write.action {
+    :bank(_) | :survey(_) => true
+    :permit(permit) => name == permit.holder or permit.sellers.has(name)
+    :sale(sale) => name == record.write.by or name == @permits[sale.permit - 1].holder
+  }
 }
 
 // ## Random writes
@@ -163,8 +189,8 @@ fn random_action(edit rng: random.Rng) -> Action {
 }
 
 fn random_write(edit rng: random.Rng, model: Model) -> Write {
-  if rng.below(10) == 0 and not model.accepted.is_empty() {
-    return model.accepted[rng.below(model.accepted.size)]
+  if rng.below(10) == 0 and not model.records.is_empty() {
+    return model.records[rng.below(model.records.size)].write
   }
 
   action = random_action(edit rng)
@@ -180,38 +206,76 @@ fn random_write(edit rng: random.Rng, model: Model) -> Write {
 
 // ## The server
 
-fn server_answer(write: Write) -> Text {
-  ref = write.ref
-  (path, body): (Text, Text) = match write.action {
-    :bank(bank) => ("/banks", bank_body(ref, bank.sponsor, bank.watershed, bank.total))
-    :survey(survey) => (
-      "/banks/{survey.bank}/surveys",
-      if survey.result == "pass" {
-        pass_body(ref, survey.milestone)
-      } else {
-        survey_body(ref, survey.result)
-      },
-    )
-    :permit(permit) => (
-      "/permits",
-      permit_body(ref, permit.holder, permit.sellers, permit.watershed, permit.required),
-    )
-    :sale(sale) => ("/sales", sale_body(ref, sale.units, sale.bank, sale.permit))
+fn Write.path(self) -> Text {
+  match @action {
+    :bank(_) => "/banks"
+    :survey(survey) => "/banks/{survey.bank}/surveys"
+    :permit(_) => "/permits"
+    :sale(_) => "/sales"
   }
-
-  reply = caller(write.by).post(path, body)
-  if reply.status() < 400 { "{reply.status()}" } else { refusal(reply) }
 }
 
-// Follows a list's pages to its end.
-fn all_ids(name: Str, path: Str) -> List<Int> {
-  var ids = List<Int>()
-  loop {
-    page = json.parse(caller(name).get("{path}?limit=7&after={ids.last() else 0}").body)
-    for item in page.at("items").items() { ids.push(item.at("id").int()) }
-    next = page.at("next").opt_int() else return ids
-    expect ids.last() == next
+fn Write.body(self) -> Text {
+  match @action {
+    :bank(bank) => bank_body(@ref, bank.sponsor, bank.watershed, bank.total)
+    :survey(survey) if survey.result == "pass" => pass_body(@ref, survey.milestone)
+    :survey(survey) => survey_body(@ref, survey.result)
+    :permit(permit) =>
+      permit_body(@ref, permit.holder, permit.sellers, permit.watershed, permit.required)
+    :sale(sale) => sale_body(@ref, sale.units, sale.bank, sale.permit)
   }
+}
+
+// Makes a write in both, and compares the whole reply. Returns its status and any error word.
+fn compare_write(edit model: Model, write: Write) -> Text {
+  sent = Clock.now()
+  reply = caller(write.by).post(write.path(), write.body())
+  answer = model.answer(write)
+  expect answer == if reply.status() < 400 { "{reply.status()}" } else { refusal(reply) }
+
+  if answer == "201" {
+    at = reply.text_at("at")
+    expect sent - 1s < (time.parse(at) else panic("`at` is a time")) <= Clock.now()
+    model.accept(write, at)
+  }
+
+  if reply.status() < 400 {
+    record =
+      model.records.first_where(record => record.write == write) else panic("it was accepted")
+    expect sorted(reply.body) == model.json_of(record)
+  }
+
+  answer
+}
+
+// Compares every page of a list, with its `next`.
+fn compare_list(model: Model, name: Text, path: Str) {
+  var left = model.records_at(path).filter(record => model.shows(record, name)), after = 0
+  loop {
+    page = left.first_items(7)
+    next = if left.size > 7 { page.last()?.id } else { none }
+    expected =
+      json.object().raw_list("items", page.map(record => model.json_of(record))).int("next", next)
+    expect sorted(caller(name).get("{path}?limit=7&after={after}").body)
+      == sorted(expected.finish())
+    after = next else return
+    left.remove_range(0, 7)
+  }
+}
+
+// Asks for each record by its id, and for the one after the last.
+fn compare_lookups(model: Model, name: Text, path: Str) {
+  records = model.records_at(path)
+  for record in records {
+    reply = caller(name).get("{path}/{record.id}")
+    if model.shows(record, name) {
+      expect sorted(reply.body) == model.json_of(record)
+    } else {
+      expect refusal(reply) == "403 forbidden"
+    }
+  }
+
+  expect refusal(caller(name).get("{path}/{records.size + 1}")) == "404 not_found"
 }
 
 test "the server agrees with the model" {
@@ -221,24 +285,21 @@ test "the server agrees with the model" {
   with_server(() => {
     var rng = random.new(u64(seed)), model = Model {}
     for step in 0..500 {
-      write = random_write(edit rng, model)
-      answer = model.answer(write)
-      expect server_answer(write) == answer
-      if answer == "201" { model.accept(write) }
-      answers.add(answer)
+      answers.add(compare_write(edit model, random_write(edit rng, model)))
+      wait(1s)  // so that no two records have the same time
       if step == 250 {
         kill()
         start([])
       }
     }
 
-    for id in 1..=model.banks.size { expect balances(id) == model.balances(id) }
-    for id in 1..=model.permits.size {
-      expect caller("reg-ida").get("/permits/{id}").int_at("covered") == model.covered(id)
-    }
-
     for name in everyone {
-      expect (all_ids(name, "/permits"), all_ids(name, "/sales")) == model.seen_by(name)
+      for path in ["/banks", "/permits", "/sales"] {
+        compare_list(model, name, path)
+        compare_lookups(model, name, path)
+      }
+
+      for id in 1..=min(model.banks.size, 4) { compare_list(model, name, "/banks/{id}/surveys") }
     }
   })
 
