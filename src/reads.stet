@@ -7,14 +7,26 @@ import ./sale { Sale }
 import ./state { State }
 
 // R1 in the spec's words. The claims below hold both `is_seen_by` and the indexes to these.
-spec fn may_see_permit(viewer: Str, permit: Permit) -> Bool {
+pub spec fn may_see_permit(viewer: Str, permit: Permit) -> Bool {
   viewer.starts_with("reg-")
     or viewer == permit.terms.holder
     or any seller in permit.terms.sellers { seller == viewer }
 }
 
-spec fn may_see_sale(viewer: Str, sale: Sale) -> Bool {
+pub spec fn may_see_sale(viewer: Str, sale: Sale) -> Bool {
   viewer.starts_with("reg-") or viewer == sale.stamp.by or viewer == sale.holder
+}
+
+pub spec fn permit_seen(state: State, viewer: Str, id: Int) -> Permit? {
+  if state.permits.row(id) is some(permit) and may_see_permit(viewer, permit) {
+    permit
+  } else {
+    none
+  }
+}
+
+pub spec fn sale_seen(state: State, viewer: Str, id: Int) -> Sale? {
+  if state.sales.row(id) is some(sale) and may_see_sale(viewer, sale) { sale } else { none }
 }
 
 pub fn visible_permit(state: State, viewer: Str, id: Int) -> Permit {
@@ -42,6 +54,38 @@ pub data Paging { after: Cursor = 0, limit: PageSize = 50 }
 // Records with their ids. `next` is the last id, if more follow.
 pub data Page<T> { items: List<(Int, T)>, next: Int? }
 
+// Whether `rows` are records above `after`, in rising order, that skip none below their last.
+// `seen` gives the record with an id, if the caller may see it.
+pub spec fn are_next<T: Equal>(rows: [(Int, T)], after: Int, seen: fn(Int) -> T?) -> Bool {
+  every i in 0..rows.size { rows[i].0 > after and seen(rows[i].0) == some(rows[i].1) }
+    and every j in 0..rows.size {
+      every i in 0..j { rows[i].0 < rows[j].0 }
+    }
+    and every id: Int {
+      if id > after and seen(id) is not none {
+        rows.any(row => row.0 == id) or every row in rows { row.0 < id }
+      }
+    }
+}
+
+pub spec fn are_all<T>(rows: [(Int, T)], after: Int, seen: fn(Int) -> T?) -> Bool {
+  every id: Int {
+    if id > after and seen(id) is not none { rows.any(row => row.0 == id) }
+  }
+}
+
+// Whether this is just the page that SPEC.md asks for.
+pub spec fn Page.is_right<T: Equal>(self, paging: Paging, seen: fn(Int) -> T?) -> Bool {
+  are_next(@items, paging.after, seen)
+    and if @next is some(last) {
+      @items.size == paging.limit
+        and last == @items[paging.limit - 1].0
+        and not are_all(@items, paging.after, seen)
+    } else {
+      @items.size <= paging.limit and are_all(@items, paging.after, seen)
+    }
+}
+
 // One row more than the page holds, which shows whether any follow.
 fn Paging.rows_to_read(self) -> Int { @limit + 1 }
 
@@ -52,45 +96,97 @@ fn page_of<T>(take rows: List<(Int, T)>, paging: Paging) -> Page<T> {
   Page { items: rows, next }
 }
 
+proof fn cutting_gives_the_page<T: Equal + Copy>(
+  rows: List<(Int, T)>,
+  paging: Paging,
+  seen: fn(Int) -> T?,
+) {
+  require are_next(rows, paging.after, seen)
+  require rows.size > paging.limit or are_all(rows, paging.after, seen)
+  claim page_of(rows, paging).is_right(paging, seen)
+}
+
 pub fn bank_page(state: State, paging: Paging) -> Page<Bank> {
-  page_of(state.banks.all().after(paging.after).limit(paging.rows_to_read()).to_list(), paging)
+  claim result.is_right(paging, id => state.banks.row(id))
+
+  rows = state.banks.all().after(paging.after).limit(paging.rows_to_read()).to_list()
+  proof cutting_gives_the_page(rows, paging, id => state.banks.row(id))
+  page_of(rows, paging)
 }
 
 pub fn survey_page(state: State, bank_id: Int, paging: Paging) -> Page<Survey> {
+  claim succeeds == state.banks.has(bank_id)
+  claim if succeeds {
+    result.is_right(paging, id => state.surveys.row((bank_id, id)))
+  }
+
   if not state.banks.has(bank_id) { fail Refusal.not_found }
-  rows =
-    state.surveys.all().under(bank_id).after((bank_id, paging.after)).limit(paging.rows_to_read())
-  page_of(rows.map(row => (row.key().1, row.value())), paging)
+  keyed = state.surveys.all()
+    .under(bank_id)
+    .after((bank_id, paging.after))
+    .limit(paging.rows_to_read())
+    .to_list()
+  prove every row in keyed { row.0.0 == bank_id }
+  prove every id: Int {
+    if id > paging.after and state.surveys.has((bank_id, id)) {
+      keyed.any(row => row.0 == (bank_id, id))
+        or (keyed.size > paging.limit and every row in keyed { row.0.1 < id })
+    }
+  }
+
+  rows = keyed.map(((key, survey)) => (key.1, survey))
+  proof cutting_gives_the_page(rows, paging, id => state.surveys.row((bank_id, id)))
+  page_of(rows, paging)
 }
 
 pub fn permit_page(state: State, viewer: Str, paging: Paging) -> Page<Permit> {
   claim every item in result.items { may_see_permit(viewer, item.1) }
+  claim result.is_right(paging, id => permit_seen(state, viewer, id))
 
   rows = if is_regulator(viewer) {
     state.permits.all().after(paging.after).limit(paging.rows_to_read()).to_list()
   } else {
-    state.permits
-      .all_with_key(it => it.party, viewer)
-      .after(paging.after)
-      .limit(paging.rows_to_read())
-      .to_list()
+    later = state.permits.all_with_key(it => it.party, viewer).after(paging.after)
+    prove every id: Int {
+      if later.plan.rows.get(id) is not none { id > paging.after }
+    }
+
+    prove every id: Int {
+      if id > paging.after {
+        identical(later.plan.rows.get(id), permit_seen(state, viewer, id))
+      }
+    }
+
+    later.limit(paging.rows_to_read()).to_list()
   }
 
+  prove every row in rows { identical(permit_seen(state, viewer, row.0), some(row.1)) }
+  proof cutting_gives_the_page(rows, paging, id => permit_seen(state, viewer, id))
   page_of(rows, paging)
 }
 
 pub fn sale_page(state: State, viewer: Str, paging: Paging) -> Page<Sale> {
   claim every item in result.items { may_see_sale(viewer, item.1) }
+  claim result.is_right(paging, id => sale_seen(state, viewer, id))
 
   rows = if is_regulator(viewer) {
     state.sales.all().after(paging.after).limit(paging.rows_to_read()).to_list()
   } else {
-    state.sales
-      .all_with_key(it => it.party, viewer)
-      .after(paging.after)
-      .limit(paging.rows_to_read())
-      .to_list()
+    later = state.sales.all_with_key(it => it.party, viewer).after(paging.after)
+    prove every id: Int {
+      if later.plan.rows.get(id) is not none { id > paging.after }
+    }
+
+    prove every id: Int {
+      if id > paging.after {
+        identical(later.plan.rows.get(id), sale_seen(state, viewer, id))
+      }
+    }
+
+    later.limit(paging.rows_to_read()).to_list()
   }
 
+  prove every row in rows { identical(sale_seen(state, viewer, row.0), some(row.1)) }
+  proof cutting_gives_the_page(rows, paging, id => sale_seen(state, viewer, id))
   page_of(rows, paging)
 }
