@@ -29,6 +29,13 @@ claim before writes.add_sale(quota: given) {
 
 claim before writes.add_survey(limit: given) { given == 2_000 }
 
+// No route gets at the stored data in any other way than these.
+claim never uses saved_state.Database.read except [routes.show]
+claim never uses saved_state.Database.write except [routes.save]
+claim never uses saved_state.Database.state except [routes.show, routes.save]
+claim never uses saved_state.Database.change except [routes.save]
+claim never uses saved_state.Database.watch
+
 const host = "127.0.0.1"
 
 // Refs say which writes are repeats, so an idempotency-key header is ignored.

@@ -100,6 +100,9 @@ pub fn sale_terms(body: [u8]) -> SaleTerms {
   }
 }
 
+// `routes.SpecOrder` has checked the id's form. One that's too large for an Int names no record.
+pub fn path_id(digits: Str) -> Int { digits.to_int() else fail Refusal.not_found }
+
 // A list's parameters, with each value that they were given. They're read as text, since the spec
 // takes only digits, and refuses an empty value.
 pub data ListQuery is http.Query { after: List<Text> = [], limit: List<Text> = [] }

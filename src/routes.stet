@@ -2,11 +2,11 @@
 import settings
 import server/http { Body, Request, Response, SignedIn }
 import server/verbs { Verbs }
+import ./answers { Get, answer }
 import ./callers { Callers }
-import ./reads
 import ./refusal { Refusal }
 import ./replies
-import ./requests { ListQuery }
+import ./requests { ListQuery, path_id }
 import ./state { State, database }
 import ./values { Stamp }
 import ./writes { Written }
@@ -45,64 +45,43 @@ pub SpecOrder is http.Order<Text> {
 
 fn is_path_id(text: Str) -> Bool { values.is_digits(text) and not text.starts_with("0") }
 
-// SpecOrder has checked the id's form. One that's too large for an Int names no record.
-fn path_id(digits: Str) -> Int { digits.to_int() else fail Refusal.not_found }
+// Every read goes through here, so each is answered for the caller who signed in.
+fn show(caller: SignedIn<Text>, request: Request, get: Get) -> Response {
+  claim before answer(viewer: name) { name == caller.id }
 
-// Answers with the JSON that `find` makes from the saved state.
-fn show(request: Request, find: pure fn(State) -> Text fails Refusal) -> Response {
-  body = database.read(request, state => find(state) catch refusal { fail refusal.to_error() })
+  body = database.read(request, state => {
+    answer(state, caller.id, get) catch refusal { fail refusal.to_error() }
+  })
+
   http.json(200, body)
 }
 
-fn get_bank(_: SignedIn<Text>, request: Request, id: Str) -> Response {
-  show(request, state => {
-    bank_id = path_id(id)
-    replies.bank_json(bank_id, state.bank(bank_id))
-  })
+fn get_bank(caller: SignedIn<Text>, request: Request, id: Str) -> Response {
+  show(caller, request, :bank(id))
 }
 
 fn get_permit(caller: SignedIn<Text>, request: Request, id: Str) -> Response {
-  show(request, state => {
-    permit_id = path_id(id)
-    replies.permit_json(permit_id, reads.visible_permit(state, caller.id, permit_id))
-  })
+  show(caller, request, :permit(id))
 }
 
 fn get_sale(caller: SignedIn<Text>, request: Request, id: Str) -> Response {
-  show(request, state => {
-    sale_id = path_id(id)
-    replies.sale_json(sale_id, reads.visible_sale(state, caller.id, sale_id))
-  })
+  show(caller, request, :sale(id))
 }
 
-fn list_banks(_: SignedIn<Text>, request: Request, query: ListQuery) -> Response {
-  show(
-    request,
-    state => replies.page_json(reads.bank_page(state, query.paging()), replies.bank_json),
-  )
+fn list_banks(caller: SignedIn<Text>, request: Request, query: ListQuery) -> Response {
+  show(caller, request, :banks(query))
 }
 
-fn list_surveys(_: SignedIn<Text>, request: Request, id: Str, query: ListQuery) -> Response {
-  show(request, state => {
-    paging = query.paging()  // An invalid parameter is refused before a missing bank.
-    bank_id = path_id(id)
-    replies.page_json(
-      reads.survey_page(state, bank_id, paging),
-      (survey_id, survey) => replies.survey_json(bank_id, survey_id, survey),
-    )
-  })
+fn list_surveys(caller: SignedIn<Text>, request: Request, id: Str, query: ListQuery) -> Response {
+  show(caller, request, :surveys(id, query))
 }
 
 fn list_permits(caller: SignedIn<Text>, request: Request, query: ListQuery) -> Response {
-  show(request, state => {
-    replies.page_json(reads.permit_page(state, caller.id, query.paging()), replies.permit_json)
-  })
+  show(caller, request, :permits(query))
 }
 
 fn list_sales(caller: SignedIn<Text>, request: Request, query: ListQuery) -> Response {
-  show(request, state => {
-    replies.page_json(reads.sale_page(state, caller.id, query.paging()), replies.sale_json)
-  })
+  show(caller, request, :sales(query))
 }
 
 // Makes a write as one change, and answers with its record once that's safely stored. An urgent
