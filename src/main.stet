@@ -10,6 +10,7 @@ import server/config
 import server/http
 import server/saved_state
 import ./callers { Callers }
+import ./privacy
 import ./replies
 import ./routes
 import ./state { database }

@@ -57,7 +57,9 @@ pub data Page<T> { items: List<(Int, T)>, next: Int? }
 // Whether `rows` are records above `after`, in rising order, that skip none below their last.
 // `seen` gives the record with an id, if the caller may see it.
 pub spec fn are_next<T: Equal>(rows: [(Int, T)], after: Int, seen: fn(Int) -> T?) -> Bool {
-  every i in 0..rows.size { rows[i].0 > after and seen(rows[i].0) == some(rows[i].1) }
+  every i in 0..rows.size {
+    rows[i].0 > after and identical(seen(rows[i].0), some(rows[i].1))
+  }
     and every j in 0..rows.size {
       every i in 0..j { rows[i].0 < rows[j].0 }
     }

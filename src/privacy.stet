@@ -1,0 +1,99 @@
+// Proves that replies don't depend on the permits and sales that R1 hides from the caller. Each
+// function answers one request from two states, and compares the answers. Nothing calls them.
+import ./answers { Get, answer }
+import ./reads { Page, Paging, are_next, permit_seen, sale_seen }
+import ./refusal { Refusal }
+import ./replies
+import ./state { State }
+import ./writes
+
+// The two states have the same ids in use, and the same records that the viewer may see. The rest
+// may differ in any way.
+spec fn look_alike(one: State, other: State, viewer: Str) -> Bool {
+  identical(one.banks, other.banks)
+    and identical(one.surveys, other.surveys)
+    and one.sales.size() == other.sales.size()
+    and every id: Int {
+      one.permits.has(id) == other.permits.has(id)
+        and one.sales.has(id) == other.sales.has(id)
+        and identical(permit_seen(one, viewer, id), permit_seen(other, viewer, id))
+        and identical(sale_seen(one, viewer, id), sale_seen(other, viewer, id))
+    }
+}
+
+type Outcome = replied(Text) | refused(Refusal)
+
+fn outcome_of_get(state: State, viewer: Str, get: Get) -> Outcome {
+  :replied(answer(state, viewer, get) catch refusal { return :refused(refusal) })
+}
+
+pub proof fn no_read_reveals(one: State, other: State, viewer: Str, get: Get) {
+  require look_alike(one, other, viewer)
+  claim outcome_of_get(one, viewer, get) == outcome_of_get(other, viewer, get)
+
+  match get {
+    :permits(query) => if query.paging() returns paging {
+      permit_pages_agree(one, other, viewer, paging)
+    }
+    :sales(query) => if query.paging() returns paging {
+      sale_pages_agree(one, other, viewer, paging)
+    }
+    else => {}
+  }
+}
+
+proof fn permit_pages_agree(one: State, other: State, viewer: Str, paging: Paging) {
+  require look_alike(one, other, viewer)
+  claim identical(reads.permit_page(one, viewer, paging), reads.permit_page(other, viewer, paging))
+
+  only_one_page_is_right(
+    reads.permit_page(one, viewer, paging),
+    reads.permit_page(other, viewer, paging),
+    paging,
+    id => permit_seen(one, viewer, id),
+  )
+}
+
+proof fn sale_pages_agree(one: State, other: State, viewer: Str, paging: Paging) {
+  require look_alike(one, other, viewer)
+  claim identical(reads.sale_page(one, viewer, paging), reads.sale_page(other, viewer, paging))
+
+  only_one_page_is_right(
+    reads.sale_page(one, viewer, paging),
+    reads.sale_page(other, viewer, paging),
+    paging,
+    id => sale_seen(one, viewer, id),
+  )
+}
+
+proof fn only_one_page_is_right<T: Equal>(
+  one: Page<T>,
+  other: Page<T>,
+  paging: Paging,
+  seen: fn(Int) -> T?,
+) {
+  require one.is_right(paging, seen), other.is_right(paging, seen)
+  claim identical(one, other)
+
+  rows_agree(one.items, other.items, paging.after, seen, min(one.items.size, other.items.size))
+  prove one.items.size == other.items.size
+  prove identical(one.items, other.items)
+}
+
+proof fn rows_agree<T: Equal>(
+  one: [(Int, T)],
+  other: [(Int, T)],
+  after: Int,
+  seen: fn(Int) -> T?,
+  count: Int,
+) {
+  require are_next(one, after, seen), are_next(other, after, seen)
+  require 0 <= count <= min(one.size, other.size)
+  claim every i in 0..count { identical(one[i], other[i]) }
+
+  if count > 0 {
+    rows_agree(one, other, after, seen, count - 1)
+    prove one[count - 1].0 >= other[count - 1].0
+    prove one[count - 1].0 <= other[count - 1].0
+  }
+}
