@@ -4,7 +4,9 @@ import ./answers { Get, answer }
 import ./reads { Page, Paging, are_next, permit_seen, sale_seen }
 import ./refusal { Refusal }
 import ./replies
+import ./sale { SaleTerms }
 import ./state { State }
+import ./values { Stamp }
 import ./writes
 
 // The two states have the same ids in use, and the same records that the viewer may see. The rest
@@ -21,7 +23,7 @@ spec fn look_alike(one: State, other: State, viewer: Str) -> Bool {
     }
 }
 
-type Outcome = replied(Text) | refused(Refusal)
+type Outcome = replied(Text) | repeated(Text) | refused(Refusal)
 
 fn outcome_of_get(state: State, viewer: Str, get: Get) -> Outcome {
   :replied(answer(state, viewer, get) catch refusal { return :refused(refusal) })
@@ -40,6 +42,51 @@ pub proof fn no_read_reveals(one: State, other: State, viewer: Str, get: Get) {
     }
     else => {}
   }
+}
+
+// Other callers' refs may differ too.
+spec fn have_same_refs(one: State, other: State, caller: Text) -> Bool {
+  one.has_sound_refs()
+    and other.has_sound_refs()
+    and every ref: Text { one.refs.row((caller, ref)) == other.refs.row((caller, ref)) }
+}
+
+fn outcome_of_sale(edit state: State, stamp: Stamp, terms: SaleTerms) -> Outcome {
+  written = writes.add_sale(edit state, stamp, terms) catch refusal { return :refused(refusal) }
+  body = replies.record_json(state, written.record) catch refusal { return :refused(refusal) }
+  if written.is_repeat { :repeated(body) } else { :replied(body) }
+}
+
+// A sale gets the same reply, and copies nothing hidden to where its maker could read it later.
+// The other writes need no such proof: their own claims say that they refuse all but regulators,
+// from whom nothing is hidden, having looked only at the banks.
+pub fn no_sale_reveals(
+  edit one: State,
+  edit other: State,
+  stamp: Stamp,
+  terms: SaleTerms,
+) -> ProofOnly<Bool> fails nothing {
+  proved require look_alike(one, other, stamp.by) and have_same_refs(one, other, stamp.by)
+  claim result
+
+  proof own_sales_agree(one, other, stamp.by)
+  in_one = outcome_of_sale(edit one, stamp, terms)
+  in_other = outcome_of_sale(edit other, stamp, terms)
+  proof_only(in_one == in_other and look_alike(one, other, stamp.by))
+}
+
+proof fn own_sales_agree(one: State, other: State, name: Str) {
+  require look_alike(one, other, name)
+  claim one.sales_made_by(name) == other.sales_made_by(name)
+
+  mine = one.sales.contents().filter((_, sale) => sale.stamp.by == name)
+  theirs = other.sales.contents().filter((_, sale) => sale.stamp.by == name)
+  prove every id: Int { identical(mine.get(id), theirs.get(id)) } by {
+    prove identical(sale_seen(one, name, id), sale_seen(other, name, id))
+  }
+
+  prove mine == theirs
+  prove mine.size() == theirs.size()
 }
 
 proof fn permit_pages_agree(one: State, other: State, viewer: Str, paging: Paging) {
