@@ -1,0 +1,66 @@
+// The proofs stop at a reply's body. These tests compare all that the whole server sends, in two
+// worlds that differ in what R1 hides. Both have the same ids, since the spec gives those away.
+import server/scenarios { anonymous }
+import server/two_worlds
+import ./client {
+  bank_body, caller, create, open_market, pass_body, permit_body, refusal, sale_body, survey_body,
+  with_server,
+}
+
+with scenarios
+
+fn pages_of(path: Str) -> List<Text> {
+  ["limit=1", "limit=2", "after=1&limit=1", "after=2&limit=1"].map(query => "{path}?{query}")
+}
+
+test "nothing tells an outsider a permit's terms, not even a refused sale" {
+  set_time_limit(120s)
+  two_worlds.run(with_server, worlds => {
+    (ida, ann) = (caller("reg-ida"), caller("ann"))
+    open_market()
+    _ = worlds.secretly_either(
+      owner: ida,
+      outsiders: [ann, caller("bob"), anonymous()],
+      () => ida.post("/permits", permit_body("p2", "cyd", ["dee"], "020600060101", 400)),
+      () => ida.post("/permits", permit_body("px", "dee", ["cyd", "dee"], "030100060101", 5)),
+    )
+    create("reg-ida", "/permits", permit_body("p3"))
+
+    // Were Ann a seller, these would be told apart by the watershed, or by what's required.
+    for units in [1, 6, 151, 401] { _ = ann.post("/sales", sale_body("s1", units, permit: 2)) }
+    _ = caller("bob").post("/sales", sale_body("s1", 1, permit: 2))
+    create("ann", "/sales", sale_body("s1", 1))
+    _ = ann.post("/sales", sale_body("s1", 1, permit: 2))
+    create("reg-ida", "/banks/1/surveys", survey_body("v2", "fail"))
+    _ = ann.post("/sales", sale_body("s2", 1, permit: 2))
+    worlds.also_get(pages_of("/permits") + ["/permits/2"])
+  })
+}
+
+test "nothing tells a seller the ref or the amount of a rival's sale" {
+  set_time_limit(120s)
+  two_worlds.run(with_server, worlds => {
+    (ann, cyd) = (caller("ann"), caller("cyd"))
+    open_market()
+    create("reg-ida", "/banks", bank_body("b2", sponsor: "cyd"))
+    create("reg-ida", "/banks/2/surveys", pass_body("v2", 1))
+    create("cyd", "/sales", sale_body("s1", 1, bank: 2))
+
+    // Cyd sees bank 1's `sold` and permit 1's `covered`, so those end up the same in both.
+    _ = worlds.secretly_either(
+      owner: ann,
+      outsiders: [cyd, caller("dee"), anonymous()],
+      () => {
+        create("ann", "/sales", sale_body("s2", 10))
+        ann.post("/sales", sale_body("s3", 30))
+      },
+      () => {
+        create("ann", "/sales", sale_body("x2", 25))
+        ann.post("/sales", sale_body("x3", 15))
+      },
+    )
+
+    for ref in ["s2", "x3", "s2"] { _ = cyd.post("/sales", sale_body(ref, 10, bank: 2)) }
+    worlds.also_get(pages_of("/sales") + ["/sales/2", "/sales/3"])
+  })
+}
