@@ -81,9 +81,7 @@ proof fn own_sales_agree(one: State, other: State, name: Str) {
 
   mine = one.sales.contents().filter((_, sale) => sale.stamp.by == name)
   theirs = other.sales.contents().filter((_, sale) => sale.stamp.by == name)
-  prove every id: Int { identical(mine.get(id), theirs.get(id)) } by {
-    prove identical(sale_seen(one, name, id), sale_seen(other, name, id))
-  }
+  prove every id: Int { identical(mine.get(id), theirs.get(id)) }
 
   prove mine == theirs
   prove mine.size() == theirs.size()
@@ -123,8 +121,6 @@ proof fn only_one_page_is_right<T: Equal>(
   claim identical(one, other)
 
   rows_agree(one.items, other.items, paging.after, seen, min(one.items.size, other.items.size))
-  prove one.items.size == other.items.size
-  prove identical(one.items, other.items)
 }
 
 proof fn rows_agree<T: Equal>(
@@ -138,9 +134,5 @@ proof fn rows_agree<T: Equal>(
   require 0 <= count <= min(one.size, other.size)
   claim every i in 0..count { identical(one[i], other[i]) }
 
-  if count > 0 {
-    rows_agree(one, other, after, seen, count - 1)
-    prove one[count - 1].0 >= other[count - 1].0
-    prove one[count - 1].0 <= other[count - 1].0
-  }
+  if count > 0 { rows_agree(one, other, after, seen, count - 1) }
 }
