@@ -25,16 +25,36 @@ For every input:
 - **Survey (P3).** The survey function refuses exactly as R3 and R6 say, moves units as R4 to R6 say, and never changes `sold`.
 - **Any bank or permit.** A bank's `released` is what its passed milestones allow, and equals `available` + `frozen` + `sold`. A frozen bank has nothing available. A permit's `covered` is at most its `required`.
 
-For every change that any route can save, assuming that the store's library works as it says:
+The rest assumes that the store's library works as it says, and covers calls that return, so not one that panics or runs out of time or memory.
+
+For every change that any route can save, including a route that's added later:
 - `sold` and `covered` move by exactly the units of the sales that are saved with them.
 - A sale is saved only for the sponsor of an active bank, who is one of the permit's sellers, and only within the bank's watershed.
-- Only a regulator adds a bank, a permit or a survey, or changes a bank's status or `passed`.
-- Each new record takes a ref that its caller hadn't used. No record or ref is deleted, and only a bank's or a permit's running figures ever change.
+- Only a regulator adds a bank, a permit or a survey.
+- A bank starts active with nothing passed, and its status and `passed` move only with a survey that's saved in the same change. Each saved survey is one that R3 and R6 allow, has the effect and the `units` that R4 to R6 give it, and is its bank's next.
+- Each new record takes a ref that its caller hadn't used, and a ref always names a record that its caller made with it. No record or ref is deleted, and only a bank's or a permit's running figures ever change.
+- Ids count from 1 without gaps.
 
-The functions that look up and list permits and sales return none that R1 hides from the viewer they're given. That a list leaves nothing out, and that the routes pass them the right viewer, is only tested.
+These are checked again as each change is saved, apart from what a ref names. Nothing checks the records that were there already.
+
+For each of the four writes, once its fields have been read:
+- **Its answer.** It's refused as the first row of the spec's failures that applies says, from the missing record down, and is otherwise accepted, with the fields that were sent. A repeat gives the record that its ref made. A refusal or a repeat changes nothing.
+- **Its limits.** It gets `limit_reached` exactly at the spec's numbers, and a caller's limit counts just the records that they made.
+
+For reads:
+- **Lookups.** A permit or a sale is given exactly when it exists and R1 lets the viewer see it.
+- **Lists.** A page has just the next records that the viewer may see, in rising order, with none left out. `next` is its last id exactly when more of them follow.
+- **The viewer** is the caller who signed in. Every read goes through `routes.show`, and every write through `routes.save`.
+
+**What R1 hides stays hidden** (src/privacy.stet). If two registries have the same ids, and the same records that a caller may see, then that caller gets the same body or refusal from both, for any GET. With the same refs of their own, they do for any sale too. The other writes refuse everyone but regulators, who see everything. That stops short of:
+- What the spec gives away: which ids are in use, a bank's `sold`, and the `covered` of a permit that the caller sees (see NOTES.md).
+- How long a reply takes, and a 507 when hidden records have filled the memory or the disk.
+- A kind of write that's added later, which would need its own proof.
 
 ## What's only tested
 
-- Tokens, reading requests, the JSON of replies, the order of failures, R2, telling a repeat from a conflict, ids and paging. src/main.tests has examples, and src/model.tests compares long random runs with a plain model.
+- Tokens, reading requests, the JSON and the status of replies, the order of failures down to `invalid_field`, whether a refused lookup is 403 or 404, and `at`. So is that each route calls the right lookup, list or write, with the id, the paging or the fields that it read, and gives a write the caller's name and the names in TOKENS. src/main.tests has examples. src/model.tests compares long random runs with a plain model, down to each field of each record that comes back.
+- That the whole server's replies, with their headers, give nothing hidden away. src/privacy.tests compares them in two worlds.
+- That each rule on a change refuses a bad one (src/state.tests).
 - Simultaneous requests, crashes, power cuts and bad disks (P4 to P6), in simulation by src/durability.tests. test/kill.py kills the real program under load.
-- The limits. test/largest.py reaches those on banks and on one bank's surveys, and slow/full.py, which is run by hand, those on permits and sales.
+- That the real program can hold as many records as the limits allow. test/largest.py reaches those on banks and on one bank's surveys, and slow/full.py, which is run by hand, those on permits and sales.

@@ -10,7 +10,7 @@ import server/config
 import server/http
 import server/saved_state
 import ./callers { Callers }
-import ./privacy
+import ./privacy  // so that its claims are proved
 import ./replies
 import ./routes
 import ./state { database }
