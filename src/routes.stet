@@ -84,18 +84,17 @@ fn list_sales(caller: SignedIn<Text>, request: Request, query: ListQuery) -> Res
   show(caller, request, :sales(query))
 }
 
-// Makes a write as one change, and answers with its record once that's safely stored. An urgent
-// one may use the room that the store holds back for when memory is full.
+// Makes a write as one change, and answers with its record once that's safely stored. Only a
+// freeze may use the room that the store holds back for when memory is full.
 fn save(
   caller: SignedIn<Text>,
   request: Request,
   write: fn(edit State, Stamp) -> Written fails Refusal,
-  is_urgent: Bool = false,
 ) -> Response {
   database.write(request, caller, (state, tx) => {
-    if is_urgent { tx.allow_when_full() }
     stamp = Stamp { by: tx.user_id, at: tx.now }
     written = write(edit state, stamp) catch refusal { fail refusal.to_error() }
+    if written.is_freeze { tx.allow_when_full() }
     body = replies.record_json(state, written.record) catch _ {
       panic("a ref names a stored record")
     }
@@ -112,12 +111,7 @@ fn post_bank(caller: SignedIn<Text>, request: Request, body: Body) -> Response {
 
 fn post_survey(caller: SignedIn<Text>, request: Request, id: Str, body: Body) -> Response {
   terms = requests.survey_terms(body.bytes) catch refusal { fail refusal.to_error() }
-  save(
-    caller,
-    request,
-    (state, stamp) => writes.add_survey(edit state, stamp, path_id(id), terms),
-    is_urgent: terms.finding == :failure,
-  )
+  save(caller, request, (state, stamp) => writes.add_survey(edit state, stamp, path_id(id), terms))
 }
 
 fn post_permit(caller: SignedIn<Text>, request: Request, body: Body) -> Response {

@@ -9,8 +9,9 @@ import ./sale { Sale, SaleTerms, sell }
 import ./state { RecordId, State }
 import ./values { Stamp }
 
-// The record that a write made, or that the write it repeats had made.
-pub data Written { record: RecordId, is_repeat: Bool }
+// The record that a write made, or that the write it repeats had made. A freeze is a `fail` that
+// has just frozen an active bank.
+pub data Written { record: RecordId, is_repeat: Bool, is_freeze: Bool = false }
 
 // How many records of one kind there may be. The limits are parameters so that a test can reach
 // them.
@@ -118,6 +119,11 @@ pub fn add_survey(
   }
 
   claim if fails or result.is_repeat { identical(state, before) }
+  claim if succeeds {
+    result.is_freeze
+      == (before.banks.row(bank_id)?.status == :active
+        and state.banks.row(bank_id)?.status == :frozen)
+  }
 
   bank = state.bank(bank_id)
   if not is_regulator(stamp.by) { fail Refusal.forbidden }
@@ -140,7 +146,7 @@ pub fn add_survey(
 
   state.surveys.insert((bank_id, id), Survey { terms, stamp, units })
   state.banks.put(bank_id, surveyed.bank)
-  use_ref(edit state, stamp.by, terms.ref, :survey(bank_id, id))
+  Written { ..use_ref(edit state, stamp.by, terms.ref, :survey(bank_id, id)), is_freeze }
 }
 
 pub fn add_permit(
