@@ -47,3 +47,6 @@ with Server():
         reply = survey(bank_id, "fail")
         assert reply[0] == 201, reply
         assert regulator.call("GET", f"/banks/{bank_id}")[1]["status"] == "frozen"
+
+    reply = survey(ACTIVE[100], "fail", "n" * 1500)
+    assert reply[0] == 201, reply
