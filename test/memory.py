@@ -9,8 +9,8 @@ os.environ["STET_MEMORY"] = "64M"
 STORAGE_FULL = (507, {"error": "storage_full"})
 LARGE_SCHEDULE = [{"name": "🦆" * 200, "percent": 5}] * 20
 
-# The ids of banks that are there before memory fills.
-FROZEN, ACTIVE = range(1, 1001), range(1001, 2001)
+# The ids of banks. The large ones are the first of those that fill the memory.
+FROZEN, ACTIVE, LARGE = range(1, 1001), range(1001, 2001), range(2001, 2101)
 refs = (f"r{n}" for n in itertools.count())
 
 
@@ -23,6 +23,14 @@ def fill_with(replies):
     """Makes writes until one is refused, which has to be for lack of room."""
     refusal = next((reply for reply in replies if reply[0] != 201), "none was refused")
     assert refusal == STORAGE_FULL, refusal
+
+
+def freeze_with_notes_of_all_sizes(bank_ids):
+    notes = [char * size for size in [0, 250, 500, 1000, 2000] for char in "n\x01🦆"]
+    for bank_id, note in zip(bank_ids, itertools.cycle(notes)):
+        status, record = survey(bank_id, "fail", note)
+        assert (status, record.get("note")) == (201, note), (status, len(note.encode()))
+        assert regulator.call("GET", f"/banks/{bank_id}")[1]["status"] == "frozen"
 
 
 with Server():
@@ -43,10 +51,8 @@ with Server():
     fill_with(survey(bank_id, "clear", note) for bank_id in FROZEN)
     fill_with(survey(bank_id, "pass", note, milestone=1) for bank_id in ACTIVE[1:])
 
-    for bank_id in ACTIVE[:100]:
-        reply = survey(bank_id, "fail")
-        assert reply[0] == 201, reply
-        assert regulator.call("GET", f"/banks/{bank_id}")[1]["status"] == "frozen"
+    freeze_with_notes_of_all_sizes([*ACTIVE[:50], *LARGE[:50]])
 
-    reply = survey(ACTIVE[100], "fail", "n" * 1500)
-    assert reply[0] == 201, reply
+with Server():
+    regulator = Client("reg-0")
+    freeze_with_notes_of_all_sizes([*ACTIVE[50:75], *LARGE[50:75]])
