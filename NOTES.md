@@ -21,7 +21,7 @@
 - A string that holds half a surrogate pair, such as `"\ud83d"`, is `invalid_field`. A body that begins with a byte-order mark is `bad_json`.
 - HEAD works wherever GET does, as RFC 9110 asks.
 - A permit can still buy once its holder has left TOKENS.
-- A write gets 507 `storage_full` if the disk is full, or if records fill three quarters of the memory (the machine's, or STET_MEMORY). Only a `fail` on an active bank may use a reserve of memory, but a full disk stops it too.
+- A write gets 507 `storage_full` if the disk is full, or if records fill 70% of the memory (the machine's, or STET_MEMORY). The next 5% is kept for freezes, which are `fail` surveys on active banks, with notes of any length. A full disk stops those too. Repeats are still answered, but a page of about a megabyte or more may get 503.
 - Other failures outside the spec's table keep the server library's status, in the same JSON form: `malformed` for what isn't valid HTTP or has a path over 4,096 bytes, `unavailable` under overload, and so on. After a 5xx, send the write again with the same ref.
 - A write that has both a cookie and another site's `Origin` is `unauthorized`, even with a good token.
 - PORT defaults to 8080 and DATA to `data`. It won't start without TOKENS, or if a token appears twice or a name is over 255 bytes.

@@ -1,5 +1,6 @@
 // The API, a request at a time. The cases in examples.jsonl are among these.
 import json
+import runtime
 import server/scenarios { anonymous, kill, send_sigterm, set_disk_fault, start, wait }
 import ./client {
   balances, bank_body, caller, create, everyone, open_market, pass_body, permit_body, refusal,
@@ -63,6 +64,24 @@ test "a failure that the spec doesn't list still has a word" {
     expect refusal(caller("reg-ida").post("/banks", bank_body("b1"))) == "507 storage_full"
     set_disk_fault(:ok)
     expect caller("reg-ida").post("/banks", bank_body("b1")).int_at("id") == 1
+  })
+}
+
+// test/memory.py fills the real program's memory, and freezes banks.
+test "a lack of memory refuses only a write that would be saved, and uses up no ref and no id" {
+  with_server(() => {
+    ann = caller("ann")
+    open_market()
+    first = ann.post("/sales", sale_body("s1", 100))
+
+    runtime.simulate_memory_shortage(true)
+    again = ann.post("/sales", sale_body("s1", 100))
+    expect again.status() == 200 and again.body == first.body
+    expect refusal(ann.post("/sales", sale_body("s2", 51))) == "409 insufficient_credits"
+    expect refusal(ann.post("/sales", sale_body("s2", 49))) == "507 storage_full"
+
+    runtime.simulate_memory_shortage(false)
+    expect ann.post("/sales", sale_body("s2", 50)).int_at("id") == 2
   })
 }
 

@@ -1,9 +1,11 @@
 // The service's paths, and the order in which a request is checked.
+import error
 import settings
 import server/http { Body, Request, Response, SignedIn }
 import server/verbs { Verbs }
 import ./answers { Get, answer }
 import ./callers { Callers }
+import ./memory
 import ./refusal { Refusal }
 import ./replies
 import ./requests { ListQuery, path_id }
@@ -85,16 +87,22 @@ fn list_sales(caller: SignedIn<Text>, request: Request, query: ListQuery) -> Res
 }
 
 // Makes a write as one change, and answers with its record once that's safely stored. Only a
-// freeze may use the room that the store holds back for when memory is full.
+// freeze may use the last of the memory.
 fn save(
   caller: SignedIn<Text>,
   request: Request,
   write: fn(edit State, Stamp) -> Written fails Refusal,
 ) -> Response {
+  is_memory_short = memory.is_only_for_freezes()
   database.write(request, caller, (state, tx) => {
     stamp = Stamp { by: tx.user_id, at: tx.now }
     written = write(edit state, stamp) catch refusal { fail refusal.to_error() }
-    if written.is_freeze { tx.allow_when_full() }
+    if written.is_freeze {
+      tx.allow_when_full()
+    } else if is_memory_short and not written.is_repeat {
+      fail error.new(507, "the memory that's left is kept for freezes, so nothing was saved")
+    }
+
     body = replies.record_json(state, written.record) catch _ {
       panic("a ref names a stored record")
     }
