@@ -32,6 +32,16 @@ test "a stranger gets 401 whatever they ask for" {
   })
 }
 
+test "the name that it's called by changes no answer" {
+  with_server(() => {
+    host = each("registry.example.com", "registry.example.com:8443", "registry:8443")
+    expect caller("ann").with_header("host", host).get("/banks").status() == 200
+    for stranger in [anonymous(), caller("eve")] {
+      expect refusal(stranger.with_header("host", host).get("/banks")) == "401 unauthorized"
+    }
+  })
+}
+
 test "a path that doesn't exist gets 404 before its method is looked at" {
   with_server(() => {
     ids = ["0", "01", "-1", "+1", "1.0", "x", "1/", "/1", "../banks/1", "1%2F", "%ff", "1;x"]
