@@ -25,4 +25,5 @@
 - Other failures outside the spec's table keep the server library's status, in the same JSON form: `malformed` for what isn't valid HTTP or has a path over 4,096 bytes, `unavailable` under overload, and so on. After a 5xx, send the write again with the same ref.
 - A write that has both a cookie and another site's `Origin` is `unauthorized`, even with a good token.
 - PORT defaults to 8080 and DATA to `data`. It won't start without TOKENS, or if a token appears twice or a name is over 255 bytes.
+- It answers to any host name, unless the operator lists its names in HOSTS.
 - The server library also reads its own optional settings, such as STET_MEMORY and BACKUP_SENT, and prints `ready` and the port to standard output.

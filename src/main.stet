@@ -47,7 +47,10 @@ fn main() {
   port = settings.port("PORT") else 8080
   tokens = config.tokens_from_env("TOKENS")
   known = Callers { names: Set.of(tokens.names()) }
-  http_config = http.Config { max_body: 65_536 }
+
+  // A proxy may pass on any name. Nothing is served without a token, so another site's page gains
+  // nothing by pointing its own name here.
+  http_config = http.Config { max_body: 65_536, any_host: http.any_host() }
 
   // Check the settings first, since opening the data may upgrade it, and that can't be undone.
   http_config.validate(host)
