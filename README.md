@@ -38,7 +38,7 @@ For every change that any route can save, including a route that's added later:
 These are checked again as each change is saved, apart from what a ref names. Nothing checks the records that were there already.
 
 For each of the four writes, once its fields have been read:
-- **Its answer.** It's refused as the first row of the spec's failures that applies says, from the missing record down, and is otherwise accepted, with the fields that were sent. A repeat gives the record that its ref made. A refusal or a repeat changes nothing.
+- **Its answer.** It's refused as the first row of the spec's failures that applies says, from the missing record down, and is otherwise accepted, with the fields that were sent. A repeat gives the record that its ref made. A refusal or a repeat changes nothing. An accepted write can still get 507, if there's no room to save it.
 - **Its limits.** It gets `limit_reached` exactly at the spec's numbers, and a caller's limit counts just the records that they made.
 
 For reads:
@@ -46,7 +46,8 @@ For reads:
 - **Lists.** A page has just the next records that the viewer may see, in rising order, with none left out. `next` is its last id exactly when more of them follow.
 - **The viewer** is the caller who signed in. Every read goes through `routes.show`, and every write through `routes.save`.
 
-**What R1 hides stays hidden** (src/privacy.stet). If two registries have the same ids, and the same records that a caller may see, then that caller gets the same body or refusal from both, for any GET. With the same refs of their own, they do for any sale too. The other writes refuse everyone but regulators, who see everything. That stops short of:
+**What R1 hides stays hidden** (src/privacy.stet). If two registries have the same ids, and the same records that a caller may see, then the answer that's worked out for that caller is the same in both, for any GET. With the same refs of their own, it is for any sale too. The other writes refuse everyone but regulators, who see everything. That stops short of:
+- Sending the answer. It's only tested that `routes.show` and `routes.save` send it and nothing else, so a slip in either could still show a hidden record.
 - What the spec gives away: which ids are in use, a bank's `sold`, and the `covered` of a permit that the caller sees (see NOTES.md).
 - How long a reply takes, and a 507 when hidden records have filled the memory or the disk.
 - A kind of write that's added later, which would need its own proof.
@@ -57,4 +58,5 @@ For reads:
 - That the whole server's replies, with their headers, give nothing hidden away. src/privacy.tests compares them in two worlds.
 - That each rule on a change refuses a bad one (src/state.tests).
 - Simultaneous requests, crashes, power cuts and bad disks (P4 to P6), in simulation by src/durability.tests. test/kill.py kills the real program under load.
+- That a bank can still be frozen once other writes have filled the memory (test/memory.py).
 - That the real program can hold as many records as the limits allow. test/largest.py reaches those on banks and on one bank's surveys, and slow/full.py, which is run by hand, those on permits and sales.
