@@ -15,6 +15,8 @@ It listens on 127.0.0.1. In another terminal, register a bank, pass its first mi
     curl -H "$ida" 127.0.0.1:8080/banks/1/surveys -d '{"ref":"v1","result":"pass","milestone":1}'
     curl -H "$ida" 127.0.0.1:8080/banks/1
 
+A bank can have 2,000 surveys. A `fail` on an active bank is accepted even then, as number 2,001, but no `clear` is, so **a bank that's frozen at that limit stays frozen for good.**
+
 Records are kept in memory, and each write is synced to DATA before it's answered. With 100,000 permits and 1,000,000 sales it took about 250 MB and 5 seconds to restart, on four cores. Allow for surveys' notes on top of that, since the limits would let them reach 160 GB.
 
 ## What's proved
