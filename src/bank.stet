@@ -30,18 +30,19 @@ pub type Bank {
   pub readonly passed: Size = 0,
   pub readonly released: Units = 0,
   pub readonly available: Units = 0,
+  pub readonly reserved: Units = 0,
   pub readonly frozen: Units = 0,
   pub readonly sold: Units = 0,
 }
   // Each released unit is in exactly one place.
-  claim @released == @available + @frozen + @sold
+  claim @released == @available + @reserved + @frozen + @sold
 
   // What's released is just what the passed milestones allow.
   claim @passed <= @terms.milestones.size
     and @released
       == @terms.total * @terms.milestones[..@passed].sum(milestone => milestone.percent) / 100
 
-  // Unsold units are all frozen or all available.
+  // Units that aren't sold or reserved are all frozen or all available.
   claim if @status == :frozen { @available == 0 } else { @frozen == 0 }
 
 pub Bank is store.Row
@@ -54,6 +55,12 @@ pub fn Bank.after_selling(self, units: Amount) -> Bank {
   Bank { ..self, available: @available - units, sold: @sold + units }
 }
 
+pub fn Bank.after_reserving(self, units: Amount) -> Bank {
+  require units <= @available
+
+  Bank { ..self, available: @available - units, reserved: @reserved + units }
+}
+
 // A survey's result. A pass names its milestone.
 pub type Finding = pass(Int) | failure | clear
 
@@ -64,7 +71,7 @@ pub data Survey { terms: SurveyTerms, stamp: Stamp, units: Units }
 pub type SurveyVerdict = accepted(Units) | refused(Refusal)
 pub data Surveyed { verdict: SurveyVerdict, bank: Bank }
 
-// P3. That it keeps `released` = `available` + `frozen` + `sold` is one of Bank's own claims.
+// P3. That each released unit stays in exactly one place is one of Bank's own claims.
 pub fn survey(bank: Bank, finding: Finding) -> Surveyed {
   claim never panics
 
@@ -105,8 +112,8 @@ pub fn survey(bank: Bank, finding: Finding) -> Surveyed {
     }
   }
 
-  // No survey undoes a sale or loses a unit, and only a pass releases any.
-  claim result.bank.sold == bank.sold
+  // No survey undoes a sale or a reservation, or loses a unit, and only a pass releases any.
+  claim result.bank.sold == bank.sold and result.bank.reserved == bank.reserved
   claim bank.released <= result.bank.released <= bank.terms.total
   claim finding is :pass(_)
     or (result.bank.passed == bank.passed and result.bank.released == bank.released)

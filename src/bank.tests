@@ -38,3 +38,9 @@ test "a failure is always accepted, and one clear lifts them all" {
     :accepted(500),
   ]
 }
+
+test "surveys leave reserved credits alone" {
+  bank = survey(new_bank(), :pass(1)).bank.after_reserving(40)
+  expect verdicts(bank, [:failure, :failure, :clear, :pass(2), :failure])
+    == [:accepted(110), :accepted(0), :accepted(110), :accepted(350), :accepted(460)]
+}

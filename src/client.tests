@@ -85,8 +85,9 @@ pub fn create(name: Str, path: Str, body: Str) {
 
 pub fn balances(bank_id: Int) -> Text {
   bank = caller("dee").get("/banks/{bank_id}")
-  counts =
-    ["passed", "released", "available", "frozen", "sold"].map(name => "{name}={bank.int_at(name)}")
+  counts = ["passed", "released", "available", "reserved", "frozen", "sold"].map(
+    name => "{name}={bank.int_at(name)}"
+  )
   "{bank.text_at("status")} {counts.join(" ")}"
 }
 

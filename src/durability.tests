@@ -84,7 +84,8 @@ test "a sale that races a freeze is either before it or refused" {
     outcomes = race([sale("ann", "s1", 100), freeze])
     sold = if outcomes == ["201", "frozen"] { 0 } else { 100 }
     expect sold == 0 or outcomes == ["201", "201"]
-    expect balances(1) == "frozen passed=1 released=150 available=0 frozen={150 - sold} sold={sold}"
+    expect balances(1)
+      == "frozen passed=1 released=150 available=0 reserved=0 frozen={150 - sold} sold={sold}"
     expect column(caller("ann").get("/banks/1/surveys"), "units") == [150, 150 - sold]
     expect_books_to_balance()
   })

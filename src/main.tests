@@ -106,7 +106,7 @@ test "a regulator registers a bank, which everyone sees" {
         + `"name":"Heron Marsh","sponsor":"ann","watershed":"02060006","total":1001,"milestones":[`
         + `{"name":"Easement","percent":15},{"name":"Planting","percent":35},`
         + `{"name":"Year five","percent":50}],`
-        + `"status":"active","passed":0,"released":0,"available":0,"frozen":0,"sold":0}`
+        + `"status":"active","passed":0,"released":0,"available":0,"reserved":0,"frozen":0,"sold":0}`
 
     for name in everyone { expect caller(name).get("/banks/1").body == made.body }
     expect refusal(caller("ann").get("/banks/2")) == "404 not_found"
@@ -176,17 +176,17 @@ test "any regulator's surveys release, freeze and unfreeze a bank's credits" {
     expect passed.body
       == `{"id":1,"ref":"v1","by":"reg-joe","at":"2027-03-01T09:00:00Z",`
         + `"result":"pass","milestone":1,"note":"","bank":1,"units":150}`
-    expect balances(1) == "active passed=1 released=150 available=150 frozen=0 sold=0"
+    expect balances(1) == "active passed=1 released=150 available=150 reserved=0 frozen=0 sold=0"
 
     failed = joe.post("/banks/1/surveys", `{"ref":"v2","result":"fail","note":"Dry"}`)
     expect failed.body
       == `{"id":2,"ref":"v2","by":"reg-joe","at":"2027-03-01T09:00:00Z",`
         + `"result":"fail","note":"Dry","bank":1,"units":150}`
-    expect balances(1) == "frozen passed=1 released=150 available=0 frozen=150 sold=0"
+    expect balances(1) == "frozen passed=1 released=150 available=0 reserved=0 frozen=150 sold=0"
 
     expect refusal(joe.post("/banks/1/surveys", pass_body("v3", 2))) == "409 frozen"
     expect joe.post("/banks/1/surveys", survey_body("v3", "clear")).int_at("id") == 3
-    expect balances(1) == "active passed=1 released=150 available=150 frozen=0 sold=0"
+    expect balances(1) == "active passed=1 released=150 available=150 reserved=0 frozen=0 sold=0"
 
     // Each bank numbers its own surveys.
     create("reg-ida", "/banks", bank_body("b2"))
@@ -241,7 +241,7 @@ test "a permit is seen by regulators, its holder and its sellers" {
     expect made.body
       == `{"id":1,"ref":"p1","by":"reg-ida","at":"2027-03-01T09:00:00Z",`
         + `"holder":"bob","watershed":"020600060101","required":400,"sellers":["cyd","ann"],`
-        + `"covered":0}`
+        + `"covered":0,"reserved":0}`
 
     for name in ["reg-ida", "reg-joe", "ann", "bob", "cyd"] {
       expect caller(name).get("/permits/1").body == made.body
@@ -294,7 +294,7 @@ test "a failed survey freezes unsold credits and leaves a sale standing" {
     again = ann.post("/sales", sale_body("s1", 100))
     expect again.status() == 200 and again.body == first.body
     expect refusal(ann.post("/banks/1/surveys", survey_body("v3", "clear"))) == "403 forbidden"
-    expect balances(1) == "frozen passed=1 released=150 available=0 frozen=50 sold=100"
+    expect balances(1) == "frozen passed=1 released=150 available=0 reserved=0 frozen=50 sold=100"
     expect caller("bob").get("/permits/1").int_at("covered") == 100
 
     cleared = ida.post("/banks/1/surveys", survey_body("v3", "clear"))

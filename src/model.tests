@@ -136,10 +136,11 @@ fn Model.json_of(self, record: Record) -> Text {
       .int("passed", @passed(id))
       .int("released", @released(id))
       .int("available", @available(id))
+      .int("reserved", 0)
       .int("frozen", @released(id) - @sold(id) - @available(id))
       .int("sold", @sold(id))
     :survey(survey) => common.text("note", "").int("bank", survey.bank).int("units", record.units)
-    :permit(_) => common.int("covered", @covered(id))
+    :permit(_) => common.int("covered", @covered(id)).int("reserved", 0)
     :sale(sale) => common.text("holder", @permits[sale.permit - 1].holder)
   }
 

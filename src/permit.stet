@@ -22,17 +22,24 @@ pub type Permit {
   pub readonly terms: PermitTerms,
   pub readonly stamp: Stamp,
   pub readonly covered: Units = 0,
+  pub readonly reserved: Units = 0,
 }
-  claim @covered <= @terms.required
+  claim @covered + @reserved <= @terms.required
 
 pub Permit is store.Row
 
 pub fn Permit.new(take terms: PermitTerms, take stamp: Stamp) -> Permit { Permit { terms, stamp } }
 
 pub fn Permit.after_buying(self, units: Amount) -> Permit {
-  require @covered + units <= @terms.required
+  require @covered + @reserved + units <= @terms.required
 
   Permit { ..self, covered: @covered + units }
+}
+
+pub fn Permit.after_reserving(self, units: Amount) -> Permit {
+  require @covered + @reserved + units <= @terms.required
+
+  Permit { ..self, reserved: @reserved + units }
 }
 
 // R1.

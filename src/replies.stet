@@ -46,6 +46,7 @@ pub fn bank_json(id: Int, bank: Bank) -> Text {
     .int("passed", bank.passed)
     .int("released", bank.released)
     .int("available", bank.available)
+    .int("reserved", bank.reserved)
     .int("frozen", bank.frozen)
     .int("sold", bank.sold)
     .finish()
@@ -72,6 +73,7 @@ pub fn permit_json(id: Int, permit: Permit) -> Text {
     .int("required", permit.terms.required)
     .put("sellers", permit.terms.sellers)
     .int("covered", permit.covered)
+    .int("reserved", permit.reserved)
     .finish()
 }
 

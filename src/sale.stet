@@ -31,7 +31,7 @@ pub fn sell(bank: Bank, permit: Permit, units: Amount) -> Sold {
       :refused(:wrong_watershed)
     } else if units > bank.available {
       :refused(:insufficient_credits)
-    } else if permit.covered + units > permit.terms.required {
+    } else if permit.covered + permit.reserved + units > permit.terms.required {
       :refused(:over_requirement)
     } else {
       :allowed
@@ -54,6 +54,9 @@ pub fn sell(bank: Bank, permit: Permit, units: Amount) -> Sold {
     and result.bank.frozen == bank.frozen
   claim result.permit.terms == permit.terms and result.permit.stamp == permit.stamp
 
+  // It takes nothing that's reserved.
+  claim result.bank.reserved == bank.reserved and result.permit.reserved == permit.reserved
+
   // Nobody buys a credit that doesn't exist yet.
   claim result.bank.sold <= bank.released and result.bank.sold <= bank.terms.total
   claim if bank.passed == 0 { result.permit == permit }
@@ -70,7 +73,7 @@ fn sale_refusal(bank: Bank, permit: Permit, units: Amount) -> Refusal? {
   if bank.status == :frozen { return :frozen }
   if not permit.terms.watershed.starts_with(bank.terms.watershed) { return :wrong_watershed }
   if units > bank.available { return :insufficient_credits }
-  if permit.covered + units > permit.terms.required { return :over_requirement }
+  if permit.covered + permit.reserved + units > permit.terms.required { return :over_requirement }
   none
 }
 

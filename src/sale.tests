@@ -26,3 +26,10 @@ test "the permit's watershed has to begin with the bank's, and not just contain 
   expect sell(open_bank(), new_permit(watershed: "010206000601"), 1).verdict
     == :refused(:wrong_watershed)
 }
+
+test "a sale takes neither reserved credits nor the room for them" {
+  (bank, permit) = (open_bank().after_reserving(100), new_permit().after_reserving(360))
+  expect sell(bank, permit, 51).verdict == :refused(:insufficient_credits)
+  expect sell(bank, permit, 41).verdict == :refused(:over_requirement)
+  expect sell(bank, permit, 40).verdict == :allowed
+}
