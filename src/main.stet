@@ -28,6 +28,10 @@ claim before writes.add_sale(quota: given) {
   given.in_all == 1_000_000 and given.per_caller == 100_000
 }
 
+claim before writes.add_reservation(quota: given) {
+  given.in_all == 1_000_000 and given.per_caller == 100_000
+}
+
 claim before writes.add_survey(limit: given) { given == 2_000 }
 
 // No route gets at the stored data in any other way than these.

@@ -7,6 +7,7 @@ import ./bank { Bank, Survey }
 import ./permit { Permit }
 import ./reads { Page }
 import ./refusal { Refusal }
+import ./reservation { Reservation }
 import ./sale { Sale }
 import ./state { RecordId, State }
 import ./values { Stamp }
@@ -17,6 +18,7 @@ pub fn record_json(state: State, record: RecordId) -> Text {
     :survey(bank_id, id) => survey_json(bank_id, id, state.survey(bank_id, id))
     :permit(id) => permit_json(id, state.permit(id))
     :sale(id) => sale_json(id, state.sale(id))
+    :reservation(id) => reservation_json(id, state.reservation(id))
   }
 }
 
@@ -83,6 +85,17 @@ pub fn sale_json(id: Int, sale: Sale) -> Text {
     .int("permit", sale.terms.permit)
     .int("units", sale.terms.units)
     .text("holder", sale.holder)
+    .finish()
+}
+
+pub fn reservation_json(id: Int, reservation: Reservation) -> Text {
+  common_fields(id, reservation.terms.ref, reservation.stamp)
+    .int("bank", reservation.terms.bank)
+    .int("permit", reservation.terms.permit)
+    .int("units", reservation.terms.units)
+    .text("holder", reservation.holder)
+    .text("status", reservation.status().name)
+    .int("sold", reservation.sold)
     .finish()
 }
 

@@ -8,6 +8,7 @@ import ./permit { PermitTerms, Sellers, Subwatershed }
 import ./reads { Cursor, PageSize, Paging }
 import ./refusal { Refusal }
 import ./release { Percent }
+import ./reservation { ReservationTerms }
 import ./sale { Id, SaleTerms }
 import ./values { Amount, Label, Note, Party, Ref, Watershed, is_digits }
 
@@ -93,6 +94,18 @@ pub fn sale_terms(body: [u8]) -> SaleTerms {
   require_all(doc.root(), sale_fields)
   allow_only(doc.root(), sale_fields)
   SaleTerms {
+    ref: valid(Ref.of(text(doc.at("ref")))),
+    bank: valid(Id.of(integer(doc.at("bank")))),
+    permit: valid(Id.of(integer(doc.at("permit")))),
+    units: valid(Amount.of(integer(doc.at("units")))),
+  }
+}
+
+pub fn reservation_terms(body: [u8]) -> ReservationTerms {
+  doc = parse_object(body)
+  require_all(doc.root(), sale_fields)
+  allow_only(doc.root(), sale_fields)
+  ReservationTerms {
     ref: valid(Ref.of(text(doc.at("ref")))),
     bank: valid(Id.of(integer(doc.at("bank")))),
     permit: valid(Id.of(integer(doc.at("permit")))),

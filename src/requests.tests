@@ -193,6 +193,17 @@ test "a sale's fields are required, and held to their forms" {
   ) fails Refusal.invalid_field
 }
 
+test "a reservation's fields are a sale's" {
+  expect reservation_terms(object_of(good_sale))
+    == ReservationTerms { ref: "s1", bank: 1, permit: 2, units: 3 }
+  expect reservation_terms(changed(good_sale, "reservation", "1")) fails Refusal.invalid_field
+
+  name = good_sale[each(0..good_sale.size)].0
+  expect reservation_terms(object_of(without(good_sale, name))) fails Refusal.missing_field
+  value = each("null", "0", "1000000001", "1.0", `""`)
+  expect reservation_terms(changed(good_sale, name, value)) fails Refusal.invalid_field
+}
+
 test "any bytes are read or refused without a panic" (body: List<u8>) {
   _ = bank_terms(body) catch _ { return }
 }

@@ -25,6 +25,7 @@ pub fn add_routes(edit router: http.Router<Text>) {
   router.write("POST /sales", post_sale)
   router.read("GET /sales", list_sales)
   router.read("GET /sales/:id", get_sale)
+  router.write("POST /reservations", post_reservation)
 }
 
 // Refuses as the top of SPEC.md's table of failures does: 401, 404, 405 and then 413.
@@ -131,4 +132,9 @@ fn post_permit(caller: SignedIn<Text>, request: Request, body: Body) -> Response
 fn post_sale(caller: SignedIn<Text>, request: Request, body: Body) -> Response {
   terms = requests.sale_terms(body.bytes) catch refusal { fail refusal.to_error() }
   save(caller, request, (state, stamp) => writes.add_sale(edit state, stamp, terms))
+}
+
+fn post_reservation(caller: SignedIn<Text>, request: Request, body: Body) -> Response {
+  terms = requests.reservation_terms(body.bytes) catch refusal { fail refusal.to_error() }
+  save(caller, request, (state, stamp) => writes.add_reservation(edit state, stamp, terms))
 }

@@ -68,7 +68,8 @@ pub fn sell(bank: Bank, permit: Permit, units: Amount) -> Sold {
   Sold { verdict: :allowed, bank: bank.after_selling(units), permit: permit.after_buying(units) }
 }
 
-fn sale_refusal(bank: Bank, permit: Permit, units: Amount) -> Refusal? {
+// R7.
+pub fn sale_refusal(bank: Bank, permit: Permit, units: Amount) -> Refusal? {
   if not permit.terms.sellers.has(bank.terms.sponsor) { return :not_seller }
   if bank.status == :frozen { return :frozen }
   if not permit.terms.watershed.starts_with(bank.terms.watershed) { return :wrong_watershed }

@@ -5,9 +5,15 @@ import ./bank { Bank, Survey }
 import ./callers { is_regulator }
 import ./permit { Permit }
 import ./refusal { Refusal }
-import ./sale { Sale }
+import ./reservation { Reservation }
+import ./sale { Id, Sale }
 
-pub type RecordId = bank(Int) | survey(bank: Int, id: Int) | permit(Int) | sale(Int)
+pub type RecordId =
+  | bank(Int)
+  | survey(bank: Int, id: Int)
+  | permit(Int)
+  | sale(Int)
+  | reservation(Int)
 
 // Ids count from 1 and nothing is deleted, so a table's next id is one more than its size.
 pub type State {
@@ -15,6 +21,8 @@ pub type State {
   pub surveys: store.Table<(Int, Int), Survey> = store.Table(),  // by bank and id
   pub permits: store.Table<Int, Permit, store.InMemory, PermitIndexes> = store.Table(),
   pub sales: store.Table<Int, Sale, store.InMemory, SaleIndexes> = store.Table(),
+  pub reservations: store.Table<Int, Reservation, store.InMemory, ReservationIndexes> =
+    store.Table(),
   pub refs: store.Table<(Text, Text), RecordId> = store.Table(),  // by caller and ref
 }
 
@@ -25,6 +33,7 @@ pub State is store.Tables
 pub data BankIndexes { maker: store.Index<Text> }
 pub data PermitIndexes { maker: store.Index<Text>, party: store.Index<Text> }
 pub data SaleIndexes { maker: store.Index<Text>, party: store.Index<Text> }
+pub data ReservationIndexes { maker: store.Index<Text>, party: store.Index<Text> }
 
 BankIndexes is store.Indexes<Int, Bank> {
   fn add_keys(edit self, _id: Int, bank: Bank) { @maker.add(bank.stamp.by) }
@@ -66,6 +75,14 @@ SaleIndexes is store.Indexes<Int, Sale> {
   }
 }
 
+ReservationIndexes is store.Indexes<Int, Reservation> {
+  fn add_keys(edit self, _id: Int, reservation: Reservation) {
+    @maker.add(reservation.stamp.by)
+    @party.add(reservation.stamp.by)
+    @party.add(reservation.holder)
+  }
+}
+
 pub const database = saved_state.Database<State>.new()
 
 pub fn State.bank(self, id: Int) -> Bank { @banks.get(id) else fail Refusal.not_found }
@@ -76,6 +93,10 @@ pub fn State.survey(self, bank_id: Int, id: Int) -> Survey {
 
 pub fn State.permit(self, id: Int) -> Permit { @permits.get(id) else fail Refusal.not_found }
 pub fn State.sale(self, id: Int) -> Sale { @sales.get(id) else fail Refusal.not_found }
+
+pub fn State.reservation(self, id: Int) -> Reservation {
+  @reservations.get(id) else fail Refusal.not_found
+}
 
 // What counts toward a caller's limits. The store counts no higher than 1 << 50.
 pub fn State.banks_made_by(self, name: Str) -> Int {
@@ -97,6 +118,13 @@ pub fn State.sales_made_by(self, name: Str) -> Int {
   @sales.count_by(it => it.maker, name)
 }
 
+pub fn State.reservations_made_by(self, name: Str) -> Int {
+  claim result
+    == min(@reservations.contents().filter((_, made) => made.stamp.by == name).size(), 1 << 50)
+
+  @reservations.count_by(it => it.maker, name)
+}
+
 pub State is saved_state.Stored {
   // These are proved for every route, including any that's added later.
   fn rules(before: State, after: State, edit tx: Tx) {
@@ -106,6 +134,10 @@ pub State is saved_state.Stored {
     kept_totals =
       tx.keeps_rule("sold and covered are the sums of their sales", totals_add_up(before, after))
     proved require kept_totals
+
+    kept_reserved =
+      tx.keeps_rule("reserved is what reservations hold", reserved_adds_up(before, after))
+    proved require kept_reserved
 
     kept_regulation = tx.keeps_rule(
       "only a regulator registers or surveys",
@@ -118,6 +150,12 @@ pub State is saved_state.Stored {
       sales_are_lawful(before, after, tx.user_id),
     )
     proved require kept_sales
+
+    kept_reservations = tx.keeps_rule(
+      "only a sponsor reserves, where they may",
+      reservations_are_lawful(before, after, tx.user_id),
+    )
+    proved require kept_reservations
 
     kept_refs =
       tx.keeps_rule("each record uses up a ref", refs_are_used_up(before, after, tx.user_id))
@@ -135,10 +173,10 @@ pub State is saved_state.Stored {
   }
 }
 
-// R9. Only a bank's or a permit's running figures may change.
+// R9. Only the running figures of a bank, a permit or an open reservation may change.
 fn keeps_history(before: State, after: State) -> Bool {
   // A new table won't compile until it's listed here.
-  State { banks, surveys, permits, sales, refs } = after
+  State { banks, surveys, permits, sales, reservations, refs } = after
 
   surveys.all_old_rows(before.surveys, _ => false)
     and sales.all_old_rows(before.sales, _ => false)
@@ -150,6 +188,14 @@ fn keeps_history(before: State, after: State) -> Bool {
     and permits.all_changes(before.permits, (_, old_permit, new_permit) => {
       was = old_permit else return true
       new_permit is some(permit) and permit.terms == was.terms and permit.stamp == was.stamp
+    })
+    and reservations.all_changes(before.reservations, (_, old_reservation, new_reservation) => {
+      was = old_reservation else return true
+      was.status() == :open
+        and new_reservation is some(reservation)
+        and reservation.terms == was.terms
+        and reservation.stamp == was.stamp
+        and reservation.holder == was.holder
     })
 }
 
@@ -176,6 +222,29 @@ fn totals_add_up(before: State, after: State) -> Bool {
   sold_adds_up and covered_adds_up
 }
 
+// P8.
+fn reserved_adds_up(before: State, after: State) -> Bool {
+  banks_add_up = after.reservations.totals_match(
+    before.reservations,
+    key: reservation => Int(reservation.terms.bank),
+    amount: reservation => reservation.held(),
+    totals: after.banks,
+    totals_before: before.banks,
+    total: bank => bank.reserved,
+  )
+
+  permits_add_up = after.reservations.totals_match(
+    before.reservations,
+    key: reservation => Int(reservation.terms.permit),
+    amount: reservation => reservation.held(),
+    totals: after.permits,
+    totals_before: before.permits,
+    total: permit => permit.reserved,
+  )
+
+  banks_add_up and permits_add_up
+}
+
 // Whether a change adds no bank, permit or survey, and releases, freezes and unfreezes nothing.
 fn is_only_trade(before: State, after: State) -> Bool {
   after.surveys.all_changes(before.surveys, (_, _, _) => false)
@@ -191,14 +260,27 @@ fn is_only_trade(before: State, after: State) -> Bool {
 fn sales_are_lawful(before: State, after: State, caller: Str) -> Bool {
   after.sales.all_changes(before.sales, (_, _, new_sale) => {
     sale = new_sale else return true
-    bank = before.banks.get(sale.terms.bank) else return false
-    permit = before.permits.get(sale.terms.permit) else return false
-    caller == bank.terms.sponsor
-      and bank.status == :active
-      and permit.terms.sellers.has(bank.terms.sponsor)
-      and permit.terms.watershed.starts_with(bank.terms.watershed)
-      and sale.holder == permit.terms.holder
+    may_trade(before, caller, sale.terms.bank, sale.terms.permit, sale.holder)
   })
+}
+
+fn reservations_are_lawful(before: State, after: State, caller: Str) -> Bool {
+  after.reservations.all_changes(before.reservations, (_, old_reservation, new_reservation) => {
+    if old_reservation is not none { return true }
+    new_reservation is some(made)
+      and made.held() == made.terms.units
+      and may_trade(before, caller, made.terms.bank, made.terms.permit, made.holder)
+  })
+}
+
+fn may_trade(state: State, seller: Str, bank_id: Id, permit_id: Id, buyer: Str) -> Bool {
+  bank = state.banks.get(bank_id) else return false
+  permit = state.permits.get(permit_id) else return false
+  seller == bank.terms.sponsor
+    and bank.status == :active
+    and permit.terms.sellers.has(bank.terms.sponsor)
+    and permit.terms.watershed.starts_with(bank.terms.watershed)
+    and buyer == permit.terms.holder
 }
 
 // P6. Each new record is in its caller's name, and takes a ref that they hadn't used. Since a ref
@@ -224,6 +306,12 @@ fn refs_are_used_up(before: State, after: State, caller: Str) -> Bool {
     and after.sales.all_changes(before.sales, (id, _, new_sale) => {
       sale = new_sale else return true
       sale.stamp.by == caller and takes_ref(before, after, caller, sale.terms.ref, :sale(id))
+    })
+    and after.reservations.all_changes(before.reservations, (id, was, new_reservation) => {
+      if was is not none { return true }
+      new_reservation is some(reservation)
+        and reservation.stamp.by == caller
+        and takes_ref(before, after, caller, reservation.terms.ref, :reservation(id))
     })
 }
 
@@ -276,6 +364,9 @@ fn ids_have_no_gaps(before: State, after: State) -> Bool {
     and after.sales.all_changes(before.sales, (id, was, _) => {
       was is not none or before.sales.size() < id <= after.sales.size()
     })
+    and after.reservations.all_changes(before.reservations, (id, was, _) => {
+      was is not none or before.reservations.size() < id <= after.reservations.size()
+    })
 }
 
 // A caller's ref names a record that they made with it, so a repeat can't show them another's.
@@ -294,6 +385,8 @@ pub spec fn State.was_made_with(self, record: RecordId, by: Text, ref: Text) -> 
     :permit(id) =>
       @permits.row(id) is some(permit) and permit.stamp.by == by and permit.terms.ref == ref
     :sale(id) => @sales.row(id) is some(sale) and sale.stamp.by == by and sale.terms.ref == ref
+    :reservation(id) =>
+      @reservations.row(id) is some(made) and made.stamp.by == by and made.terms.ref == ref
   }
 }
 

@@ -1,6 +1,7 @@
 // These tests break each rule on purpose. The routes never do, so nothing else would notice if one
 // were weakened.
 import ./bank { Finding, SurveyTerms, survey }
+import ./reservation { ReservationTerms }
 import ./sale { SaleTerms }
 import ./samples { bank_terms, new_bank, new_permit, stamp_of }
 import ./values { Ref, Units }
@@ -206,4 +207,54 @@ test "ids count from 1 without gaps" {
     state.sales.insert(2 + gap, sale)
     state.refs.put(("ann", "s2"), :sale(2 + gap))
   }) == expected
+}
+
+// ## Reservations
+
+// Saves a reservation of 30 units without asking whether it's allowed.
+fn force_reservation(edit state: State, by: Str = "ann", permit_id: Int = 1, id: Int = 1) {
+  terms = ReservationTerms { ref: "r{id}", bank: 1, permit: permit_id, units: 30 }
+  state.reservations.insert(id, Reservation(terms, stamp_of(by), "bob"))
+  state.banks.put(1, state.bank(1).after_reserving(30))
+  state.permits.put(permit_id, state.permit(permit_id).after_reserving(30))
+  state.refs.put((by, terms.ref), :reservation(id))
+}
+
+fn reserved_market() -> State {
+  var state = market()
+  force_reservation(edit state)
+  state
+}
+
+test "reserved moves only with what reservations hold" {
+  rule = "reserved is what reservations hold"
+  expect broken_rule("ann", state => force_reservation(edit state)) == ""
+  expect broken_rule("ann", state => state.banks.put(1, state.bank(1).after_reserving(1))) == rule
+  expect broken_rule("ann", state => state.permits.put(1, state.permit(1).after_reserving(1)))
+    == rule
+}
+
+test "only a sponsor reserves, from an active bank for a permit that may buy from it" {
+  rule = "only a sponsor reserves, where they may"
+  expect broken_rule("cyd", state => force_reservation(edit state, "cyd")) == rule
+  expect broken_rule("ann", state => force_reservation(edit state, "ann", each(2, 3))) == rule
+
+  var reserved = market()
+  force_reservation(edit reserved)
+  expect not reservations_are_lawful(frozen_market(), reserved, "ann")
+}
+
+test "a reservation takes a ref and the next id, and is never deleted or rewritten" {
+  expect broken_rule("ann", state => {
+    force_reservation(edit state)
+    state.refs.remove(("ann", "r1"))
+  }) == "each record uses up a ref"
+
+  expect broken_rule("ann", state => force_reservation(edit state, id: 2))
+    == "ids count from 1 without gaps"
+
+  (rule, before) = ("no record is deleted or rewritten", reserved_market())
+  for_cyd = Reservation(before.reservation(1).terms, stamp_of("ann"), "cyd")
+  expect broken_rule("ann", state => state.reservations.remove(1), before) == rule
+  expect broken_rule("ann", state => state.reservations.put(1, for_cyd), before) == rule
 }

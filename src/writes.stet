@@ -5,6 +5,7 @@ import ./bank { Bank, BankTerms, Survey, SurveyTerms, survey }
 import ./callers { Callers, is_regulator }
 import ./permit { Permit, PermitTerms }
 import ./refusal { Refusal }
+import ./reservation { Reservation, ReservationTerms, reserve }
 import ./sale { Sale, SaleTerms, sell }
 import ./state { RecordId, State }
 import ./values { Stamp }
@@ -20,6 +21,7 @@ pub data Quota { in_all: Int, per_caller: Int }
 const bank_quota = Quota { in_all: 10_000, per_caller: 2_000 }
 const permit_quota = Quota { in_all: 100_000, per_caller: 20_000 }
 const sale_quota = Quota { in_all: 1_000_000, per_caller: 100_000 }
+const reservation_quota = sale_quota
 const surveys_per_bank = 2_000
 
 fn Quota.require_room(self, all: Int, by_caller: Int) {
@@ -250,6 +252,60 @@ pub fn add_sale(
   state.banks.put(terms.bank, sold.bank)
   state.permits.put(terms.permit, sold.permit)
   use_ref(edit state, stamp.by, terms.ref, :sale(id))
+}
+
+pub fn add_reservation(
+  edit state: State,
+  stamp: Stamp,
+  terms: ReservationTerms,
+  quota: Quota = reservation_quota,
+) -> Written {
+  spec before = old state
+  claim if before.banks.row(terms.bank) is some(from)
+      and before.permits.row(terms.permit) is some(to) {
+    if stamp.by != from.terms.sponsor {
+      fails Refusal.forbidden
+    } else if before.refs.row((stamp.by, terms.ref)) is some(earlier) {
+      if earlier is :reservation(id) and before.reservations.row(id)?.terms == terms {
+        succeeds and result.is_repeat and result.record == earlier
+      } else {
+        fails and if before.has_sound_refs() { fails Refusal.ref_conflict }
+      }
+    } else if sell(from, to, terms.units).verdict is :refused(refusal) {
+      fails Refusal(word) and word == refusal
+    } else if quota.is_used_up(before.reservations.size(), before.reservations_made_by(stamp.by)) {
+      fails Refusal.limit_reached
+    } else {
+      succeeds
+        and not result.is_repeat
+        and result.record is :reservation(id)
+        and not before.reservations.has(id)
+        and state.reservations.row(id) is some(made)
+        and made.terms == terms
+        and made.stamp == stamp
+    }
+  } else {
+    fails Refusal.not_found
+  }
+
+  claim if fails or result.is_repeat { identical(state, before) }
+
+  bank = state.bank(terms.bank)
+  permit = state.permit(terms.permit)
+  if stamp.by != bank.terms.sponsor { fail Refusal.forbidden }
+  if state.refs.get((stamp.by, terms.ref)) is some(earlier) {
+    is_same = earlier is :reservation(id) and state.reservation(id).terms == terms
+    return repeat_of(earlier, is_same)
+  }
+
+  reserved = reserve(bank, permit, terms.units)
+  quota.require_room(state.reservations.size(), state.reservations_made_by(stamp.by))
+
+  id = state.reservations.size() + 1
+  state.reservations.insert(id, Reservation(terms, stamp, permit.terms.holder))
+  state.banks.put(terms.bank, reserved.bank)
+  state.permits.put(terms.permit, reserved.permit)
+  use_ref(edit state, stamp.by, terms.ref, :reservation(id))
 }
 
 // R10: a ref that's been used answers only for the same write again.

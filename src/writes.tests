@@ -28,6 +28,21 @@ fn make_sale(edit state: State, by: Str, ref: Ref, units: Amount = 1) -> Written
   add_sale(edit state, stamp_of(by), terms, small)
 }
 
+fn make_reservation(edit state: State, by: Str, ref: Ref, units: Amount = 1) -> Written {
+  terms = ReservationTerms { ref, bank: if by == "ann" { 1 } else { 2 }, permit: 1, units }
+  add_reservation(edit state, stamp_of(by), terms, small)
+}
+
+// Each bank has 150 units available, and Cyd holds the permit.
+fn market() -> State {
+  var state = State {}
+  _ = register_bank(edit state, "reg-ida", "b1")
+  _ = register_bank(edit state, "reg-ida", "b2", sponsor: "cyd")
+  _ = register_permit(edit state, "reg-ida", "p1", holder: "cyd")
+  for bank_id in 1..=2 { _ = file_survey(edit state, bank_id, "v{bank_id}", :pass(1)) }
+  state
+}
+
 test "banks are limited for each regulator and in all" {
   var state = State {}
   for ref in ["a", "b"] { _ = register_bank(edit state, "reg-ida", ref) }
@@ -49,18 +64,25 @@ test "permits are limited for each regulator and in all" {
 }
 
 test "sales are limited for each sponsor and in all, and buying doesn't count" {
-  var state = State {}
-  _ = register_bank(edit state, "reg-ida", "b1")
-  _ = register_bank(edit state, "reg-ida", "b2", sponsor: "cyd")
-  _ = register_permit(edit state, "reg-ida", "p1", holder: "cyd")
-  for bank_id in 1..=2 { _ = file_survey(edit state, bank_id, "v{bank_id}", :pass(1)) }
-
+  var state = market()
   for ref in ["a", "b"] { _ = make_sale(edit state, "ann", ref) }
   expect make_sale(edit state, "ann", "c") fails Refusal.limit_reached
   expect make_sale(edit state, "cyd", "a").record == :sale(3)
   expect make_sale(edit state, "cyd", "b") fails Refusal.limit_reached
   expect make_sale(edit state, "cyd", "b", units: 150) fails Refusal.insufficient_credits
   expect make_sale(edit state, "ann", "a").is_repeat
+}
+
+test "reservations have the limits of sales, counted separately" {
+  var state = market()
+  for ref in ["s1", "s2"] { _ = make_sale(edit state, "ann", ref) }
+  for ref in ["a", "b"] { _ = make_reservation(edit state, "ann", ref) }
+  expect make_reservation(edit state, "ann", "c") fails Refusal.limit_reached
+  expect make_reservation(edit state, "cyd", "a").record == :reservation(3)
+  expect make_reservation(edit state, "cyd", "b") fails Refusal.limit_reached
+  expect make_reservation(edit state, "cyd", "b", units: 150) fails Refusal.insufficient_credits
+  expect make_reservation(edit state, "ann", "a").is_repeat
+  expect make_sale(edit state, "cyd", "s1").record == :sale(3)
 }
 
 test "the limit on a bank's surveys never blocks a freeze, and lets nothing else by" {
