@@ -1,6 +1,6 @@
 // The body of the reply to each GET, which depends only on the stored data and the viewer.
 import ./reads
-import ./replies { bank_json, page_json, permit_json, sale_json, survey_json }
+import ./replies { bank_json, page_json, permit_json, reservation_json, sale_json, survey_json }
 import ./requests { ListQuery, path_id }
 import ./state { State }
 
@@ -9,10 +9,12 @@ pub type Get =
   | bank(Text)
   | permit(Text)
   | sale(Text)
+  | reservation(Text)
   | banks(ListQuery)
   | surveys(Text, ListQuery)
   | permits(ListQuery)
   | sales(ListQuery)
+  | reservations(ListQuery)
 
 pub fn answer(state: State, viewer: Str, get: Get) -> Text {
   match get {
@@ -28,6 +30,10 @@ pub fn answer(state: State, viewer: Str, get: Get) -> Text {
       id = path_id(digits)
       sale_json(id, reads.visible_sale(state, viewer, id))
     }
+    :reservation(digits) => {
+      id = path_id(digits)
+      reservation_json(id, reads.visible_reservation(state, viewer, id))
+    }
     :banks(query) => page_json(reads.bank_page(state, query.paging()), bank_json)
     :surveys(digits, query) => {
       paging = query.paging()  // An invalid parameter is refused before a missing bank.
@@ -39,5 +45,7 @@ pub fn answer(state: State, viewer: Str, get: Get) -> Text {
     }
     :permits(query) => page_json(reads.permit_page(state, viewer, query.paging()), permit_json)
     :sales(query) => page_json(reads.sale_page(state, viewer, query.paging()), sale_json)
+    :reservations(query) =>
+      page_json(reads.reservation_page(state, viewer, query.paging()), reservation_json)
   }
 }

@@ -377,7 +377,7 @@ test "a list's parameters are digits within their ranges, and appear once" {
       "after=99999999999999999999", "after=x", "after=", "after=%ff", "after=%", "after=1&after=2",
     ]
 
-    for path in ["/banks", "/permits", "/sales", "/banks/1/surveys"] {
+    for path in ["/banks", "/permits", "/sales", "/reservations", "/banks/1/surveys"] {
       for query in queries {
         expect refusal(caller("ann").get("{path}?{query}")) == "400 invalid_field"
       }
@@ -399,16 +399,17 @@ test "a bank's list has only its own surveys" {
   })
 }
 
-test "lists of permits and sales have just what the caller may see, once each" {
+test "lists of permits, sales and reservations have just what the caller may see, once each" {
   with_server(() => {
     open_market()
     create("reg-ida", "/permits", permit_body("p2", holder: "ann", sellers: ["ann"]))
     create("reg-ida", "/permits", permit_body("p3", holder: "cyd", sellers: ["ann"]))
     for permit in 1..=3 {
       create("ann", "/sales", sale_body("s{permit}", 1, permit: permit))
+      create("ann", "/reservations", sale_body("r{permit}", 1, permit: permit))
     }
 
-    for path in ["/permits", "/sales"] {
+    for path in ["/permits", "/sales", "/reservations"] {
       for name in ["reg-joe", "ann"] {
         expect listed(name, path) == "1 2 3 next=null"
         expect listed(name, "{path}?after=1&limit=1") == "2 next=2"
@@ -421,5 +422,6 @@ test "lists of permits and sales have just what the caller may see, once each" {
     expect listed("cyd", "/permits?limit=1") == "1 next=1"
     expect listed("cyd", "/permits?limit=1&after=1") == "3 next=null"
     expect listed("cyd", "/sales") == "3 next=null"
+    expect listed("cyd", "/reservations") == "3 next=null"
   })
 }

@@ -3,6 +3,7 @@ import ./bank { Bank, Survey }
 import ./callers { is_regulator }
 import ./permit { Permit }
 import ./refusal { Refusal }
+import ./reservation { Reservation }
 import ./sale { Sale }
 import ./state { State }
 
@@ -17,6 +18,10 @@ pub spec fn may_see_sale(viewer: Str, sale: Sale) -> Bool {
   viewer.starts_with("reg-") or viewer == sale.stamp.by or viewer == sale.holder
 }
 
+pub spec fn may_see_reservation(viewer: Str, reservation: Reservation) -> Bool {
+  viewer.starts_with("reg-") or viewer == reservation.stamp.by or viewer == reservation.holder
+}
+
 pub spec fn permit_seen(state: State, viewer: Str, id: Int) -> Permit? {
   if state.permits.row(id) is some(permit) and may_see_permit(viewer, permit) {
     permit
@@ -27,6 +32,14 @@ pub spec fn permit_seen(state: State, viewer: Str, id: Int) -> Permit? {
 
 pub spec fn sale_seen(state: State, viewer: Str, id: Int) -> Sale? {
   if state.sales.row(id) is some(sale) and may_see_sale(viewer, sale) { sale } else { none }
+}
+
+pub spec fn reservation_seen(state: State, viewer: Str, id: Int) -> Reservation? {
+  if state.reservations.row(id) is some(found) and may_see_reservation(viewer, found) {
+    found
+  } else {
+    none
+  }
 }
 
 pub fn visible_permit(state: State, viewer: Str, id: Int) -> Permit {
@@ -45,6 +58,16 @@ pub fn visible_sale(state: State, viewer: Str, id: Int) -> Sale {
   sale = state.sale(id)
   if not sale.is_seen_by(viewer) { fail Refusal.forbidden }
   sale
+}
+
+pub fn visible_reservation(state: State, viewer: Str, id: Int) -> Reservation {
+  claim succeeds
+    == (state.reservations.row(id) is some(found) and may_see_reservation(viewer, found))
+  claim if succeeds { state.reservations.row(id) == some(result) }
+
+  reservation = state.reservation(id)
+  if not reservation.is_seen_by(viewer) { fail Refusal.forbidden }
+  reservation
 }
 
 pub type Cursor = Int where 0 <= it <= 1_000_000_000
@@ -190,5 +213,34 @@ pub fn sale_page(state: State, viewer: Str, paging: Paging) -> Page<Sale> {
 
   prove every row in rows { identical(sale_seen(state, viewer, row.0), some(row.1)) }
   proof cutting_gives_the_page(rows, paging, id => sale_seen(state, viewer, id))
+  page_of(rows, paging)
+}
+
+pub fn reservation_page(state: State, viewer: Str, paging: Paging) -> Page<Reservation> {
+  claim every item in result.items { may_see_reservation(viewer, item.1) }
+  claim result.is_right(paging, id => reservation_seen(state, viewer, id))
+
+  rows = if is_regulator(viewer) {
+    state.reservations.all().after(paging.after).limit(paging.rows_to_read()).to_list()
+  } else {
+    later = state.reservations.all_with_key(it => it.party, viewer).after(paging.after)
+    prove every id: Int {
+      if later.plan.rows.get(id) is not none { id > paging.after }
+    }
+
+    prove every id: Int {
+      if id > paging.after {
+        identical(later.plan.rows.get(id), reservation_seen(state, viewer, id))
+      }
+    }
+
+    later.limit(paging.rows_to_read()).to_list()
+  }
+
+  prove every row in rows {
+    identical(reservation_seen(state, viewer, row.0), some(row.1))
+  }
+
+  proof cutting_gives_the_page(rows, paging, id => reservation_seen(state, viewer, id))
   page_of(rows, paging)
 }

@@ -2,6 +2,7 @@
 // closes.
 import server/store
 import ./bank { Bank }
+import ./callers { is_regulator }
 import ./permit { Permit }
 import ./refusal { Refusal }
 import ./sale { Id, sale_refusal, sell }
@@ -49,6 +50,11 @@ pub fn Reservation.held(self) -> Units {
   claim result == if @status() == :open { @terms.units - @sold } else { 0 }
 
   if @cancelled is none { @terms.units - @sold } else { 0 }
+}
+
+// R1.
+pub fn Reservation.is_seen_by(self, name: Str) -> Bool {
+  is_regulator(name) or name == @stamp.by or name == @holder
 }
 
 // A bank and a permit, as a write leaves them.

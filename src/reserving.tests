@@ -64,3 +64,23 @@ test "a reservation is refused in the spec's order, and its repeat is answered e
     expect again.status() == 200 and again.body == first.body
   })
 }
+
+test "a reservation is seen by regulators, its maker and its holder" {
+  with_server(() => {
+    open_market()
+    made = caller("ann").post("/reservations", sale_body("r1", 40))
+    for name in ["reg-joe", "ann", "bob"] {
+      expect caller(name).get("/reservations/1").body == made.body
+      expect caller(name).get("/reservations").json_at("items") == "[{made.body}]"
+    }
+
+    // Cyd, the permit's other seller, sees only its `reserved`.
+    expect permit_balances() == "covered=0 reserved=40"
+    for name in ["cyd", "dee"] {
+      expect refusal(caller(name).get("/reservations/1")) == "403 forbidden"
+      expect caller(name).get("/reservations").json_at("items") == "[]"
+    }
+
+    expect refusal(caller("dee").get("/reservations/2")) == "404 not_found"
+  })
+}

@@ -26,6 +26,8 @@ pub fn add_routes(edit router: http.Router<Text>) {
   router.read("GET /sales", list_sales)
   router.read("GET /sales/:id", get_sale)
   router.write("POST /reservations", post_reservation)
+  router.read("GET /reservations", list_reservations)
+  router.read("GET /reservations/:id", get_reservation)
 }
 
 // Refuses as the top of SPEC.md's table of failures does: 401, 404, 405 and then 413.
@@ -71,6 +73,10 @@ fn get_sale(caller: SignedIn<Text>, request: Request, id: Str) -> Response {
   show(caller, request, :sale(id))
 }
 
+fn get_reservation(caller: SignedIn<Text>, request: Request, id: Str) -> Response {
+  show(caller, request, :reservation(id))
+}
+
 fn list_banks(caller: SignedIn<Text>, request: Request, query: ListQuery) -> Response {
   show(caller, request, :banks(query))
 }
@@ -85,6 +91,10 @@ fn list_permits(caller: SignedIn<Text>, request: Request, query: ListQuery) -> R
 
 fn list_sales(caller: SignedIn<Text>, request: Request, query: ListQuery) -> Response {
   show(caller, request, :sales(query))
+}
+
+fn list_reservations(caller: SignedIn<Text>, request: Request, query: ListQuery) -> Response {
+  show(caller, request, :reservations(query))
 }
 
 // Makes a write as one change, and answers with its record once that's safely stored. Only a
