@@ -61,6 +61,12 @@ pub fn Bank.after_reserving(self, units: Amount) -> Bank {
   Bank { ..self, available: @available - units, reserved: @reserved + units }
 }
 
+pub fn Bank.after_selling_reserved(self, units: Amount) -> Bank {
+  require units <= @reserved
+
+  Bank { ..self, reserved: @reserved - units, sold: @sold + units }
+}
+
 // A survey's result. A pass names its milestone.
 pub type Finding = pass(Int) | failure | clear
 

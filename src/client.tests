@@ -78,6 +78,16 @@ pub fn sale_body(ref: Str, units: Int, bank: Int = 1, permit: Int = 1) -> Text {
     .finish()
 }
 
+pub fn reserved_sale_body(
+  ref: Str,
+  units: Int,
+  reservation: Int = 1,
+  bank: Int = 1,
+  permit: Int = 1,
+) -> Text {
+  sale_body(ref, units, bank, permit).trim_suffix("}") + ",\"reservation\":{reservation}}"
+}
+
 // Makes a write that has to succeed.
 pub fn create(name: Str, path: Str, body: Str) {
   expect caller(name).post(path, body).status() == 201

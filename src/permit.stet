@@ -42,6 +42,12 @@ pub fn Permit.after_reserving(self, units: Amount) -> Permit {
   Permit { ..self, reserved: @reserved + units }
 }
 
+pub fn Permit.after_buying_reserved(self, units: Amount) -> Permit {
+  require units <= @reserved
+
+  Permit { ..self, reserved: @reserved - units, covered: @covered + units }
+}
+
 // R1.
 pub fn Permit.is_seen_by(self, name: Str) -> Bool {
   is_regulator(name) or name == @terms.holder or @terms.sellers.any(seller => seller == name)

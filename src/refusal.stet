@@ -19,6 +19,9 @@ pub table Refusal      | status: u16 {
   wrong_watershed      | 409
   insufficient_credits | 409
   over_requirement     | 409
+  wrong_reservation    | 409
+  not_open             | 409
+  over_reservation     | 409
   limit_reached        | 409
 }
 

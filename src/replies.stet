@@ -80,12 +80,14 @@ pub fn permit_json(id: Int, permit: Permit) -> Text {
 }
 
 pub fn sale_json(id: Int, sale: Sale) -> Text {
-  common_fields(id, sale.terms.ref, sale.stamp)
+  fields = common_fields(id, sale.terms.ref, sale.stamp)
     .int("bank", sale.terms.bank)
     .int("permit", sale.terms.permit)
     .int("units", sale.terms.units)
     .text("holder", sale.holder)
-    .finish()
+
+  reservation_id = sale.terms.reservation else return fields.finish()
+  fields.int("reservation", reservation_id).finish()
 }
 
 pub fn reservation_json(id: Int, reservation: Reservation) -> Text {

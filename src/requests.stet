@@ -92,12 +92,17 @@ const sale_fields: [Str] = ["ref", "bank", "permit", "units"]
 pub fn sale_terms(body: [u8]) -> SaleTerms {
   doc = parse_object(body)
   require_all(doc.root(), sale_fields)
-  allow_only(doc.root(), sale_fields)
+  allow_only(doc.root(), ["ref", "bank", "permit", "units", "reservation"])
   SaleTerms {
     ref: valid(Ref.of(text(doc.at("ref")))),
     bank: valid(Id.of(integer(doc.at("bank")))),
     permit: valid(Id.of(integer(doc.at("permit")))),
     units: valid(Amount.of(integer(doc.at("units")))),
+    reservation: if doc.root().get("reservation") is some(id) {
+      valid(Id.of(integer(id)))
+    } else {
+      none
+    },
   }
 }
 

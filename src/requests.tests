@@ -193,6 +193,12 @@ test "a sale's fields are required, and held to their forms" {
   ) fails Refusal.invalid_field
 }
 
+test "a sale's reservation is an id, if it's there" {
+  expect sale_terms(changed(good_sale, "reservation", "1000000000")).reservation == 1_000_000_000
+  value = each("null", "0", "1000000001", "1.0", `"1"`)
+  expect sale_terms(changed(good_sale, "reservation", value)) fails Refusal.invalid_field
+}
+
 test "a reservation's fields are a sale's" {
   expect reservation_terms(object_of(good_sale))
     == ReservationTerms { ref: "s1", bank: 1, permit: 2, units: 3 }

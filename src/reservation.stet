@@ -5,7 +5,7 @@ import ./bank { Bank }
 import ./callers { is_regulator }
 import ./permit { Permit }
 import ./refusal { Refusal }
-import ./sale { Id, sale_refusal, sell }
+import ./sale { Id, SaleTerms, lies_inside, sale_refusal, sell, trade_refusal }
 import ./values { Amount, Party, Ref, Stamp, Units }
 
 // What the sponsor sent, which never changes.
@@ -77,4 +77,72 @@ pub fn reserve(bank: Bank, permit: Permit, units: Amount) -> Balances {
 
   if sale_refusal(bank, permit, units) is some(refusal) { fail refusal }
   Balances { bank: bank.after_reserving(units), permit: permit.after_reserving(units) }
+}
+
+// A reservation with its bank and its permit, as a write leaves them.
+pub data Deal { reservation: Reservation, bank: Bank, permit: Permit }
+
+// R14 in the spec's words.
+pub spec fn reserved_sale_refusal(
+  reservation: Reservation,
+  bank: Bank,
+  permit: Permit,
+  terms: SaleTerms,
+) -> Refusal? {
+  if reservation.terms.bank != terms.bank or reservation.terms.permit != terms.permit {
+    :wrong_reservation
+  } else if reservation.sold == reservation.terms.units or reservation.cancelled is not none {
+    :not_open
+  } else if every seller in permit.terms.sellers { seller != bank.terms.sponsor } {
+    :not_seller
+  } else if bank.status == :frozen {
+    :frozen
+  } else if not lies_inside(permit.terms.watershed.bytes, bank.terms.watershed.bytes) {
+    :wrong_watershed
+  } else if terms.units > reservation.terms.units - reservation.sold {
+    :over_reservation
+  } else {
+    none
+  }
+}
+
+// R14. The bank and the permit are those that the sale names.
+pub fn sell_reserved(
+  reservation: Reservation,
+  bank: Bank,
+  permit: Permit,
+  terms: SaleTerms,
+) -> Deal {
+  claim if reserved_sale_refusal(reservation, bank, permit, terms) is some(refusal) {
+    fails Refusal(word) and word == refusal
+  } else {
+    succeeds
+      and result.reservation.sold == reservation.sold + terms.units
+      and result.reservation.held() == reservation.held() - terms.units
+      and result.bank.reserved == bank.reserved - terms.units
+      and result.bank.sold == bank.sold + terms.units
+      and result.bank.available == bank.available
+      and result.bank.frozen == bank.frozen
+      and result.permit.reserved == permit.reserved - terms.units
+      and result.permit.covered == permit.covered + terms.units
+  }
+
+  if reservation.terms.bank != terms.bank or reservation.terms.permit != terms.permit {
+    fail Refusal.wrong_reservation
+  }
+
+  if reservation.status() != :open { fail Refusal.not_open }
+  if trade_refusal(bank, permit) is some(refusal) { fail refusal }
+  if terms.units > reservation.held() { fail Refusal.over_reservation }
+
+  if not reservation.is_backed_by(bank, permit) { panic("`reserved` counts each open reservation") }
+  Deal {
+    reservation: Reservation { ..reservation, sold: reservation.sold + terms.units },
+    bank: bank.after_selling_reserved(terms.units),
+    permit: permit.after_buying_reserved(terms.units),
+  }
+}
+
+pub fn Reservation.is_backed_by(self, bank: Bank, permit: Permit) -> Bool {
+  @held() <= bank.reserved and @held() <= permit.reserved
 }

@@ -1,8 +1,8 @@
 // The API's reservations, a request at a time. A reservation's body is the same as a sale's.
 import server/scenarios
 import ./client {
-  balances, bank_body, caller, create, open_market, pass_body, permit_body, refusal, sale_body,
-  survey_body, with_server,
+  balances, bank_body, caller, create, open_market, pass_body, permit_body, refusal,
+  reserved_sale_body, sale_body, survey_body, with_server,
 }
 
 with scenarios
@@ -10,6 +10,11 @@ with scenarios
 fn permit_balances() -> Text {
   permit = caller("cyd").get("/permits/1")
   "covered={permit.int_at("covered")} reserved={permit.int_at("reserved")}"
+}
+
+fn progress(id: Int) -> Text {
+  reservation = caller("reg-ida").get("/reservations/{id}")
+  "{reservation.text_at("status")} sold={reservation.int_at("sold")}"
 }
 
 // ## Reserving
@@ -82,5 +87,80 @@ test "a reservation is seen by regulators, its maker and its holder" {
     }
 
     expect refusal(caller("dee").get("/reservations/2")) == "404 not_found"
+  })
+}
+
+// ## Selling from one
+
+test "a reservation is sold in parts, waits out a freeze, and is completed when nothing is left" {
+  with_server(() => {
+    (ida, ann) = (caller("reg-ida"), caller("ann"))
+    open_market()
+    create("ann", "/reservations", sale_body("r1", 100))
+
+    first = ann.post("/sales", reserved_sale_body("s1", 60))
+    expect first.status() == 201
+    expect first.body
+      == `{"id":1,"ref":"s1","by":"ann","at":"2027-03-01T09:00:00Z",`
+        + `"bank":1,"permit":1,"units":60,"holder":"bob","reservation":1}`
+    expect progress(1) == "open sold=60"
+    expect balances(1) == "active passed=1 released=150 available=50 reserved=40 frozen=0 sold=60"
+    expect permit_balances() == "covered=60 reserved=40"
+
+    expect ida.post("/banks/1/surveys", survey_body("v2", "fail")).int_at("units") == 50
+    expect balances(1) == "frozen passed=1 released=150 available=0 reserved=40 frozen=50 sold=60"
+    expect refusal(ann.post("/sales", reserved_sale_body("s2", 40))) == "409 frozen"
+    expect ida.post("/banks/1/surveys", survey_body("v3", "clear")).int_at("units") == 50
+
+    create("ann", "/sales", reserved_sale_body("s2", 40))
+    expect progress(1) == "completed sold=100"
+    expect balances(1) == "active passed=1 released=150 available=50 reserved=0 frozen=0 sold=100"
+    expect permit_balances() == "covered=100 reserved=0"
+
+    again = ann.post("/sales", reserved_sale_body("s1", 60))
+    expect again.status() == 200 and again.body == first.body
+    now = ann.post("/reservations", sale_body("r1", 100))
+    expect now.status() == 200 and now.text_at("status") == "completed"
+  })
+}
+
+test "a reservation can be sold when it has all of the bank's credits and all of the permit's room" {
+  with_server(() => {
+    open_market()
+    create("reg-ida", "/permits", permit_body("p2", required: 150))
+    create("ann", "/reservations", sale_body("r1", 150, permit: 2))
+    create("ann", "/sales", reserved_sale_body("s1", 150, permit: 2))
+  })
+}
+
+test "a sale from a reservation is refused in the spec's order" {
+  with_server(() => {
+    (ann, cyd) = (caller("ann"), caller("cyd"))
+    open_market()
+    create("reg-ida", "/permits", permit_body("p2", sellers: ["cyd"]))
+    create("reg-ida", "/banks", bank_body("b2", sponsor: "cyd"))
+    create("reg-ida", "/banks", bank_body("b3"))
+    create("reg-ida", "/banks/2/surveys", pass_body("v2", 1))
+    for ref in ["r1", "r2"] { create("ann", "/reservations", sale_body(ref, 10)) }
+    create("cyd", "/reservations", sale_body("r3", 10, bank: 2))
+    create("ann", "/sales", reserved_sale_body("s1", 10, 2))
+
+    expect refusal(cyd.post("/sales", reserved_sale_body("r3", 1, 0))) == "400 invalid_field"
+    expect refusal(cyd.post("/sales", reserved_sale_body("r3", 1, 4))) == "404 not_found"
+    expect refusal(cyd.post("/sales", reserved_sale_body("r3", 1, permit: 9))) == "404 not_found"
+    expect refusal(cyd.post("/sales", reserved_sale_body("r3", 1, 3))) == "403 forbidden"
+    expect refusal(cyd.post("/sales", reserved_sale_body("r3", 1, bank: 2))) == "403 forbidden"
+    expect refusal(ann.post("/sales", reserved_sale_body("s1", 10))) == "409 ref_conflict"
+    expect refusal(ann.post("/sales", sale_body("s1", 10))) == "409 ref_conflict"
+    expect refusal(ann.post("/sales", reserved_sale_body("s2", 11))) == "409 over_reservation"
+
+    create("reg-ida", "/banks/1/surveys", survey_body("v3", "fail"))
+    for (bank, permit) in [(3, 1), (1, 2)] {
+      expect refusal(ann.post("/sales", reserved_sale_body("s2", 11, 2, bank, permit)))
+        == "409 wrong_reservation"
+    }
+
+    expect refusal(ann.post("/sales", reserved_sale_body("s2", 11, 2))) == "409 not_open"
+    expect refusal(ann.post("/sales", reserved_sale_body("s2", 11))) == "409 frozen"
   })
 }

@@ -6,7 +6,7 @@ import ./refusal { Refusal }
 import ./values { Amount, Party, Ref, Stamp }
 
 pub type Id = Int where 1 <= it <= 1_000_000_000
-pub data SaleTerms { ref: Ref, bank: Id, permit: Id, units: Amount }
+pub data SaleTerms { ref: Ref, bank: Id, permit: Id, units: Amount, reservation: Id? = none }
 pub data Sale { terms: SaleTerms, stamp: Stamp, holder: Party }
 
 // R1.
@@ -70,14 +70,20 @@ pub fn sell(bank: Bank, permit: Permit, units: Amount) -> Sold {
 
 // R7.
 pub fn sale_refusal(bank: Bank, permit: Permit, units: Amount) -> Refusal? {
-  if not permit.terms.sellers.has(bank.terms.sponsor) { return :not_seller }
-  if bank.status == :frozen { return :frozen }
-  if not permit.terms.watershed.starts_with(bank.terms.watershed) { return :wrong_watershed }
+  if trade_refusal(bank, permit) is some(refusal) { return refusal }
   if units > bank.available { return :insufficient_credits }
   if permit.covered + permit.reserved + units > permit.terms.required { return :over_requirement }
   none
 }
 
-spec fn lies_inside(code: [u8], region: [u8]) -> Bool {
+// R7's first three refusals, which don't depend on the amount.
+pub fn trade_refusal(bank: Bank, permit: Permit) -> Refusal? {
+  if not permit.terms.sellers.has(bank.terms.sponsor) { return :not_seller }
+  if bank.status == :frozen { return :frozen }
+  if not permit.terms.watershed.starts_with(bank.terms.watershed) { return :wrong_watershed }
+  none
+}
+
+pub spec fn lies_inside(code: [u8], region: [u8]) -> Bool {
   region.size <= code.size and every i in 0..region.size { code[i] == region[i] }
 }

@@ -219,7 +219,17 @@ fn totals_add_up(before: State, after: State) -> Bool {
     total: permit => permit.covered,
   )
 
-  sold_adds_up and covered_adds_up
+  // A sale that names no reservation adds nothing, under an id that none has.
+  reservations_add_up = after.sales.totals_match(
+    before.sales,
+    key: sale => if sale.terms.reservation is some(id) { Int(id) } else { 0 },
+    amount: sale => if sale.terms.reservation is none { 0 } else { sale.terms.units },
+    totals: after.reservations,
+    totals_before: before.reservations,
+    total: reservation => reservation.sold,
+  )
+
+  sold_adds_up and covered_adds_up and reservations_add_up
 }
 
 // P8.
@@ -261,7 +271,18 @@ fn sales_are_lawful(before: State, after: State, caller: Str) -> Bool {
   after.sales.all_changes(before.sales, (_, _, new_sale) => {
     sale = new_sale else return true
     may_trade(before, caller, sale.terms.bank, sale.terms.permit, sale.holder)
+      and may_use_its_reservation(before, caller, sale)
   })
+}
+
+// P7. That the reservation was open, and held enough, is left to `keeps_history` and its own
+// claims.
+fn may_use_its_reservation(state: State, seller: Str, sale: Sale) -> Bool {
+  id = sale.terms.reservation else return true
+  state.reservations.get(id) is some(reservation)
+    and reservation.stamp.by == seller
+    and reservation.terms.bank == sale.terms.bank
+    and reservation.terms.permit == sale.terms.permit
 }
 
 fn reservations_are_lawful(before: State, after: State, caller: Str) -> Bool {

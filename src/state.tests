@@ -1,7 +1,7 @@
 // These tests break each rule on purpose. The routes never do, so nothing else would notice if one
 // were weakened.
 import ./bank { Finding, SurveyTerms, survey }
-import ./reservation { ReservationTerms }
+import ./reservation { ReservationTerms, sell_reserved }
 import ./sale { SaleTerms }
 import ./samples { bank_terms, new_bank, new_permit, stamp_of }
 import ./values { Ref, Units }
@@ -257,4 +257,38 @@ test "a reservation takes a ref and the next id, and is never deleted or rewritt
   for_cyd = Reservation(before.reservation(1).terms, stamp_of("ann"), "cyd")
   expect broken_rule("ann", state => state.reservations.remove(1), before) == rule
   expect broken_rule("ann", state => state.reservations.put(1, for_cyd), before) == rule
+}
+
+// Takes 10 units from reservation 1, and saves a sale of them that names `named`.
+fn force_reserved_sale(edit state: State, named: Id?) {
+  terms = SaleTerms { ref: "s2", bank: 1, permit: 1, units: 10, reservation: named }
+  deal = sell_reserved(state.reservation(1), state.bank(1), state.permit(1), terms)
+  state.reservations.put(1, deal.reservation)
+  state.banks.put(1, deal.bank)
+  state.permits.put(1, deal.permit)
+  state.sales.insert(2, Sale { terms, stamp: stamp_of("ann"), holder: "bob" })
+  state.refs.put(("ann", "s2"), :sale(2))
+}
+
+test "a reservation's credits go only to a sale that names it" {
+  var before = reserved_market()
+  force_reservation(edit before, id: 2)
+  expect broken_rule("ann", state => force_reserved_sale(edit state, 1), before) == ""
+  expect broken_rule("ann", state => force_reserved_sale(edit state, each(none, 2, 3)), before)
+    == "sold and covered are the sums of their sales"
+}
+
+test "a sale's reservation is its maker's, with the same bank and permit" {
+  var before = reserved_market()
+  force_reservation(edit before, "cyd", id: 2)
+  sale = before.sale(1)
+  own = SaleTerms { ..sale.terms, reservation: 1 }
+  expect may_use_its_reservation(before, "ann", Sale { ..sale, terms: own })
+
+  terms = each(
+    SaleTerms { ..own, reservation: 2 },
+    SaleTerms { ..own, bank: 2 },
+    SaleTerms { ..own, permit: 2 },
+  )
+  expect not may_use_its_reservation(before, "ann", Sale { ..sale, terms })
 }

@@ -5,7 +5,9 @@ import ./bank { Bank, BankTerms, Survey, SurveyTerms, survey }
 import ./callers { Callers, is_regulator }
 import ./permit { Permit, PermitTerms }
 import ./refusal { Refusal }
-import ./reservation { Reservation, ReservationTerms, reserve }
+import ./reservation {
+  Deal, Reservation, ReservationTerms, reserve, reserved_sale_refusal, sell_reserved,
+}
 import ./sale { Sale, SaleTerms, sell }
 import ./state { RecordId, State }
 import ./values { Stamp }
@@ -207,9 +209,11 @@ pub fn add_sale(
   quota: Quota = sale_quota,
 ) -> Written {
   spec before = old state
+  spec named = if terms.reservation is some(id) { before.reservations.row(id) } else { none }
   claim if before.banks.row(terms.bank) is some(from)
-      and before.permits.row(terms.permit) is some(to) {
-    if stamp.by != from.terms.sponsor {
+      and before.permits.row(terms.permit) is some(to)
+      and (terms.reservation is none or named is not none) {
+    if stamp.by != from.terms.sponsor or (named is some(other) and other.stamp.by != stamp.by) {
       fails Refusal.forbidden
     } else if before.refs.row((stamp.by, terms.ref)) is some(earlier) {
       if earlier is :sale(id) and before.sales.row(id)?.terms == terms {
@@ -217,7 +221,9 @@ pub fn add_sale(
       } else {
         fails and if before.has_sound_refs() { fails Refusal.ref_conflict }
       }
-    } else if sell(from, to, terms.units).verdict is :refused(refusal) {
+    } else if named is some(own) and reserved_sale_refusal(own, from, to, terms) is some(refusal) {
+      fails Refusal(word) and word == refusal
+    } else if named is none and sell(from, to, terms.units).verdict is :refused(refusal) {
       fails Refusal(word) and word == refusal
     } else if quota.is_used_up(before.sales.size(), before.sales_made_by(stamp.by)) {
       fails Refusal.limit_reached
@@ -238,19 +244,29 @@ pub fn add_sale(
 
   bank = state.bank(terms.bank)
   permit = state.permit(terms.permit)
+  if terms.reservation is some(id) and state.reservation(id).stamp.by != stamp.by {
+    fail Refusal.forbidden
+  }
+
   if stamp.by != bank.terms.sponsor { fail Refusal.forbidden }
   if state.refs.get((stamp.by, terms.ref)) is some(earlier) {
     return repeat_of(earlier, is_same: earlier is :sale(id) and state.sale(id).terms == terms)
   }
 
-  sold = sell(bank, permit, terms.units)
-  if sold.verdict is :refused(refusal) { fail refusal }
-  quota.require_room(state.sales.size(), state.sales_made_by(stamp.by))
+  if terms.reservation is some(reservation_id) {
+    deal = sell_reserved(state.reservation(reservation_id), bank, permit, terms)
+    quota.require_room(state.sales.size(), state.sales_made_by(stamp.by))
+    put_deal(edit state, reservation_id, deal)
+  } else {
+    sold = sell(bank, permit, terms.units)
+    if sold.verdict is :refused(refusal) { fail refusal }
+    quota.require_room(state.sales.size(), state.sales_made_by(stamp.by))
+    state.banks.put(terms.bank, sold.bank)
+    state.permits.put(terms.permit, sold.permit)
+  }
 
   id = state.sales.size() + 1
   state.sales.insert(id, Sale { terms, stamp, holder: permit.terms.holder })
-  state.banks.put(terms.bank, sold.bank)
-  state.permits.put(terms.permit, sold.permit)
   use_ref(edit state, stamp.by, terms.ref, :sale(id))
 }
 
@@ -306,6 +322,12 @@ pub fn add_reservation(
   state.banks.put(terms.bank, reserved.bank)
   state.permits.put(terms.permit, reserved.permit)
   use_ref(edit state, stamp.by, terms.ref, :reservation(id))
+}
+
+fn put_deal(edit state: State, reservation_id: Int, deal: Deal) {
+  state.banks.put(deal.reservation.terms.bank, deal.bank)
+  state.permits.put(deal.reservation.terms.permit, deal.permit)
+  state.reservations.put(reservation_id, deal.reservation)
 }
 
 // R10: a ref that's been used answers only for the same write again.

@@ -85,6 +85,21 @@ test "reservations have the limits of sales, counted separately" {
   expect make_sale(edit state, "cyd", "s1").record == :sale(3)
 }
 
+test "a sale from a reservation counts toward the limits on sales" {
+  var state = market()
+  _ = make_reservation(edit state, "ann", "r", units: 5)
+  terms = SaleTerms { ref: "a", bank: 1, permit: 1, units: 1, reservation: 1 }
+  _ = add_sale(edit state, stamp_of("ann"), terms, small)
+  _ = make_sale(edit state, "ann", "b")
+  expect add_sale(
+    edit state,
+    stamp_of("ann"),
+    SaleTerms { ..terms, ref: "c" },
+    small,
+  ) fails Refusal.limit_reached
+  expect state.reservation(1).held() == 4
+}
+
 test "the limit on a bank's surveys never blocks a freeze, and lets nothing else by" {
   var state = State {}
   for ref in ["b1", "b2"] { _ = register_bank(edit state, "reg-ida", ref) }
