@@ -67,6 +67,16 @@ pub fn Bank.after_selling_reserved(self, units: Amount) -> Bank {
   Bank { ..self, reserved: @reserved - units, sold: @sold + units }
 }
 
+// R15.
+pub fn Bank.after_cancelling(self, held: Units) -> Bank {
+  require held <= @reserved
+
+  match @status {
+    :active => Bank { ..self, reserved: @reserved - held, available: @available + held }
+    :frozen => Bank { ..self, reserved: @reserved - held, frozen: @frozen + held }
+  }
+}
+
 // A survey's result. A pass names its milestone.
 pub type Finding = pass(Int) | failure | clear
 

@@ -88,6 +88,8 @@ pub fn reserved_sale_body(
   sale_body(ref, units, bank, permit).trim_suffix("}") + ",\"reservation\":{reservation}}"
 }
 
+pub fn cancel_body(ref: Str) -> Text { json.object().text("ref", ref).finish() }
+
 // Makes a write that has to succeed.
 pub fn create(name: Str, path: Str, body: Str) {
   expect caller(name).post(path, body).status() == 201

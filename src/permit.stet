@@ -48,6 +48,12 @@ pub fn Permit.after_buying_reserved(self, units: Amount) -> Permit {
   Permit { ..self, reserved: @reserved - units, covered: @covered + units }
 }
 
+pub fn Permit.after_cancelling(self, held: Units) -> Permit {
+  require held <= @reserved
+
+  Permit { ..self, reserved: @reserved - held }
+}
+
 // R1.
 pub fn Permit.is_seen_by(self, name: Str) -> Bool {
   is_regulator(name) or name == @terms.holder or @terms.sellers.any(seller => seller == name)

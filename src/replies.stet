@@ -18,7 +18,7 @@ pub fn record_json(state: State, record: RecordId) -> Text {
     :survey(bank_id, id) => survey_json(bank_id, id, state.survey(bank_id, id))
     :permit(id) => permit_json(id, state.permit(id))
     :sale(id) => sale_json(id, state.sale(id))
-    :reservation(id) => reservation_json(id, state.reservation(id))
+    :reservation(id) | :cancellation(id) => reservation_json(id, state.reservation(id))
   }
 }
 
@@ -29,9 +29,10 @@ pub fn page_json<T>(page: Page<T>, item_json: fn(Int, T) -> Text) -> Text {
 
 // Starts a record with the fields that every kind has.
 fn common_fields(id: Int, ref: Str, stamp: Stamp) -> json.Writer {
-  at = time.Timestamp.of(stamp.at).format_fixed(0)
-  json.object().put("id", id).text("ref", ref).put("by", stamp.by).put("at", at)
+  json.object().put("id", id).text("ref", ref).put("by", stamp.by).put("at", time_text(stamp.at))
 }
+
+fn time_text(at: Moment) -> Text { time.Timestamp.of(at).format_fixed(0) }
 
 pub fn bank_json(id: Int, bank: Bank) -> Text {
   milestones = bank.terms.milestones.map(milestone => {
@@ -91,13 +92,18 @@ pub fn sale_json(id: Int, sale: Sale) -> Text {
 }
 
 pub fn reservation_json(id: Int, reservation: Reservation) -> Text {
-  common_fields(id, reservation.terms.ref, reservation.stamp)
+  fields = common_fields(id, reservation.terms.ref, reservation.stamp)
     .int("bank", reservation.terms.bank)
     .int("permit", reservation.terms.permit)
     .int("units", reservation.terms.units)
     .text("holder", reservation.holder)
     .text("status", reservation.status().name)
     .int("sold", reservation.sold)
+
+  cancellation = reservation.cancellation else return fields.finish()
+  fields
+    .put("cancelled_by", cancellation.stamp.by)
+    .put("cancelled_at", time_text(cancellation.stamp.at))
     .finish()
 }
 

@@ -118,6 +118,13 @@ pub fn reservation_terms(body: [u8]) -> ReservationTerms {
   }
 }
 
+pub fn cancellation_ref(body: [u8]) -> Ref {
+  doc = parse_object(body)
+  require_all(doc.root(), ["ref"])
+  allow_only(doc.root(), ["ref"])
+  valid(Ref.of(text(doc.at("ref"))))
+}
+
 // `routes.SpecOrder` has checked the id's form. One that's too large for an Int names no record.
 pub fn path_id(digits: Str) -> Int { digits.to_int() else fail Refusal.not_found }
 

@@ -210,6 +210,13 @@ test "a reservation's fields are a sale's" {
   expect reservation_terms(changed(good_sale, name, value)) fails Refusal.invalid_field
 }
 
+test "a cancellation has just a ref" {
+  expect cancellation_ref(`{"ref":"c1"}`) == "c1"
+  expect cancellation_ref(`{"units":1}`) fails Refusal.missing_field
+  body = each(`{"ref":null}`, `{"ref":""}`, `{"ref":1}`, `{"ref":"c1","units":1}`)
+  expect cancellation_ref(body) fails Refusal.invalid_field
+}
+
 test "any bytes are read or refused without a panic" (body: List<u8>) {
   _ = bank_terms(body) catch _ { return }
 }

@@ -11,17 +11,20 @@ import ./values { Amount, Party, Ref, Stamp, Units }
 // What the sponsor sent, which never changes.
 pub data ReservationTerms { ref: Ref, bank: Id, permit: Id, units: Amount }
 
+// The write that cancelled a reservation.
+pub data Cancellation { ref: Ref, stamp: Stamp }
+
 pub type Reservation {
   pub readonly terms: ReservationTerms,
   pub readonly stamp: Stamp,
   pub readonly holder: Party,
   pub readonly sold: Units = 0,
-  pub readonly cancelled: Stamp? = none,
+  pub readonly cancellation: Cancellation? = none,
 }
   claim @sold <= @terms.units
 
   // It's never both completed and cancelled.
-  claim @sold < @terms.units or @cancelled is none
+  claim @sold < @terms.units or @cancellation is none
 
 pub Reservation is store.Row
 
@@ -36,7 +39,7 @@ pub fn Reservation.new(
 pub type Status = open | completed | cancelled
 
 pub fn Reservation.status(self) -> Status {
-  if @cancelled is not none {
+  if @cancellation is not none {
     :cancelled
   } else if @sold == @terms.units {
     :completed
@@ -49,7 +52,7 @@ pub fn Reservation.status(self) -> Status {
 pub fn Reservation.held(self) -> Units {
   claim result == if @status() == :open { @terms.units - @sold } else { 0 }
 
-  if @cancelled is none { @terms.units - @sold } else { 0 }
+  if @cancellation is none { @terms.units - @sold } else { 0 }
 }
 
 // R1.
@@ -91,7 +94,7 @@ pub spec fn reserved_sale_refusal(
 ) -> Refusal? {
   if reservation.terms.bank != terms.bank or reservation.terms.permit != terms.permit {
     :wrong_reservation
-  } else if reservation.sold == reservation.terms.units or reservation.cancelled is not none {
+  } else if reservation.sold == reservation.terms.units or reservation.cancellation is not none {
     :not_open
   } else if every seller in permit.terms.sellers { seller != bank.terms.sponsor } {
     :not_seller
@@ -140,6 +143,47 @@ pub fn sell_reserved(
     reservation: Reservation { ..reservation, sold: reservation.sold + terms.units },
     bank: bank.after_selling_reserved(terms.units),
     permit: permit.after_buying_reserved(terms.units),
+  }
+}
+
+// R15.
+pub fn cancel(
+  reservation: Reservation,
+  bank: Bank,
+  permit: Permit,
+  cancellation: Cancellation,
+) -> Deal {
+  spec held = reservation.terms.units - reservation.sold
+  claim if held == 0 or reservation.cancellation is not none {
+    fails Refusal.not_open
+  } else {
+    succeeds
+      and result.reservation == Reservation { ..reservation, cancellation }
+      and result.bank.reserved == bank.reserved - held
+      and result.permit.reserved == permit.reserved - held
+      and if bank.status == :frozen {
+        result.bank.frozen == bank.frozen + held
+      } else {
+        result.bank.available == bank.available + held
+      }
+  }
+
+  // P9: it loses no credits, undoes no sale, and lifts no freeze.
+  claim if succeeds {
+    result.bank.available + result.bank.reserved + result.bank.frozen
+        == bank.available + bank.reserved + bank.frozen
+      and result.bank.sold == bank.sold
+      and result.permit.covered == permit.covered
+      and result.bank.status == bank.status
+  }
+
+  if reservation.status() != :open { fail Refusal.not_open }
+
+  if not reservation.is_backed_by(bank, permit) { panic("`reserved` counts each open reservation") }
+  Deal {
+    reservation: Reservation { ..reservation, cancellation },
+    bank: bank.after_cancelling(reservation.held()),
+    permit: permit.after_cancelling(reservation.held()),
   }
 }
 

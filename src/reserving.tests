@@ -1,8 +1,8 @@
 // The API's reservations, a request at a time. A reservation's body is the same as a sale's.
-import server/scenarios
+import server/scenarios { kill, start, wait }
 import ./client {
-  balances, bank_body, caller, create, open_market, pass_body, permit_body, refusal,
-  reserved_sale_body, sale_body, survey_body, with_server,
+  balances, bank_body, caller, cancel_body, create, open_market, pass_body, permit_body, refusal,
+  reserved_sale_body, sale_body, survey_body, tokens_setting, with_server,
 }
 
 with scenarios
@@ -162,5 +162,118 @@ test "a sale from a reservation is refused in the spec's order" {
 
     expect refusal(ann.post("/sales", reserved_sale_body("s2", 11, 2))) == "409 not_open"
     expect refusal(ann.post("/sales", reserved_sale_body("s2", 11))) == "409 frozen"
+  })
+}
+
+// ## Cancelling
+
+test "its maker, its holder or a regulator cancels a reservation, which frees what it still held" {
+  name = each("ann", "bob", "reg-joe")
+  with_server(() => {
+    open_market()
+    create("ann", "/reservations", sale_body("r1", 100))
+    create("ann", "/reservations", sale_body("r2", 7))
+    create("ann", "/sales", reserved_sale_body("s1", 60))
+
+    wait(1m)
+    cancelled = caller(name).post("/reservations/1/cancel", cancel_body("c1"))
+    expect cancelled.status() == 201
+    expect cancelled.body
+      == `{"id":1,"ref":"r1","by":"ann","at":"2027-03-01T09:00:00Z",`
+        + `"bank":1,"permit":1,"units":100,"holder":"bob","status":"cancelled","sold":60,`
+        + "\"cancelled_by\":\"{name}\","
+        + `"cancelled_at":"2027-03-01T09:01:00Z"}`
+
+    wait(1m)
+    repeats = [
+      caller(name).post("/reservations/1/cancel", cancel_body("c1")),
+      caller("ann").post("/reservations", sale_body("r1", 100)),
+    ]
+
+    for again in repeats {
+      expect again.status() == 200 and again.body == cancelled.body
+    }
+
+    expect balances(1) == "active passed=1 released=150 available=83 reserved=7 frozen=0 sold=60"
+    expect permit_balances() == "covered=60 reserved=7"
+    expect refusal(caller("ann").post("/sales", reserved_sale_body("s2", 1))) == "409 not_open"
+  })
+}
+
+test "a cancellation is refused in the spec's order" {
+  with_server(() => {
+    (ann, cyd, body) = (caller("ann"), caller("cyd"), cancel_body("c1"))
+    open_market()
+    for ref in ["r1", "r2", "r3"] { create("ann", "/reservations", sale_body(ref, 10)) }
+    create("ann", "/reservations/1/cancel", body)
+    create("ann", "/sales", reserved_sale_body("s1", 10, 2))
+
+    expect refusal(cyd.post("/reservations/01/cancel", "")) == "404 not_found"
+    expect refusal(cyd.get("/reservations/4/cancel")) == "405 method_not_allowed"
+    for path in ["/reservations/4/cancel", "/reservations/99999999999999999999999/cancel"] {
+      expect refusal(cyd.post(path, "")) == "400 bad_json"
+      expect refusal(cyd.post(path, cancel_body("c 1"))) == "400 invalid_field"
+      expect refusal(cyd.post(path, body)) == "404 not_found"
+    }
+
+    for id in 1..=3 {
+      expect refusal(cyd.post("/reservations/{id}/cancel", body)) == "403 forbidden"
+    }
+
+    expect refusal(ann.post("/reservations/1/cancel", cancel_body("r1"))) == "409 ref_conflict"
+    expect refusal(ann.post("/reservations/3/cancel", body)) == "409 ref_conflict"
+    expect refusal(ann.post("/reservations", sale_body("c1", 10))) == "409 ref_conflict"
+    for id in 1..=2 {
+      expect refusal(caller("bob").post("/reservations/{id}/cancel", body)) == "409 not_open"
+    }
+
+    create("bob", "/reservations/3/cancel", body)
+  })
+}
+
+test "a reservation never expires, and outlasts its maker's or its holder's token" {
+  with_server(() => {
+    open_market()
+    create("ann", "/reservations", sale_body("r1", 10))
+    kill()
+    wait(24h * 4000)
+    start([tokens_setting(["ann"])])
+    create("ann", "/sales", reserved_sale_body("s1", 1))
+    create("ann", "/reservations", sale_body("r2", 10))
+
+    kill()
+    start([tokens_setting(["bob"])])
+    create("bob", "/reservations/1/cancel", cancel_body("c1"))
+  })
+}
+
+// The cases that came with the ticket.
+test "what's cancelled in a frozen bank is frozen until the bank is cleared" {
+  with_server(() => {
+    (ida, ann, bob) = (caller("reg-ida"), caller("ann"), caller("bob"))
+    open_market()
+    create("ann", "/sales", sale_body("s1", 100))
+
+    made = ann.post("/reservations", sale_body("r1", 40))
+    expect (made.status(), made.int_at("id"), progress(1)) == (201, 1, "open sold=0")
+    expect refusal(ann.post("/sales", sale_body("s2", 11))) == "409 insufficient_credits"
+
+    sale = ann.post("/sales", reserved_sale_body("s2", 25))
+    expect (sale.status(), sale.int_at("id"), sale.int_at("reservation")) == (201, 2, 1)
+    expect permit_balances() == "covered=125 reserved=15"
+
+    create("reg-ida", "/banks/1/surveys", survey_body("v2", "fail"))
+    create("reg-ida", "/banks/1/surveys", survey_body("v3", "clear"))
+    failed = ida.post("/banks/1/surveys", survey_body("v4", "fail"))
+    expect (failed.status(), failed.int_at("id"), failed.int_at("units")) == (201, 4, 10)
+    expect refusal(ann.post("/sales", reserved_sale_body("s3", 16))) == "409 frozen"
+
+    cancelled = bob.post("/reservations/1/cancel", cancel_body("c1"))
+    expect (cancelled.status(), cancelled.text_at("cancelled_by")) == (201, "bob")
+    expect progress(1) == "cancelled sold=25"
+    expect balances(1) == "frozen passed=1 released=150 available=0 reserved=0 frozen=25 sold=125"
+    expect permit_balances() == "covered=125 reserved=0"
+
+    expect ida.post("/banks/1/surveys", survey_body("v5", "clear")).int_at("units") == 25
   })
 }

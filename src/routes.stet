@@ -28,6 +28,7 @@ pub fn add_routes(edit router: http.Router<Text>) {
   router.write("POST /reservations", post_reservation)
   router.read("GET /reservations", list_reservations)
   router.read("GET /reservations/:id", get_reservation)
+  router.write("POST /reservations/:id/cancel", post_cancellation)
 }
 
 // Refuses as the top of SPEC.md's table of failures does: 401, 404, 405 and then 413.
@@ -147,4 +148,13 @@ fn post_sale(caller: SignedIn<Text>, request: Request, body: Body) -> Response {
 fn post_reservation(caller: SignedIn<Text>, request: Request, body: Body) -> Response {
   terms = requests.reservation_terms(body.bytes) catch refusal { fail refusal.to_error() }
   save(caller, request, (state, stamp) => writes.add_reservation(edit state, stamp, terms))
+}
+
+fn post_cancellation(caller: SignedIn<Text>, request: Request, id: Str, body: Body) -> Response {
+  ref = requests.cancellation_ref(body.bytes) catch refusal { fail refusal.to_error() }
+  save(
+    caller,
+    request,
+    (state, stamp) => writes.cancel_reservation(edit state, stamp, path_id(id), ref),
+  )
 }

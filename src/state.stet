@@ -14,6 +14,7 @@ pub type RecordId =
   | permit(Int)
   | sale(Int)
   | reservation(Int)
+  | cancellation(Int)  // of the reservation with this id
 
 // Ids count from 1 and nothing is deleted, so a table's next id is one more than its size.
 pub type State {
@@ -157,6 +158,12 @@ pub State is saved_state.Stored {
     )
     proved require kept_reservations
 
+    kept_cancellations = tx.keeps_rule(
+      "only a party or a regulator cancels",
+      cancellations_are_lawful(before, after, tx.user_id),
+    )
+    proved require kept_cancellations
+
     kept_refs =
       tx.keeps_rule("each record uses up a ref", refs_are_used_up(before, after, tx.user_id))
     proved require kept_refs
@@ -255,7 +262,7 @@ fn reserved_adds_up(before: State, after: State) -> Bool {
   banks_add_up and permits_add_up
 }
 
-// Whether a change adds no bank, permit or survey, and releases, freezes and unfreezes nothing.
+// Whether a change adds no bank, permit or survey, and leaves each bank's status and milestones.
 fn is_only_trade(before: State, after: State) -> Bool {
   after.surveys.all_changes(before.surveys, (_, _, _) => false)
     and after.permits.all_changes(before.permits, (_, old_permit, _) => old_permit is not none)
@@ -294,6 +301,18 @@ fn reservations_are_lawful(before: State, after: State, caller: Str) -> Bool {
   })
 }
 
+// `keeps_history` lets only an open reservation change, so one that's changed and has a
+// cancellation has just got it.
+fn cancellations_are_lawful(before: State, after: State, caller: Str) -> Bool {
+  after.reservations.all_changes(before.reservations, (_, _, new_reservation) => {
+    reservation = new_reservation else return true
+    reservation.cancellation is none
+      or caller == reservation.stamp.by
+      or caller == reservation.holder
+      or is_regulator(caller)
+  })
+}
+
 fn may_trade(state: State, seller: Str, bank_id: Id, permit_id: Id, buyer: Str) -> Bool {
   bank = state.banks.get(bank_id) else return false
   permit = state.permits.get(permit_id) else return false
@@ -304,8 +323,8 @@ fn may_trade(state: State, seller: Str, bank_id: Id, permit_id: Id, buyer: Str) 
     and buyer == permit.terms.holder
 }
 
-// P6. Each new record is in its caller's name, and takes a ref that they hadn't used. Since a ref
-// is never given up, they can't make a second record with it.
+// P6. Each new record or cancellation is in its caller's name, and takes a ref that they hadn't
+// used. Since a ref is never given up, they can't make a second with it.
 fn refs_are_used_up(before: State, after: State, caller: Str) -> Bool {
   after.banks.all_changes(before.banks, (id, old_bank, new_bank) => {
     if old_bank is not none { return true }
@@ -333,6 +352,12 @@ fn refs_are_used_up(before: State, after: State, caller: Str) -> Bool {
       new_reservation is some(reservation)
         and reservation.stamp.by == caller
         and takes_ref(before, after, caller, reservation.terms.ref, :reservation(id))
+    })
+    and after.reservations.all_changes(before.reservations, (id, _, new_reservation) => {
+      reservation = new_reservation else return true
+      cancellation = reservation.cancellation else return true
+      cancellation.stamp.by == caller
+        and takes_ref(before, after, caller, cancellation.ref, :cancellation(id))
     })
 }
 
@@ -408,6 +433,10 @@ pub spec fn State.was_made_with(self, record: RecordId, by: Text, ref: Text) -> 
     :sale(id) => @sales.row(id) is some(sale) and sale.stamp.by == by and sale.terms.ref == ref
     :reservation(id) =>
       @reservations.row(id) is some(made) and made.stamp.by == by and made.terms.ref == ref
+    :cancellation(id) => @reservations.row(id) is some(reservation)
+      and reservation.cancellation is some(made)
+      and made.stamp.by == by
+      and made.ref == ref
   }
 }
 

@@ -1,7 +1,7 @@
 // These tests break each rule on purpose. The routes never do, so nothing else would notice if one
 // were weakened.
 import ./bank { Finding, SurveyTerms, survey }
-import ./reservation { ReservationTerms, sell_reserved }
+import ./reservation { Cancellation, Deal, ReservationTerms, cancel, sell_reserved }
 import ./sale { SaleTerms }
 import ./samples { bank_terms, new_bank, new_permit, stamp_of }
 import ./values { Ref, Units }
@@ -259,13 +259,16 @@ test "a reservation takes a ref and the next id, and is never deleted or rewritt
   expect broken_rule("ann", state => state.reservations.put(1, for_cyd), before) == rule
 }
 
-// Takes 10 units from reservation 1, and saves a sale of them that names `named`.
-fn force_reserved_sale(edit state: State, named: Id?) {
-  terms = SaleTerms { ref: "s2", bank: 1, permit: 1, units: 10, reservation: named }
-  deal = sell_reserved(state.reservation(1), state.bank(1), state.permit(1), terms)
+fn force_deal(edit state: State, deal: Deal) {
   state.reservations.put(1, deal.reservation)
   state.banks.put(1, deal.bank)
   state.permits.put(1, deal.permit)
+}
+
+// Takes 10 units from reservation 1, and saves a sale of them that names `named`.
+fn force_reserved_sale(edit state: State, named: Id?) {
+  terms = SaleTerms { ref: "s2", bank: 1, permit: 1, units: 10, reservation: named }
+  force_deal(edit state, sell_reserved(state.reservation(1), state.bank(1), state.permit(1), terms))
   state.sales.insert(2, Sale { terms, stamp: stamp_of("ann"), holder: "bob" })
   state.refs.put(("ann", "s2"), :sale(2))
 }
@@ -291,4 +294,33 @@ test "a sale's reservation is its maker's, with the same bank and permit" {
     SaleTerms { ..own, permit: 2 },
   )
   expect not may_use_its_reservation(before, "ann", Sale { ..sale, terms })
+}
+
+fn force_cancellation(edit state: State, by: Str) {
+  cancellation = Cancellation { ref: "c", stamp: stamp_of(by) }
+  force_deal(edit state, cancel(state.reservation(1), state.bank(1), state.permit(1), cancellation))
+  state.refs.put((by, "c"), :cancellation(1))
+}
+
+test "only a party or a regulator cancels, in their own name and with a new ref" {
+  (before, by) = (reserved_market(), each("ann", "bob", "reg-joe"))
+  expect broken_rule(by, state => force_cancellation(edit state, by), before) == ""
+  expect broken_rule("cyd", state => force_cancellation(edit state, "cyd"), before)
+    == "only a party or a regulator cancels"
+
+  rule = "each record uses up a ref"
+  expect broken_rule("reg-ida", state => force_cancellation(edit state, by), before) == rule
+  expect broken_rule(by, state => {
+    force_cancellation(edit state, by)
+    state.refs.remove((by, "c"))
+  }, before) == rule
+}
+
+test "a cancelled reservation is never reopened" {
+  var cancelled = reserved_market()
+  force_cancellation(edit cancelled, "bob")
+  expect broken_rule("ann", state => {
+    state.reservations.remove(1)
+    force_reservation(edit state)
+  }, cancelled) == "no record is deleted or rewritten"
 }

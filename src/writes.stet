@@ -6,11 +6,12 @@ import ./callers { Callers, is_regulator }
 import ./permit { Permit, PermitTerms }
 import ./refusal { Refusal }
 import ./reservation {
-  Deal, Reservation, ReservationTerms, reserve, reserved_sale_refusal, sell_reserved,
+  Cancellation, Deal, Reservation, ReservationTerms, cancel, reserve, reserved_sale_refusal,
+  sell_reserved,
 }
 import ./sale { Sale, SaleTerms, sell }
 import ./state { RecordId, State }
-import ./values { Stamp }
+import ./values { Ref, Stamp }
 
 // The record that a write made, or that the write it repeats had made. A freeze is a `fail` that
 // has just frozen an active bank.
@@ -322,6 +323,46 @@ pub fn add_reservation(
   state.banks.put(terms.bank, reserved.bank)
   state.permits.put(terms.permit, reserved.permit)
   use_ref(edit state, stamp.by, terms.ref, :reservation(id))
+}
+
+pub fn cancel_reservation(edit state: State, stamp: Stamp, id: Int, ref: Ref) -> Written {
+  spec before = old state
+  claim if before.reservations.row(id) is some(was) {
+    if not (stamp.by == was.stamp.by or stamp.by == was.holder or stamp.by.starts_with("reg-")) {
+      fails Refusal.forbidden
+    } else if before.refs.row((stamp.by, ref)) is some(earlier) {
+      if earlier == :cancellation(id) {
+        succeeds and result.is_repeat and result.record == earlier
+      } else {
+        fails Refusal.ref_conflict
+      }
+    } else if was.status() != :open {
+      fails Refusal.not_open
+    } else {
+      succeeds
+        and not result.is_repeat
+        and result.record == :cancellation(id)
+        and state.reservations.row(id) is some(now)
+        and now.cancellation == Cancellation { ref, stamp }
+    }
+  } else {
+    fails Refusal.not_found
+  }
+
+  claim if fails or result.is_repeat { identical(state, before) }
+
+  reservation = state.reservation(id)
+
+  // Those who see it may cancel it.
+  if not reservation.is_seen_by(stamp.by) { fail Refusal.forbidden }
+  if state.refs.get((stamp.by, ref)) is some(earlier) {
+    return repeat_of(earlier, is_same: earlier == :cancellation(id))
+  }
+
+  bank = state.banks.get(reservation.terms.bank) else panic("no bank is deleted")
+  permit = state.permits.get(reservation.terms.permit) else panic("no permit is deleted")
+  put_deal(edit state, id, cancel(reservation, bank, permit, Cancellation { ref, stamp }))
+  use_ref(edit state, stamp.by, ref, :cancellation(id))
 }
 
 fn put_deal(edit state: State, reservation_id: Int, deal: Deal) {

@@ -85,6 +85,14 @@ test "reservations have the limits of sales, counted separately" {
   expect make_sale(edit state, "cyd", "s1").record == :sale(3)
 }
 
+test "at the limit on reservations, one can be cancelled, but that makes no room" {
+  var state = market()
+  for ref in ["a", "b"] { _ = make_reservation(edit state, "ann", ref) }
+  _ = make_reservation(edit state, "cyd", "a")
+  expect cancel_reservation(edit state, stamp_of("ann"), 1, "c").record == :cancellation(1)
+  expect make_reservation(edit state, "ann", "d") fails Refusal.limit_reached
+}
+
 test "a sale from a reservation counts toward the limits on sales" {
   var state = market()
   _ = make_reservation(edit state, "ann", "r", units: 5)
