@@ -5,8 +5,8 @@ import random
 import time
 import server/scenarios { Reply, kill, start, wait }
 import ./client {
-  balances, bank_body, caller, everyone, pass_body, permit_body, refusal, sale_body, survey_body,
-  with_server,
+  balances, bank_body, caller, cancel_body, everyone, pass_body, permit_body, refusal,
+  reserved_sale_body, sale_body, survey_body, with_server,
 }
 
 with scenarios
@@ -14,14 +14,23 @@ with scenarios
 data NewBank { sponsor: Text, watershed: Text, total: Int }
 data NewSurvey { bank: Int, result: Text, milestone: Int }
 data NewPermit { holder: Text, sellers: List<Text>, watershed: Text, required: Int }
-data NewSale { bank: Int, permit: Int, units: Int }
-type Action = bank(NewBank) | survey(NewSurvey) | permit(NewPermit) | sale(NewSale)
+data NewSale { bank: Int, permit: Int, units: Int, reservation: Int? = none }
+
+type Action =
+  | bank(NewBank)
+  | survey(NewSurvey)
+  | permit(NewPermit)
+  | sale(NewSale)
+  | reservation(NewSale)
+  | cancel(Int)
+
 data Write { by: Text, ref: Text, action: Action }
 
 // ## The model
 
 // `id` counts the records at the write's path. `units` is what a survey moved.
 data Record { write: Write, id: Int, at: Text, units: Int }
+data Stamp { by: Text, at: Text }
 
 data Model {
   records: List<Record> = [],
@@ -29,6 +38,8 @@ data Model {
   surveys: List<NewSurvey> = [],
   permits: List<NewPermit> = [],
   sales: List<NewSale> = [],
+  reservations: List<NewSale> = [],
+  cancellations: Map<Int, Stamp> = Map(),  // by reservation
 }
 
 fn Model.passed(self, bank: Int) -> Int {
@@ -52,17 +63,58 @@ fn Model.covered(self, permit: Int) -> Int {
   @sales.filter(sale => sale.permit == permit).sum(sale => sale.units)
 }
 
+fn Model.sold_from(self, reservation: Int) -> Int {
+  @sales.filter(sale => sale.reservation == reservation).sum(sale => sale.units)
+}
+
+fn Model.status(self, reservation: Int) -> Text {
+  if @cancellations.has(reservation) { return "cancelled" }
+  if @sold_from(reservation) == @reservations[reservation - 1].units { "completed" } else { "open" }
+}
+
+fn Model.held(self, reservation: Int) -> Int {
+  if @status(reservation) != "open" { return 0 }
+  @reservations[reservation - 1].units - @sold_from(reservation)
+}
+
+fn Model.reserved(self, counts: fn(NewSale) -> Bool) -> Int {
+  var sum = 0
+  for i, reservation in @reservations {
+    if counts(reservation) { sum += @held(i + 1) }
+  }
+
+  sum
+}
+
+fn Model.reserved_in(self, bank: Int) -> Int { @reserved(it => it.bank == bank) }
+fn Model.reserved_for(self, permit: Int) -> Int { @reserved(it => it.permit == permit) }
+
 fn Model.available(self, bank: Int) -> Int {
-  if @is_frozen(bank) { 0 } else { @released(bank) - @sold(bank) }
+  if @is_frozen(bank) { 0 } else { @released(bank) - @sold(bank) - @reserved_in(bank) }
+}
+
+fn Model.maker_of(self, reservation: Int) -> Text? {
+  @banks[(try @reservations.get(reservation - 1)).bank - 1].sponsor
+}
+
+fn Model.holder_of(self, reservation: Int) -> Text? {
+  @permits[(try @reservations.get(reservation - 1)).permit - 1].holder
 }
 
 fn Model.answer(self, write: Write) -> Text {
   (exists, may_write) = match write.action {
     :bank(_) | :permit(_) => (true, write.by.starts_with("reg-"))
     :survey(survey) => (survey.bank <= @banks.size, write.by.starts_with("reg-"))
-    :sale(sale) => (
-      sale.bank <= @banks.size and sale.permit <= @permits.size,
-      @banks.get(sale.bank - 1)?.sponsor == write.by,
+    :sale(sale) | :reservation(sale) => (
+      sale.bank <= @banks.size
+        and sale.permit <= @permits.size
+        and not (sale.reservation is some(id) and id > @reservations.size),
+      @banks.get(sale.bank - 1)?.sponsor == write.by
+        and not (sale.reservation is some(id) and @maker_of(id) != write.by),
+    )
+    :cancel(id) => (
+      id <= @reservations.size,
+      write.by.starts_with("reg-") or @maker_of(id) == write.by or @holder_of(id) == write.by,
     )
   }
 
@@ -77,7 +129,8 @@ fn Model.answer(self, write: Write) -> Text {
     :bank(bank) => parties_answer([bank.sponsor])
     :permit(permit) => parties_answer(permit.sellers + [permit.holder])
     :survey(survey) => @survey_answer(survey)
-    :sale(sale) => @sale_answer(sale)
+    :sale(sale) | :reservation(sale) => @sale_answer(sale)
+    :cancel(id) => if @status(id) == "open" { "201" } else { "409 not_open" }
   }
 }
 
@@ -98,12 +151,25 @@ fn Model.survey_answer(self, survey: NewSurvey) -> Text {
 }
 
 fn Model.sale_answer(self, sale: NewSale) -> Text {
+  if sale.reservation is some(id) {
+    named = @reservations[id - 1]
+    if (named.bank, named.permit) != (sale.bank, sale.permit) { return "409 wrong_reservation" }
+    if @status(id) != "open" { return "409 not_open" }
+  }
+
   (bank, permit) = (@banks[sale.bank - 1], @permits[sale.permit - 1])
   if not permit.sellers.has(bank.sponsor) { return "409 not_seller" }
   if @is_frozen(sale.bank) { return "409 frozen" }
   if permit.watershed[..bank.watershed.size] != bank.watershed { return "409 wrong_watershed" }
-  if @sold(sale.bank) + sale.units > @released(sale.bank) { return "409 insufficient_credits" }
-  if @covered(sale.permit) + sale.units > permit.required { return "409 over_requirement" }
+  if sale.reservation is some(id) {
+    return if sale.units > @held(id) { "409 over_reservation" } else { "201" }
+  }
+
+  if sale.units > @available(sale.bank) { return "409 insufficient_credits" }
+  if @covered(sale.permit) + @reserved_for(sale.permit) + sale.units > permit.required {
+    return "409 over_requirement"
+  }
+
   "201"
 }
 
@@ -118,6 +184,8 @@ fn Model.accept(edit self, write: Write, at: Text) {
     }
     :permit(permit) => @permits.push(permit)
     :sale(sale) => @sales.push(sale)
+    :reservation(reservation) => @reservations.push(reservation)
+    :cancel(id) => @cancellations[id] = Stamp { by: write.by, at }
   }
 
   @records.push(Record { write, id: @records_at(write.path()).size + 1, at, units })
@@ -136,12 +204,25 @@ fn Model.json_of(self, record: Record) -> Text {
       .int("passed", @passed(id))
       .int("released", @released(id))
       .int("available", @available(id))
-      .int("reserved", 0)
-      .int("frozen", @released(id) - @sold(id) - @available(id))
+      .int("reserved", @reserved_in(id))
+      .int("frozen", @released(id) - @sold(id) - @reserved_in(id) - @available(id))
       .int("sold", @sold(id))
     :survey(survey) => common.text("note", "").int("bank", survey.bank).int("units", record.units)
-    :permit(_) => common.int("covered", @covered(id)).int("reserved", 0)
+    :permit(_) => common.int("covered", @covered(id)).int("reserved", @reserved_for(id))
     :sale(sale) => common.text("holder", @permits[sale.permit - 1].holder)
+    :reservation(reservation) => {
+      fields = common
+        .text("holder", @permits[reservation.permit - 1].holder)
+        .text("status", @status(id))
+        .int("sold", @sold_from(id))
+
+      if @cancellations.get(id) is some(cancelled) {
+        fields.text("cancelled_by", cancelled.by).text("cancelled_at", cancelled.at)
+      } else {
+        fields
+      }
+    }
+    :cancel(reservation) => return @json_of(@records_at("/reservations")[reservation - 1])
   }
 
   sorted(record.write.body().trim_suffix("}") + "," + added.finish().trim_prefix("\{"))
@@ -156,7 +237,9 @@ fn Model.shows(self, record: Record, name: Text) -> Bool {
   name.starts_with("reg-") or match record.write.action {
     :bank(_) | :survey(_) => true
     :permit(permit) => name == permit.holder or permit.sellers.has(name)
-    :sale(sale) => name == record.write.by or name == @permits[sale.permit - 1].holder
+    :sale(sale) | :reservation(sale) =>
+      name == record.write.by or name == @permits[sale.permit - 1].holder
+    :cancel(_) => panic("a cancellation isn't looked up")
   }
 }
 
@@ -165,27 +248,60 @@ fn Model.shows(self, record: Record, name: Text) -> Bool {
 // A choice that's listed twice is twice as likely.
 fn pick(edit rng: random.Rng, choices: [Text]) -> Text { choices[rng.below(choices.size)] }
 
-fn random_action(edit rng: random.Rng) -> Action {
+fn random_sale(edit rng: random.Rng) -> NewSale {
+  NewSale { bank: 1 + rng.below(4), permit: 1 + rng.below(6), units: 1 + rng.below(4) }
+}
+
+// Few draws would be accepted, so it often looks for one that would.
+fn random_reservation(edit rng: random.Rng, model: Model) -> NewSale {
+  for _ in 0..rng.below(20) {
+    drawn = random_sale(edit rng)
+    if drawn.bank <= model.banks.size
+        and drawn.permit <= model.permits.size
+        and model.sale_answer(drawn) == "201" {
+      return drawn
+    }
+  }
+
+  random_sale(edit rng)
+}
+
+// The id of one of the last three reservations, which may well be open, or of the next.
+fn recent_reservation(edit rng: random.Rng, model: Model) -> Int {
+  max(model.reservations.size + 1 - rng.below(4), 1)
+}
+
+// It usually has its reservation's bank and permit.
+fn random_reserved_sale(edit rng: random.Rng, model: Model) -> NewSale {
+  id = recent_reservation(edit rng, model)
+  sale = NewSale { ..random_sale(edit rng), reservation: id }
+  named = model.reservations.get(id - 1) else return sale
+  if rng.below(5) == 0 { sale } else { NewSale { ..sale, bank: named.bank, permit: named.permit } }
+}
+
+fn random_action(edit rng: random.Rng, model: Model) -> Action {
   party = pick(edit rng, ["ann", "ann", "ann", "bob", "bob", "eve", "reg-joe"])
-  match rng.below(12) {
+  match rng.below(24) {
     0 => :bank(NewBank {
       sponsor: party,
       watershed: pick(edit rng, ["02", "02", "0206", "020600060101"]),
-      total: 1 + rng.below(30),
+      total: 1 + rng.below(60),
     })
     1 => :permit(NewPermit {
       holder: pick(edit rng, ["bob", "cyd"]),
       sellers: if party == "ann" { ["ann"] } else { [party, "ann"] },
       watershed: pick(edit rng, ["020600060101", "020600060101", "020700100101"]),
-      required: 1 + rng.below(15),
+      required: 1 + rng.below(30),
     })
     2..=5 => {
       result = pick(edit rng, ["pass", "pass", "pass", "pass", "fail", "clear", "clear"])
       milestone = if result == "pass" { 1 + rng.below(4) } else { 0 }
       :survey(NewSurvey { bank: 1 + rng.below(4), result, milestone })
     }
-    else =>
-      :sale(NewSale { bank: 1 + rng.below(4), permit: 1 + rng.below(6), units: 1 + rng.below(4) })
+    6..=11 => :sale(random_sale(edit rng))
+    12..=17 => :reservation(random_reservation(edit rng, model))
+    18..=21 => :sale(random_reserved_sale(edit rng, model))
+    else => :cancel(recent_reservation(edit rng, model))
   }
 }
 
@@ -194,15 +310,15 @@ fn random_write(edit rng: random.Rng, model: Model) -> Write {
     return model.records[rng.below(model.records.size)].write
   }
 
-  action = random_action(edit rng)
-  usual: List<Text> = if action is :sale(_) {
-    ["ann", "ann", "bob"]
-  } else {
-    ["reg-ida", "reg-joe"]
+  action = random_action(edit rng, model)
+  usual: List<Text> = match action {
+    :sale(_) | :reservation(_) => ["ann", "ann", "bob"]
+    :cancel(_) => everyone
+    else => ["reg-ida", "reg-joe"]
   }
 
   by = pick(edit rng, if rng.below(10) == 0 { everyone } else { usual })
-  Write { by, ref: "r{rng.below(100)}", action }
+  Write { by, ref: "r{rng.below(200)}", action }
 }
 
 // ## The server
@@ -213,6 +329,8 @@ fn Write.path(self) -> Text {
     :survey(survey) => "/banks/{survey.bank}/surveys"
     :permit(_) => "/permits"
     :sale(_) => "/sales"
+    :reservation(_) => "/reservations"
+    :cancel(id) => "/reservations/{id}/cancel"
   }
 }
 
@@ -223,7 +341,10 @@ fn Write.body(self) -> Text {
     :survey(survey) => survey_body(@ref, survey.result)
     :permit(permit) =>
       permit_body(@ref, permit.holder, permit.sellers, permit.watershed, permit.required)
-    :sale(sale) => sale_body(@ref, sale.units, sale.bank, sale.permit)
+    :sale(sale) if sale.reservation is some(id) =>
+      reserved_sale_body(@ref, sale.units, id, sale.bank, sale.permit)
+    :sale(sale) | :reservation(sale) => sale_body(@ref, sale.units, sale.bank, sale.permit)
+    :cancel(_) => cancel_body(@ref)
   }
 }
 
@@ -235,7 +356,7 @@ fn compare_write(edit model: Model, write: Write) -> Text {
   expect answer == if reply.status() < 400 { "{reply.status()}" } else { refusal(reply) }
 
   if answer == "201" {
-    at = reply.text_at("at")
+    at = reply.text_at(if write.action is :cancel(_) { "cancelled_at" } else { "at" })
     expect sent - 1s < (time.parse(at) else panic("`at` is a time")) <= Clock.now()
     model.accept(write, at)
   }
@@ -285,17 +406,17 @@ test "the server agrees with the model" {
   seed = each(0..8)
   with_server(() => {
     var rng = random.new(u64(seed)), model = Model {}
-    for step in 0..500 {
+    for step in 0..1000 {
       answers.add(compare_write(edit model, random_write(edit rng, model)))
       wait(1s)  // so that no two records have the same time
-      if step == 250 {
+      if step == 500 {
         kill()
         start([])
       }
     }
 
     for name in everyone {
-      for path in ["/banks", "/permits", "/sales"] {
+      for path in ["/banks", "/permits", "/sales", "/reservations"] {
         compare_list(model, name, path)
         compare_lookups(model, name, path)
       }
@@ -304,6 +425,6 @@ test "the server agrees with the model" {
     }
   })
 
-  // The run was varied enough to mean something. The model has 13 answers in all.
-  expect answers.size >= 11
+  // The run was varied enough to mean something. The model has 16 answers in all.
+  expect answers.size >= 14
 }
