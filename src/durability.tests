@@ -3,8 +3,8 @@
 import tasks
 import server/scenarios { Reply, power_loss, start }
 import ./client {
-  balances, bank_body, caller, create, open_market, pass_body, permit_body, sale_body, survey_body,
-  with_server,
+  balances, bank_body, caller, cancel_body, create, open_market, pass_body, permit_body,
+  reserved_sale_body, sale_body, survey_body, with_server,
 }
 
 with scenarios
@@ -17,13 +17,38 @@ fn sale(by: Str, ref: Str, units: Int, bank: Int = 1, permit: Int = 1) -> Write 
   Write { by, path: "/sales", body: sale_body(ref, units, bank, permit) }
 }
 
-// Each of these works after `open_market`, in any order.
+fn reservation(by: Str, ref: Str, units: Int, bank: Int = 1) -> Write {
+  Write { by, path: "/reservations", body: sale_body(ref, units, bank) }
+}
+
+fn reserved_sale(ref: Str, units: Int) -> Write {
+  Write { by: "ann", path: "/sales", body: reserved_sale_body(ref, units) }
+}
+
+fn cancellation(by: Str) -> Write {
+  Write { by, path: "/reservations/1/cancel", body: cancel_body("c1") }
+}
+
+fn freeze() -> Write {
+  Write { by: "reg-ida", path: "/banks/1/surveys", body: survey_body("v2", "fail") }
+}
+
+// Reservation 1 holds 40 of bank 1's 150 units.
+fn open_deal() {
+  open_market()
+  create("ann", "/reservations", sale_body("r1", 40))
+}
+
+// Any of these works after `open_deal`.
 fn one_of_each_kind() -> List<Write> {
   [
     Write { by: "reg-ida", path: "/banks", body: bank_body("b2") },
     Write { by: "reg-ida", path: "/permits", body: permit_body("p2") },
     Write { by: "reg-ida", path: "/banks/1/surveys", body: pass_body("v2", 2) },
     sale("ann", "s1", 100),
+    reservation("ann", "r2", 10),
+    reserved_sale("s2", 25),
+    cancellation("bob"),
   ]
 }
 
@@ -36,6 +61,12 @@ fn race(writes: [Write]) -> List<Text> {
 }
 
 fn count_of(path: Str) -> Int { caller("reg-ida").get(path).int_at("items.size") }
+
+// How many writes like this one have taken effect.
+fn Write.count(self) -> Int {
+  if not @path.ends_with("/cancel") { return count_of(@path) }
+  if caller("reg-ida").get("/reservations/1").text_at("status") == "cancelled" { 1 } else { 0 }
+}
 
 // Returns a number from each item of a list.
 fn column(list: Reply, name: Str) -> List<Int> {
@@ -51,7 +82,21 @@ fn expect_sums_of_sales(path: Str, named_by: Str, total: Str, limit: Str) {
   for i, most in column(records, limit) { expect sums[i] <= most }
 }
 
+// P8, for each item in the list at `path`.
+fn expect_sums_of_reservations(path: Str, named_by: Str) {
+  (reservations, records) = (caller("reg-ida").get("/reservations"), caller("reg-ida").get(path))
+  (units, sold) = (column(reservations, "units"), column(reservations, "sold"))
+  var sums = List.filled(records.int_at("items.size"), 0)
+  for i, id in column(reservations, named_by) {
+    if reservations.text_at("items.{i}.status") == "open" { sums[id - 1] += units[i] - sold[i] }
+  }
+
+  expect column(records, "reserved") == sums
+}
+
 fn expect_books_to_balance() {
+  expect_sums_of_reservations("/banks", named_by: "bank")
+  expect_sums_of_reservations("/permits", named_by: "permit")
   expect_sums_of_sales("/banks", named_by: "bank", total: "sold", limit: "released")
   expect_sums_of_sales("/permits", named_by: "permit", total: "covered", limit: "required")
 }
@@ -80,8 +125,7 @@ test "simultaneous sales from two banks don't overfill a permit" {
 test "a sale that races a freeze is either before it or refused" {
   with_server(() => {
     open_market()
-    freeze = Write { by: "reg-ida", path: "/banks/1/surveys", body: survey_body("v2", "fail") }
-    outcomes = race([sale("ann", "s1", 100), freeze])
+    outcomes = race([sale("ann", "s1", 100), freeze()])
     sold = if outcomes == ["201", "frozen"] { 0 } else { 100 }
     expect sold == 0 or outcomes == ["201", "201"]
     expect balances(1)
@@ -91,13 +135,55 @@ test "a sale that races a freeze is either before it or refused" {
   })
 }
 
-test "identical writes at once make one record" {
-  write = one_of_each_kind()[each(0..4)]
+test "reservations and sales that race don't share credits, or room in a permit" {
   with_server(() => {
     open_market()
-    before = count_of(write.path)
+    expect race([reservation("ann", "r1", 60), sale("ann", "s1", 60), reservation("ann", "r2", 60)])
+      == ["201", "201", "insufficient_credits"]
+
+    create("reg-ida", "/banks", bank_body("b2", sponsor: "cyd", total: 9000))
+    create("reg-ida", "/banks/2/surveys", pass_body("v2", 1))
+    expect race([reservation("ann", "r3", 30), sale("cyd", "s1", 251, bank: 2)])
+      == ["201", "over_requirement"]
+    expect_books_to_balance()
+  })
+}
+
+test "simultaneous sales don't oversell a reservation" {
+  with_server(() => {
+    open_deal()
+    expect race([reserved_sale("s1", 25), reserved_sale("s2", 25)]) == ["201", "over_reservation"]
+    expect_books_to_balance()
+  })
+}
+
+test "of a last sale and two cancellations that race, one ends the reservation" {
+  with_server(() => {
+    open_deal()
+    expect race([reserved_sale("s1", 40), cancellation("bob"), cancellation("reg-joe")])
+      == ["201", "not_open", "not_open"]
+    sold = 40 * count_of("/sales")
+    expect balances(1)
+      == "active passed=1 released=150 available={150 - sold} reserved=0 frozen=0 sold={sold}"
+    expect_books_to_balance()
+  })
+}
+
+test "what's cancelled during a freeze is frozen, whichever is first" {
+  with_server(() => {
+    open_deal()
+    expect race([cancellation("bob"), freeze()]) == ["201", "201"]
+    expect balances(1) == "frozen passed=1 released=150 available=0 reserved=0 frozen=150 sold=0"
+  })
+}
+
+test "identical writes at once make one record" {
+  write = one_of_each_kind()[each(0..7)]
+  with_server(() => {
+    open_deal()
+    before = write.count()
     expect race([write, write, write]) == ["200", "200", "201"]
-    expect count_of(write.path) == before + 1
+    expect write.count() == before + 1
   })
 }
 
@@ -112,10 +198,10 @@ test "of different writes that race for a ref, one gets it" {
 
 test "whatever fails, an acknowledged write survives, and any other is whole or absent" {
   set_time_limit(120s)
-  write = one_of_each_kind()[each(0..4)]
+  write = one_of_each_kind()[each(0..7)]
   with_server(() => {
-    open_market()
-    before = count_of(write.path)
+    open_deal()
+    before = write.count()
 
     // It's sent twice, since a repeat's 200 acknowledges the write too.
     replies = simulate(() => tasks.map_index(2, _ => write.send()))
@@ -123,12 +209,12 @@ test "whatever fails, an acknowledged write survives, and any other is whole or 
     start([])
 
     expect_books_to_balance()
-    is_present = count_of(write.path) > before
+    is_present = write.count() > before
     expect caller("ann").get("/banks/1").int_at("passed") == count_of("/banks/1/surveys")
 
     again = write.send()
     expect again.status() == if is_present { 200 } else { 201 }
-    expect count_of(write.path) == before + 1
+    expect write.count() == before + 1
     for reply in replies {
       if reply.end is :status(200 | 201) { expect is_present and again.body == reply.body }
     }
