@@ -3,8 +3,8 @@
 import server/scenarios { anonymous }
 import server/two_worlds
 import ./client {
-  bank_body, caller, create, open_market, pass_body, permit_body, refusal, sale_body, survey_body,
-  with_server,
+  bank_body, caller, cancel_body, create, open_market, pass_body, permit_body, refusal,
+  reserved_sale_body, sale_body, survey_body, with_server,
 }
 
 with scenarios
@@ -27,7 +27,13 @@ test "nothing tells an outsider a permit's terms, not even a refused sale" {
     create("reg-ida", "/permits", permit_body("p3"))
 
     // Were Ann a seller, these would be told apart by the watershed, or by what's required.
-    for units in [1, 6, 151, 401] { _ = ann.post("/sales", sale_body("s1", units, permit: 2)) }
+    for path in ["/sales", "/reservations"] {
+      for units in [1, 6, 151, 401] { _ = ann.post(path, sale_body("s1", units, permit: 2)) }
+    }
+
+    create("ann", "/reservations", sale_body("r1", 10))
+    _ = ann.post("/sales", reserved_sale_body("s1", 1, permit: 2))
+    create("bob", "/reservations/1/cancel", cancel_body("c1"))
     _ = caller("bob").post("/sales", sale_body("s1", 1, permit: 2))
     create("ann", "/sales", sale_body("s1", 1))
     _ = ann.post("/sales", sale_body("s1", 1, permit: 2))
@@ -61,6 +67,49 @@ test "nothing tells a seller the ref or the amount of a rival's sale" {
     )
 
     for ref in ["s2", "x3", "s2"] { _ = cyd.post("/sales", sale_body(ref, 10, bank: 2)) }
+    for ref in ["s3", "x2"] { _ = cyd.post("/reservations", sale_body(ref, 10, bank: 2)) }
+    create("cyd", "/reservations/1/cancel", cancel_body("c1"))
     worlds.also_get(pages_of("/sales") + ["/sales/2", "/sales/3"])
+  })
+}
+
+test "nothing tells a seller the ref, the amount or the status of a rival's reservation" {
+  set_time_limit(120s)
+  two_worlds.run(with_server, worlds => {
+    (ann, cyd) = (caller("ann"), caller("cyd"))
+    open_market()
+    create("reg-ida", "/banks", bank_body("b2", sponsor: "cyd", total: 9000))
+    create("reg-ida", "/banks/2/surveys", pass_body("v2", 1))
+
+    // Cyd sees bank 1's and permit 1's `reserved`, so those end up the same in both.
+    _ = worlds.secretly_either(
+      owner: ann,
+      outsiders: [cyd, caller("dee"), anonymous()],
+      () => {
+        create("ann", "/reservations", sale_body("r1", 10))
+        ann.post("/reservations", sale_body("r2", 30))
+      },
+      () => {
+        create("ann", "/reservations", sale_body("x1", 99))
+        create("ann", "/reservations/1/cancel", cancel_body("c1"))
+        ann.post("/reservations", sale_body("x2", 40))
+      },
+    )
+
+    for id in 1..=2 {
+      for bank in 1..=2 {
+        _ = cyd.post("/sales", reserved_sale_body("r1", 35, id, bank))
+      }
+
+      _ = cyd.post("/reservations/{id}/cancel", cancel_body("c1"))
+    }
+
+    for units in [361, 300] {
+      _ = cyd.post("/reservations", sale_body("r1", units, bank: 2))
+    }
+
+    create("cyd", "/sales", reserved_sale_body("x1", 1, 3, bank: 2))
+    create("cyd", "/reservations/3/cancel", cancel_body("c1"))
+    worlds.also_get(pages_of("/reservations") + ["/reservations/1", "/reservations/2"])
   })
 }
