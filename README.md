@@ -17,6 +17,8 @@ It listens on 127.0.0.1. In another terminal, register a bank, pass its first mi
 
 A bank can have 2,000 surveys. A `fail` on an active bank is accepted even then, as number 2,001, but no `clear` is, so **a bank that's frozen at that limit stays frozen for good.**
 
+Data from before there were reservations opens as it is, with each `reserved` at 0. An older build may then refuse it, so back it up first.
+
 Records are kept in memory, and each write is synced to DATA before it's answered. With 100,000 permits and 1,000,000 sales it took about 250 MB and 5 seconds to restart, on four cores. Allow for surveys' notes on top of that, since the limits would let them reach 160 GB.
 
 ## What's proved
