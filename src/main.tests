@@ -42,6 +42,17 @@ test "the name that it's called by changes no answer" {
   })
 }
 
+test "a write from another site's page with a cookie is refused, unless no form could send it" {
+  (name, value) = each(("origin", "https://elsewhere.example"), ("sec-fetch-site", "cross-site"))
+  with_server(() => {
+    elsewhere = caller("reg-ida").with_header(name, value)
+    with_cookie = elsewhere.with_header("cookie", "a=b")
+    expect refusal(with_cookie.post("/banks", bank_body("b1"), :text)) == "401 unauthorized"
+    expect with_cookie.post("/banks", bank_body("b1")).status() == 201
+    expect elsewhere.post("/banks", bank_body("b2"), :text).status() == 201
+  })
+}
+
 test "a path that doesn't exist gets 404 before its method is looked at" {
   with_server(() => {
     ids = ["0", "01", "-1", "+1", "1.0", "x", "1/", "/1", "../banks/1", "1%2F", "%ff", "1;x"]
