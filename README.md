@@ -19,7 +19,7 @@ A bank can have 2,000 surveys. A `fail` on an active bank is accepted even then,
 
 Data from before there were reservations opens as it is, with each `reserved` at 0. An older build may then refuse it, so back it up first.
 
-Records are kept in memory, and each write is synced to DATA before it's answered. With 100,000 permits and 1,000,000 sales it took about 250 MB and 5 seconds to restart, on four cores. Allow for surveys' notes on top of that, since the limits would let them reach 160 GB.
+Records are kept in memory, and each write is synced to DATA before it's answered. With 100,000 permits, 1,000,000 sales and 1,000,000 reservations it took about 340 MB and 8 seconds to restart, on four cores. Allow for surveys' notes on top of that, since the limits would let them reach 160 GB.
 
 ## What's proved
 

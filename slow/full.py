@@ -1,5 +1,5 @@
 #!/usr/bin/env python3
-"""Fills the built program with 100,000 permits and 1,000,000 sales, and restarts it.
+"""Fills the built program with all the permits, sales and reservations it allows, and restarts it.
 
 It takes some minutes. Run it with the program's path in PROGRAM and a free port in PORT.
 """
@@ -25,6 +25,10 @@ def report(what):
 
 def sale(bank_id, n):
     return dict(ref=f"s{n}", bank=bank_id, permit=1 + n % 100_000, units=1)
+
+
+def reservation(bank_id, n):
+    return sale(bank_id, n) | dict(ref=f"r{n}", units=2)
 
 
 os.environ["PROGRAM"] = os.path.abspath(os.environ["PROGRAM"])
@@ -54,3 +58,27 @@ with tempfile.TemporaryDirectory() as folder:
         assert sum(1 for _ in Client(SPONSORS[9]).list_all("/sales")) == 100_000
         assert [p["covered"] for p in Client(SPONSORS[19]).list_all("/permits")] == [10] * 100_000
         report("reading them all")
+
+        for bank_id, sponsor in enumerate(SPONSORS[:10], 1):
+            create_many(sponsor, "/reservations", 100_000, lambda n: reservation(bank_id, n))
+            one_more = reservation(bank_id, 100_000)
+            assert Client(sponsor).post("/reservations", one_more) == LIMIT_REACHED
+        report("1,000,000 reservations")
+
+    with Server():
+        report("restart")
+        holder, sponsor = Client("holder"), Client(SPONSORS[0])
+        assert Client(SPONSORS[10]).post("/reservations", reservation(11, 0)) == LIMIT_REACHED
+        assert sponsor.post("/reservations", reservation(1, 0))[0] == 200
+        assert sum(1 for _ in holder.list_all("/reservations")) == 1_000_000
+        assert sum(1 for _ in sponsor.list_all("/reservations")) == 100_000
+        assert [p["reserved"] for p in holder.list_all("/permits")] == [20] * 100_000
+        report("reading them all")
+
+        first = holder.call("GET", "/reservations/1")[1]
+        from_first = dict(ref="more", bank=1, permit=first["permit"], units=1, reservation=1)
+        assert sponsor.post("/sales", from_first) == LIMIT_REACHED
+        for n in range(1, 1_000_001, 100):
+            holder.create(f"/reservations/{n}/cancel", dict(ref=f"c{n}"))
+        assert holder.call("GET", "/banks/1")[1]["reserved"] == 2 * 99_000
+        report("10,000 cancellations, one at a time")

@@ -42,11 +42,16 @@ with Server():
     assert all(survey(bank_id, "fail")[0] == 201 for bank_id in FROZEN)
 
     sale = dict(bank=ACTIVE[0], permit=1, units=1)
+    sponsor.create("/reservations", sale | dict(ref="large", units=10**6))
+    create_many(SPONSORS[0], "/reservations", 1000, lambda n: sale | dict(ref=f"small{n}"))
     note = "n" * 900
     fill_with(next(registrars).post("/banks", bank(ref, milestones=LARGE_SCHEDULE)) for ref in refs)
     fill_with(next(registrars).post("/banks", bank(ref)) for ref in refs)
     fill_with(next(registrars).post("/permits", permit(ref)) for ref in refs)
     fill_with(sponsor.post("/sales", sale | dict(ref=ref)) for ref in refs)
+    fill_with(sponsor.post("/reservations", sale | dict(ref=ref)) for ref in refs)
+    fill_with(sponsor.post("/sales", sale | dict(ref=ref, reservation=1)) for ref in refs)
+    fill_with(sponsor.post(f"/reservations/{n}/cancel", dict(ref=next(refs))) for n in range(1, 1002))
     fill_with(survey(bank_id, "fail") for bank_id in itertools.cycle(FROZEN))
     fill_with(survey(bank_id, "clear", note) for bank_id in FROZEN)
     fill_with(survey(bank_id, "pass", note, milestone=1) for bank_id in ACTIVE[1:])
