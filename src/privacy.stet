@@ -1,13 +1,14 @@
-// Proves that replies don't depend on the permits and sales that R1 hides from the caller. Each
-// function answers one request from two states, and compares the answers. Nothing calls them.
+// Proves that replies don't depend on the records that R1 hides from the caller. Each function
+// answers one request from two states, and compares the answers. Nothing calls them.
 import ./answers { Get, answer }
-import ./reads { Page, Paging, are_next, permit_seen, sale_seen }
+import ./reads { Page, Paging, are_next, permit_seen, reservation_seen, sale_seen }
 import ./refusal { Refusal }
 import ./replies
+import ./reservation { ReservationTerms }
 import ./sale { SaleTerms }
 import ./state { State }
-import ./values { Stamp }
-import ./writes
+import ./values { Ref, Stamp }
+import ./writes { Written }
 
 // The two states have the same ids in use, and the same records that the viewer may see. The rest
 // may differ in any way.
@@ -15,11 +16,14 @@ spec fn look_alike(one: State, other: State, viewer: Str) -> Bool {
   identical(one.banks, other.banks)
     and identical(one.surveys, other.surveys)
     and one.sales.size() == other.sales.size()
+    and one.reservations.size() == other.reservations.size()
     and every id: Int {
       one.permits.has(id) == other.permits.has(id)
         and one.sales.has(id) == other.sales.has(id)
+        and one.reservations.has(id) == other.reservations.has(id)
         and identical(permit_seen(one, viewer, id), permit_seen(other, viewer, id))
         and identical(sale_seen(one, viewer, id), sale_seen(other, viewer, id))
+        and identical(reservation_seen(one, viewer, id), reservation_seen(other, viewer, id))
     }
 }
 
@@ -40,6 +44,9 @@ pub proof fn no_read_reveals(one: State, other: State, viewer: Str, get: Get) {
     :sales(query) => if query.paging() returns paging {
       sale_pages_agree(one, other, viewer, paging)
     }
+    :reservations(query) => if query.paging() returns paging {
+      reservation_pages_agree(one, other, viewer, paging)
+    }
     else => {}
   }
 }
@@ -51,15 +58,15 @@ spec fn have_same_refs(one: State, other: State, caller: Text) -> Bool {
     and every ref: Text { one.refs.row((caller, ref)) == other.refs.row((caller, ref)) }
 }
 
-fn outcome_of_sale(edit state: State, stamp: Stamp, terms: SaleTerms) -> Outcome {
-  written = writes.add_sale(edit state, stamp, terms) catch refusal { return :refused(refusal) }
+fn outcome_of_write(edit state: State, write: fn(edit State) -> Written fails Refusal) -> Outcome {
+  written = write(edit state) catch refusal { return :refused(refusal) }
   body = replies.record_json(state, written.record) catch refusal { return :refused(refusal) }
   if written.is_repeat { :repeated(body) } else { :replied(body) }
 }
 
-// A sale gets the same reply, and copies nothing hidden to where its maker could read it later.
-// The other writes need no such proof: their own claims say that they refuse all but regulators,
-// from whom nothing is hidden, having looked only at the banks.
+// A sale, a reservation or a cancellation gets the same reply, and copies nothing hidden to where
+// its caller could read it later. The other writes need no such proof: their own claims say that
+// they refuse all but regulators, from whom nothing is hidden, having looked only at the banks.
 pub fn no_sale_reveals(
   edit one: State,
   edit other: State,
@@ -70,8 +77,40 @@ pub fn no_sale_reveals(
   claim result
 
   proof own_sales_agree(one, other, stamp.by)
-  in_one = outcome_of_sale(edit one, stamp, terms)
-  in_other = outcome_of_sale(edit other, stamp, terms)
+  in_one = outcome_of_write(edit one, state => writes.add_sale(edit state, stamp, terms))
+  in_other = outcome_of_write(edit other, state => writes.add_sale(edit state, stamp, terms))
+  proof_only(in_one == in_other and look_alike(one, other, stamp.by))
+}
+
+pub fn no_reservation_reveals(
+  edit one: State,
+  edit other: State,
+  stamp: Stamp,
+  terms: ReservationTerms,
+) -> ProofOnly<Bool> fails nothing {
+  proved require look_alike(one, other, stamp.by) and have_same_refs(one, other, stamp.by)
+  claim result
+
+  proof own_reservations_agree(one, other, stamp.by)
+  in_one = outcome_of_write(edit one, state => writes.add_reservation(edit state, stamp, terms))
+  in_other = outcome_of_write(edit other, state => writes.add_reservation(edit state, stamp, terms))
+  proof_only(in_one == in_other and look_alike(one, other, stamp.by))
+}
+
+pub fn no_cancellation_reveals(
+  edit one: State,
+  edit other: State,
+  stamp: Stamp,
+  id: Int,
+  ref: Ref,
+) -> ProofOnly<Bool> fails nothing {
+  proved require look_alike(one, other, stamp.by) and have_same_refs(one, other, stamp.by)
+  claim result
+
+  in_one =
+    outcome_of_write(edit one, state => writes.cancel_reservation(edit state, stamp, id, ref))
+  in_other =
+    outcome_of_write(edit other, state => writes.cancel_reservation(edit state, stamp, id, ref))
   proof_only(in_one == in_other and look_alike(one, other, stamp.by))
 }
 
@@ -81,6 +120,18 @@ proof fn own_sales_agree(one: State, other: State, name: Str) {
 
   mine = one.sales.contents().filter((_, sale) => sale.stamp.by == name)
   theirs = other.sales.contents().filter((_, sale) => sale.stamp.by == name)
+  prove every id: Int { identical(mine.get(id), theirs.get(id)) }
+
+  prove mine == theirs
+  prove mine.size() == theirs.size()
+}
+
+proof fn own_reservations_agree(one: State, other: State, name: Str) {
+  require look_alike(one, other, name)
+  claim one.reservations_made_by(name) == other.reservations_made_by(name)
+
+  mine = one.reservations.contents().filter((_, reservation) => reservation.stamp.by == name)
+  theirs = other.reservations.contents().filter((_, reservation) => reservation.stamp.by == name)
   prove every id: Int { identical(mine.get(id), theirs.get(id)) }
 
   prove mine == theirs
@@ -108,6 +159,21 @@ proof fn sale_pages_agree(one: State, other: State, viewer: Str, paging: Paging)
     reads.sale_page(other, viewer, paging),
     paging,
     id => sale_seen(one, viewer, id),
+  )
+}
+
+proof fn reservation_pages_agree(one: State, other: State, viewer: Str, paging: Paging) {
+  require look_alike(one, other, viewer)
+  claim identical(
+    reads.reservation_page(one, viewer, paging),
+    reads.reservation_page(other, viewer, paging),
+  )
+
+  only_one_page_is_right(
+    reads.reservation_page(one, viewer, paging),
+    reads.reservation_page(other, viewer, paging),
+    paging,
+    id => reservation_seen(one, viewer, id),
   )
 }
 
