@@ -10,7 +10,8 @@ import server/config
 import server/http
 import server/saved_state
 import ./callers { Callers }
-import ./privacy  // so that its claims are proved
+import ./guarantee  // so that its claims are proved
+import ./privacy    // likewise
 import ./replies
 import ./routes
 import ./state { database }

@@ -176,6 +176,8 @@ pub State is saved_state.Stored {
 
     if not tx.skips_proof {
       proved require if before.has_sound_refs() { after.has_sound_refs() }
+      proved require if before.has_exact_reserves() { after.has_exact_reserves() }
+      proved require if before.has_tradable_reservations() { after.has_tradable_reservations() }
     }
   }
 }
@@ -441,3 +443,54 @@ pub spec fn State.was_made_with(self, record: RecordId, by: Text, ref: Text) -> 
 }
 
 pub proof fn new_state_has_sound_refs() { claim State {}.has_sound_refs() }
+
+// P8, of all the rows and not just of a change.
+pub spec fn State.has_exact_reserves(self) -> Bool {
+  every id: Int {
+    (@banks.row(id)?.reserved else 0) == @sum_held_in_bank(id)
+      and (@permits.row(id)?.reserved else 0) == @sum_held_for_permit(id)
+  }
+}
+
+pub spec fn State.sum_held_in_bank(self, id: Int) -> Int {
+  @reservations.sum(it => held_in_bank(it, id))
+}
+
+pub spec fn State.sum_held_for_permit(self, id: Int) -> Int {
+  @reservations.sum(it => held_for_permit(it, id))
+}
+
+pub spec fn held_in_bank(reservation: Reservation, id: Int) -> Int {
+  if reservation.terms.bank == id { reservation.held() } else { 0 }
+}
+
+pub spec fn held_for_permit(reservation: Reservation, id: Int) -> Int {
+  if reservation.terms.permit == id { reservation.held() } else { 0 }
+}
+
+// Each reservation's maker is its bank's sponsor, and may sell from that bank to its permit.
+pub spec fn State.has_tradable_reservations(self) -> Bool {
+  every id: Int {
+    if @reservations.row(id) is some(reservation) {
+      @banks.row(reservation.terms.bank) is some(bank)
+        and @permits.row(reservation.terms.permit) is some(permit)
+        and reservation.stamp.by == bank.terms.sponsor
+        and permit.terms.sellers.has(bank.terms.sponsor)
+        and permit.terms.watershed.starts_with(bank.terms.watershed)
+    }
+  }
+}
+
+pub proof fn new_state_has_sound_reserves() {
+  claim State {}.has_exact_reserves() and State {}.has_tradable_reservations()
+}
+
+// So has data from before there were reservations.
+pub proof fn old_data_has_sound_reserves(state: State) {
+  require state.reservations.size() == 0
+  require every id: Int {
+    (state.banks.row(id)?.reserved else 0) == 0 and (state.permits.row(id)?.reserved else 0) == 0
+  }
+
+  claim state.has_exact_reserves() and state.has_tradable_reservations()
+}
