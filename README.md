@@ -1,6 +1,6 @@
 # Mitigation Credit Release Registry
 
-An HTTP service in which regulators release a wetland bank's credits as its milestones pass, and its sponsor sells them to permit holders in the same watershed. A failed survey freezes the unsold credits. SPEC.md has the API, and NOTES.md has the open questions and what was decided where the spec is silent.
+An HTTP service in which regulators release a wetland bank's credits as its milestones pass, and its sponsor sells them to permit holders in the same watershed. While a deal closes, the sponsor can reserve credits for a permit. A failed survey freezes the available credits, and stops all sales until it's cleared. SPEC.md has the API, and NOTES.md has the open questions and what was decided where the spec is silent.
 
 ## Running it
 
@@ -26,41 +26,52 @@ Records are kept in memory, and each write is synced to DATA before it's answere
 For every input:
 - **Release (P1).** The units released are the total times the passed percents, rounded down. That never exceeds the total, and equals it just when every milestone has passed.
 - **Sale (P2).** The sale function gives the first refusal in R7 that applies, and changes nothing. If none applies, it moves exactly the amount.
-- **Survey (P3).** The survey function refuses exactly as R3 and R6 say, moves units as R4 to R6 say, and never changes `sold`.
-- **Any bank or permit.** A bank's `released` is what its passed milestones allow, and equals `available` + `frozen` + `sold`. A frozen bank has nothing available. A permit's `covered` is at most its `required`.
+- **Reserving.** A reservation is refused just as that sale would be. Otherwise it moves exactly the amount from `available` into both `reserved` figures.
+- **Selling from a reservation.** It's refused with the first of R14's 409s that applies. Otherwise it moves exactly the amount from what's held to `sold` and `covered`, and leaves `available` alone.
+- **Cancelling (P9).** Any open reservation can be cancelled, and no other. What it held goes to `available`, or to `frozen` in a frozen bank. No credit is lost, no sale is undone, and no freeze is lifted.
+- **Survey (P3).** The survey function refuses exactly as R3 and R6 say, moves units as R4 to R6 say, and never changes `sold` or `reserved`.
+- **Any bank or permit.** A bank's `released` is what its passed milestones allow, and equals `available` + `reserved` + `frozen` + `sold`. A frozen bank has nothing available. A permit's `covered` + `reserved` is at most its `required`.
 
 The rest assumes that the store's library works as it says, and covers calls that return, so not one that panics or runs out of time or memory.
 
 For every change that any route can save, including a route that's added later:
-- `sold` and `covered` move by exactly the units of the sales that are saved with them.
-- A sale is saved only for the sponsor of an active bank, who is one of the permit's sellers, and only within the bank's watershed.
+- `sold` and `covered` move by exactly the units of the sales that are saved with them. So does a reservation's `sold`, for the sales that name it.
+- Each `reserved` moves by exactly as much as what its reservations hold.
+- A sale or a new reservation is saved only for the sponsor of an active bank, who is one of the permit's sellers, and only within the bank's watershed.
+- A sale that names a reservation is by its maker, and has its bank and its permit. Only its maker, its holder or a regulator cancels it, and once it's completed or cancelled it never changes.
 - Only a regulator adds a bank, a permit or a survey.
 - A bank starts active with nothing passed, and its status and `passed` move only with a survey that's saved in the same change. Each saved survey is one that R3 and R6 allow, has the effect and the `units` that R4 to R6 give it, and is its bank's next.
-- Each new record takes a ref that its caller hadn't used, and a ref always names a record that its caller made with it. No record or ref is deleted, and only a bank's or a permit's running figures ever change.
+- Each new record or cancellation takes a ref that its caller hadn't used, and a ref always names one that its caller made with it. No record or ref is deleted, and only the running figures of a bank, a permit or an open reservation ever change.
 - Ids count from 1 without gaps.
 
 These are checked again as each change is saved, apart from what a ref names. Nothing checks the records that were there already.
 
-For each of the four writes, once its fields have been read:
+After any run of such changes, from a new registry or from data that had no reservations:
+- **Each `reserved` equals what its open reservations hold (P8).**
+- **The sponsor can sell all that a reservation holds (P7),** at once or in parts, given a new ref, a bank that isn't frozen, and room under the limits on sales (src/guarantee.stet). Like any write, that sale can still get 507.
+
+For each of the six writes, once its fields have been read:
 - **Its answer.** It's refused as the first row of the spec's failures that applies says, from the missing record down, and is otherwise accepted, with the fields that were sent. A repeat gives the record that its ref made. A refusal or a repeat changes nothing. An accepted write can still get 507, if there's no room to save it.
-- **Its limits.** It gets `limit_reached` exactly at the spec's numbers, and a caller's limit counts just the records that they made.
+- **Its limits.** It gets `limit_reached` exactly at the spec's numbers, and a caller's limit counts just the records that they made. A cancellation never does.
 
 For reads:
-- **Lookups.** A permit or a sale is given exactly when it exists and R1 lets the viewer see it.
+- **Lookups.** A permit, a sale or a reservation is given exactly when it exists and R1 lets the viewer see it.
 - **Lists.** A page has just the next records that the viewer may see, in rising order, with none left out. `next` is its last id exactly when more of them follow.
 - **The viewer** is the caller who signed in. Every read goes through `routes.show`, and every write through `routes.save`.
 
-**What R1 hides stays hidden** (src/privacy.stet). If two registries have the same ids, and the same records that a caller may see, then the answer that's worked out for that caller is the same in both, for any GET. With the same refs of their own, it is for any sale too. The other writes refuse everyone but regulators, who see everything. That stops short of:
+**What R1 hides stays hidden** (src/privacy.stet). If two registries have the same ids, and the same records that a caller may see, then the answer that's worked out for that caller is the same in both, for any GET. With the same refs of their own, it is for any sale, reservation or cancellation too. The other writes refuse everyone but regulators, who see everything. That stops short of:
 - Sending the answer. It's only tested that `routes.show` and `routes.save` send it and nothing else, so a slip in either could still show a hidden record.
-- What the spec gives away: which ids are in use, a bank's `sold`, and the `covered` of a permit that the caller sees (see NOTES.md).
+- What the spec gives away: which ids are in use, and the balances of every bank and of a permit that the caller sees, `reserved` included. Those are visible on purpose.
 - How long a reply takes, and a 507 when hidden records have filled the memory or the disk.
 - A kind of write that's added later, which would need its own proof.
 
 ## What's only tested
 
-- Tokens, reading requests, the JSON and the status of replies, the order of failures down to `invalid_field`, whether a refused lookup is 403 or 404, and `at`. So is that each route calls the right lookup, list or write, with the id, the paging or the fields that it read, and gives a write the caller's name and the names in TOKENS. src/main.tests has examples. src/model.tests compares long random runs with a plain model, down to each field of each record that comes back.
+- Tokens, reading requests, the JSON and the status of replies, the order of failures down to `invalid_field`, whether a refused lookup is 403 or 404, a reservation's `status` word, `at` and `cancelled_at`. So is that each route calls the right lookup, list or write, with the id, the paging or the fields that it read, and gives a write the caller's name and the names in TOKENS. src/main.tests has examples. src/model.tests compares long random runs with a plain model, down to each field of each record that comes back.
 - That the whole server's replies, with their headers, give nothing hidden away. src/privacy.tests compares them in two worlds.
 - That each rule on a change refuses a bad one (src/state.tests).
 - Simultaneous requests, crashes, power cuts and bad disks (P4 to P6), in simulation by src/durability.tests. test/kill.py kills the real program under load.
 - That a bank can still be frozen once other writes have filled the memory (test/memory.py).
-- That the real program can hold as many records as the limits allow. test/largest.py reaches those on banks and on one bank's surveys, and slow/full.py, which is run by hand, those on permits and sales.
+- That the real program can hold as many records as the limits allow. test/largest.py reaches those on banks and on one bank's surveys, and slow/full.py, which is run by hand, those on permits, sales and reservations.
+
+That an older build's data still opens is checked against the types in saved/, and was tried by hand.
