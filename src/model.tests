@@ -158,7 +158,7 @@ fn Model.sale_answer(self, sale: NewSale) -> Text {
   }
 
   (bank, permit) = (@banks[sale.bank - 1], @permits[sale.permit - 1])
-  if not permit.sellers.has(bank.sponsor) { return "409 not_seller" }
+  if sale.reservation is none and not permit.sellers.has(bank.sponsor) { return "409 not_seller" }
   if @is_frozen(sale.bank) { return "409 frozen" }
   if permit.watershed[..bank.watershed.size] != bank.watershed { return "409 wrong_watershed" }
   if sale.reservation is some(id) {

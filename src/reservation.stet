@@ -96,8 +96,6 @@ pub spec fn reserved_sale_refusal(
     :wrong_reservation
   } else if reservation.sold == reservation.terms.units or reservation.cancellation is not none {
     :not_open
-  } else if every seller in permit.terms.sellers { seller != bank.terms.sponsor } {
-    :not_seller
   } else if bank.status == :frozen {
     :frozen
   } else if not lies_inside(permit.terms.watershed.bytes, bank.terms.watershed.bytes) {
@@ -109,7 +107,8 @@ pub spec fn reserved_sale_refusal(
   }
 }
 
-// R14. The bank and the permit are those that the sale names.
+// R14. The bank and the permit are those that the sale names. The sponsor needn't still be one of
+// the permit's sellers, since P7 promises them this sale.
 pub fn sell_reserved(
   reservation: Reservation,
   bank: Bank,

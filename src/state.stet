@@ -280,12 +280,13 @@ fn sales_are_lawful(before: State, after: State, caller: Str) -> Bool {
   after.sales.all_changes(before.sales, (_, _, new_sale) => {
     sale = new_sale else return true
     may_trade(before, caller, sale.terms.bank, sale.terms.permit, sale.holder)
+      and (sale.terms.reservation is not none or is_listed(before, caller, sale.terms.permit))
       and may_use_its_reservation(before, caller, sale)
   })
 }
 
 // P7. That the reservation was open, and held enough, is left to `keeps_history` and its own
-// claims.
+// claims. That its maker was listed when they made it is left to `reservations_are_lawful`.
 fn may_use_its_reservation(state: State, seller: Str, sale: Sale) -> Bool {
   id = sale.terms.reservation else return true
   state.reservations.get(id) is some(reservation)
@@ -300,6 +301,7 @@ fn reservations_are_lawful(before: State, after: State, caller: Str) -> Bool {
     new_reservation is some(made)
       and made.held() == made.terms.units
       and may_trade(before, caller, made.terms.bank, made.terms.permit, made.holder)
+      and is_listed(before, caller, made.terms.permit)
   })
 }
 
@@ -320,9 +322,12 @@ fn may_trade(state: State, seller: Str, bank_id: Id, permit_id: Id, buyer: Str) 
   permit = state.permits.get(permit_id) else return false
   seller == bank.terms.sponsor
     and bank.status == :active
-    and permit.terms.sellers.has(bank.terms.sponsor)
     and permit.terms.watershed.starts_with(bank.terms.watershed)
     and buyer == permit.terms.holder
+}
+
+fn is_listed(state: State, seller: Str, permit_id: Id) -> Bool {
+  state.permits.get(permit_id) is some(permit) and permit.terms.sellers.any(name => name == seller)
 }
 
 // P6. Each new record or cancellation is in its caller's name, and takes a ref that they hadn't
@@ -468,14 +473,15 @@ pub spec fn held_for_permit(reservation: Reservation, id: Int) -> Int {
   if reservation.terms.permit == id { reservation.held() } else { 0 }
 }
 
-// Each reservation's maker is its bank's sponsor, and may sell from that bank to its permit.
+// Each reservation's maker is its bank's sponsor, and may sell what it holds to its permit's
+// holder.
 pub spec fn State.has_tradable_reservations(self) -> Bool {
   every id: Int {
     if @reservations.row(id) is some(reservation) {
       @banks.row(reservation.terms.bank) is some(bank)
         and @permits.row(reservation.terms.permit) is some(permit)
         and reservation.stamp.by == bank.terms.sponsor
-        and permit.terms.sellers.has(bank.terms.sponsor)
+        and reservation.holder == permit.terms.holder
         and permit.terms.watershed.starts_with(bank.terms.watershed)
     }
   }

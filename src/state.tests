@@ -281,6 +281,14 @@ test "a reservation's credits go only to a sale that names it" {
     == "sold and covered are the sums of their sales"
 }
 
+test "a reservation can be sold though its maker isn't one of the permit's sellers now" {
+  var before = reserved_market()
+  before.permits.put(1, new_permit(seller: "cyd").after_buying(10).after_reserving(30))
+  expect broken_rule("ann", state => force_reserved_sale(edit state, 1), before) == ""
+  expect broken_rule("ann", state => force_sale(edit state, "ann", "s2", 1), before)
+    == "only a sponsor sells, where they may"
+}
+
 test "a sale's reservation is its maker's, with the same bank and permit" {
   var before = reserved_market()
   force_reservation(edit before, "cyd", id: 2)
