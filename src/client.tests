@@ -69,6 +69,10 @@ pub fn permit_body(
     .finish()
 }
 
+pub fn sellers_body(ref: Str, sellers: [Text]) -> Text {
+  json.object().text("ref", ref).texts("sellers", sellers).finish()
+}
+
 pub fn sale_body(ref: Str, units: Int, bank: Int = 1, permit: Int = 1) -> Text {
   json.object()
     .text("ref", ref)

@@ -11,7 +11,7 @@ import ./state { State }
 pub spec fn may_see_permit(viewer: Str, permit: Permit) -> Bool {
   viewer.starts_with("reg-")
     or viewer == permit.terms.holder
-    or any seller in permit.terms.sellers { seller == viewer }
+    or any seller in permit.sellers() { seller == viewer }
 }
 
 pub spec fn may_see_sale(viewer: Str, sale: Sale) -> Bool {

@@ -16,7 +16,7 @@ pub fn record_json(state: State, record: RecordId) -> Text {
   match record {
     :bank(id) => bank_json(id, state.bank(id))
     :survey(bank_id, id) => survey_json(bank_id, id, state.survey(bank_id, id))
-    :permit(id) => permit_json(id, state.permit(id))
+    :permit(id) | :amendment(id, _) => permit_json(id, state.permit(id))
     :sale(id) => sale_json(id, state.sale(id))
     :reservation(id) | :cancellation(id) => reservation_json(id, state.reservation(id))
   }
@@ -70,14 +70,16 @@ pub fn survey_json(bank_id: Int, id: Int, survey: Survey) -> Text {
 }
 
 pub fn permit_json(id: Int, permit: Permit) -> Text {
-  common_fields(id, permit.terms.ref, permit.stamp)
+  fields = common_fields(id, permit.terms.ref, permit.stamp)
     .text("holder", permit.terms.holder)
     .text("watershed", permit.terms.watershed)
     .int("required", permit.terms.required)
-    .put("sellers", permit.terms.sellers)
+    .put("sellers", permit.sellers())
     .int("covered", permit.covered)
     .int("reserved", permit.reserved)
-    .finish()
+
+  latest = permit.latest_amendment else return fields.finish()
+  fields.put("amended_by", latest.stamp.by).put("amended_at", time_text(latest.stamp.at)).finish()
 }
 
 pub fn sale_json(id: Int, sale: Sale) -> Text {

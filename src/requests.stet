@@ -4,7 +4,7 @@ import json { Node }
 import server/http
 import ./bank { BankTerms, Finding, Milestone, Schedule, SurveyTerms }
 import ./fields { allow_only, integer, list, parse_object, require_all, text, valid }
-import ./permit { PermitTerms, Sellers, Subwatershed }
+import ./permit { AmendmentTerms, PermitTerms, Sellers, Subwatershed }
 import ./reads { Cursor, PageSize, Paging }
 import ./refusal { Refusal }
 import ./release { Percent }
@@ -81,10 +81,20 @@ pub fn permit_terms(body: [u8]) -> PermitTerms {
     holder: party(doc.at("holder")),
     watershed: valid(Subwatershed.of(text(doc.at("watershed")))),
     required: valid(Amount.of(integer(doc.at("required")))),
-    sellers: valid(Sellers.of(list(doc.at("sellers"), party))),
+    sellers: sellers(doc.at("sellers")),
   }
 }
 
+const amendment_fields: [Str] = ["ref", "sellers"]
+
+pub fn amendment_terms(body: [u8]) -> AmendmentTerms {
+  doc = parse_object(body)
+  require_all(doc.root(), amendment_fields)
+  allow_only(doc.root(), amendment_fields)
+  AmendmentTerms { ref: valid(Ref.of(text(doc.at("ref")))), sellers: sellers(doc.at("sellers")) }
+}
+
+fn sellers(node: Node) -> Sellers { valid(Sellers.of(list(node, party))) }
 fn party(node: Node) -> Party { valid(Party.of(text(node))) }
 
 const sale_fields: [Str] = ["ref", "bank", "permit", "units"]

@@ -175,6 +175,23 @@ test "a permit's fields are held to their forms" {
   expect permit_with("sellers", sellers_of(20)).sellers.size == 20
 }
 
+const good_amendment: List<(Text, Text)> = [("ref", `"a1"`), ("sellers", `["cyd","ann"]`)]
+
+test "a change of sellers has just a ref, and sellers in the form of a permit's" {
+  expect amendment_terms(object_of(good_amendment))
+    == AmendmentTerms { ref: "a1", sellers: ["cyd", "ann"] }
+  expect amendment_terms(changed(good_amendment, "sellers", sellers_of(20))).sellers.size == 20
+  expect amendment_terms(changed(good_amendment, "holder", `"bob"`)) fails Refusal.invalid_field
+  for value in [`["ann",""]`, `["ann",null]`, `["ann","ann"]`, sellers_of(21)] {
+    expect amendment_terms(changed(good_amendment, "sellers", value)) fails Refusal.invalid_field
+  }
+
+  name = each("ref", "sellers")
+  expect amendment_terms(object_of(without(good_amendment, name))) fails Refusal.missing_field
+  value = each("null", "[]", `""`, `"a 1"`)
+  expect amendment_terms(changed(good_amendment, name, value)) fails Refusal.invalid_field
+}
+
 const good_sale: List<(Text, Text)> = [
   ("ref", `"s1"`),
   ("bank", "1"),

@@ -22,6 +22,7 @@ pub fn add_routes(edit router: http.Router<Text>) {
   router.write("POST /permits", post_permit)
   router.read("GET /permits", list_permits)
   router.read("GET /permits/:id", get_permit)
+  router.write("POST /permits/:id/sellers", post_amendment)
   router.write("POST /sales", post_sale)
   router.read("GET /sales", list_sales)
   router.read("GET /sales/:id", get_sale)
@@ -138,6 +139,16 @@ fn post_permit(caller: SignedIn<Text>, request: Request, body: Body) -> Response
   terms = requests.permit_terms(body.bytes) catch refusal { fail refusal.to_error() }
   known = settings.Given<Callers>.get()
   save(caller, request, (state, stamp) => writes.add_permit(edit state, stamp, terms, known))
+}
+
+fn post_amendment(caller: SignedIn<Text>, request: Request, id: Str, body: Body) -> Response {
+  terms = requests.amendment_terms(body.bytes) catch refusal { fail refusal.to_error() }
+  known = settings.Given<Callers>.get()
+  save(
+    caller,
+    request,
+    (state, stamp) => writes.amend_permit(edit state, stamp, path_id(id), terms, known),
+  )
 }
 
 fn post_sale(caller: SignedIn<Text>, request: Request, body: Body) -> Response {

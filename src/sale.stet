@@ -23,7 +23,7 @@ pub fn sell(bank: Bank, permit: Permit, units: Amount) -> Sold {
 
   // R7: it's refused with the first of these that applies, and is otherwise allowed.
   claim result.verdict
-    == if every seller in permit.terms.sellers { seller != bank.terms.sponsor } {
+    == if every seller in permit.sellers() { seller != bank.terms.sponsor } {
       :refused(:not_seller)
     } else if bank.status == :frozen {
       :refused(:frozen)
@@ -70,7 +70,7 @@ pub fn sell(bank: Bank, permit: Permit, units: Amount) -> Sold {
 
 // R7.
 pub fn sale_refusal(bank: Bank, permit: Permit, units: Amount) -> Refusal? {
-  if not permit.terms.sellers.has(bank.terms.sponsor) { return :not_seller }
+  if not permit.sellers().has(bank.terms.sponsor) { return :not_seller }
   if trade_refusal(bank, permit) is some(refusal) { return refusal }
   if units > bank.available { return :insufficient_credits }
   if permit.covered + permit.reserved + units > permit.terms.required { return :over_requirement }

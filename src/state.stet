@@ -3,7 +3,7 @@ import server/saved_state { Tx }
 import server/store
 import ./bank { Bank, Survey }
 import ./callers { is_regulator }
-import ./permit { Permit }
+import ./permit { Amendment, Permit }
 import ./refusal { Refusal }
 import ./reservation { Reservation }
 import ./sale { Id, Sale }
@@ -15,12 +15,14 @@ pub type RecordId =
   | sale(Int)
   | reservation(Int)
   | cancellation(Int)  // of the reservation with this id
+  | amendment(permit: Int, id: Int)
 
 // Ids count from 1 and nothing is deleted, so a table's next id is one more than its size.
 pub type State {
   pub banks: store.Table<Int, Bank, store.InMemory, BankIndexes> = store.Table(),
   pub surveys: store.Table<(Int, Int), Survey> = store.Table(),  // by bank and id
   pub permits: store.Table<Int, Permit, store.InMemory, PermitIndexes> = store.Table(),
+  pub amendments: store.Table<(Int, Int), Amendment> = store.Table(),  // by permit and id
   pub sales: store.Table<Int, Sale, store.InMemory, SaleIndexes> = store.Table(),
   pub reservations: store.Table<Int, Reservation, store.InMemory, ReservationIndexes> =
     store.Table(),
@@ -46,7 +48,7 @@ PermitIndexes is store.Indexes<Int, Permit> {
       @party.has(name)
         == ((old @party).has(name)
           or name == permit.terms.holder
-          or any seller in permit.terms.sellers { seller == name })
+          or any seller in permit.sellers() { seller == name })
     }
 
     claim every name: Text {
@@ -55,12 +57,12 @@ PermitIndexes is store.Indexes<Int, Permit> {
 
     @maker.add(permit.stamp.by)
     @party.add(permit.terms.holder)
-    for done, seller in permit.terms.sellers {
+    for done, seller in permit.sellers() {
       invariant every name: Text {
         @party.has(name)
           == ((old @party).has(name)
             or name == permit.terms.holder
-            or any i in 0..done { permit.terms.sellers[i] == name })
+            or any i in 0..done { permit.sellers()[i] == name })
       }
 
       @party.add(seller)
@@ -93,6 +95,11 @@ pub fn State.survey(self, bank_id: Int, id: Int) -> Survey {
 }
 
 pub fn State.permit(self, id: Int) -> Permit { @permits.get(id) else fail Refusal.not_found }
+
+pub fn State.amendment(self, permit_id: Int, id: Int) -> Amendment {
+  @amendments.get((permit_id, id)) else fail Refusal.not_found
+}
+
 pub fn State.sale(self, id: Int) -> Sale { @sales.get(id) else fail Refusal.not_found }
 
 pub fn State.reservation(self, id: Int) -> Reservation {
@@ -182,12 +189,14 @@ pub State is saved_state.Stored {
   }
 }
 
-// R9. Only the running figures of a bank, a permit or an open reservation may change.
+// R9. Only a permit's sellers, and the running figures of a bank, a permit or an open reservation,
+// may change.
 fn keeps_history(before: State, after: State) -> Bool {
   // A new table won't compile until it's listed here.
-  State { banks, surveys, permits, sales, reservations, refs } = after
+  State { banks, surveys, permits, amendments, sales, reservations, refs } = after
 
   surveys.all_old_rows(before.surveys, _ => false)
+    and amendments.all_old_rows(before.amendments, _ => false)
     and sales.all_old_rows(before.sales, _ => false)
     and refs.all_old_rows(before.refs, _ => false)
     and banks.all_changes(before.banks, (_, old_bank, new_bank) => {
@@ -327,7 +336,7 @@ fn may_trade(state: State, seller: Str, bank_id: Id, permit_id: Id, buyer: Str) 
 }
 
 fn is_listed(state: State, seller: Str, permit_id: Id) -> Bool {
-  state.permits.get(permit_id) is some(permit) and permit.terms.sellers.any(name => name == seller)
+  state.permits.get(permit_id) is some(permit) and permit.sellers().any(name => name == seller)
 }
 
 // P6. Each new record or cancellation is in its caller's name, and takes a ref that they hadn't
@@ -444,6 +453,9 @@ pub spec fn State.was_made_with(self, record: RecordId, by: Text, ref: Text) -> 
       and reservation.cancellation is some(made)
       and made.stamp.by == by
       and made.ref == ref
+    :amendment(permit_id, id) => @amendments.row((permit_id, id)) is some(amendment)
+      and amendment.stamp.by == by
+      and amendment.terms.ref == ref
   }
 }
 

@@ -3,7 +3,7 @@
 // give its exact answer, so none can refuse a write that the spec accepts.
 import ./bank { Bank, BankTerms, Survey, SurveyTerms, survey }
 import ./callers { Callers, is_regulator }
-import ./permit { Permit, PermitTerms }
+import ./permit { Amendment, AmendmentTerms, Permit, PermitTerms }
 import ./refusal { Refusal }
 import ./reservation {
   Cancellation, Deal, Reservation, ReservationTerms, cancel, reserve, reserved_sale_refusal,
@@ -26,6 +26,7 @@ const permit_quota = Quota { in_all: 100_000, per_caller: 20_000 }
 const sale_quota = Quota { in_all: 1_000_000, per_caller: 100_000 }
 const reservation_quota = sale_quota
 const surveys_per_bank = 2_000
+const amendments_per_permit = 100
 
 fn Quota.require_room(self, all: Int, by_caller: Int) {
   if all >= @in_all or by_caller >= @per_caller { fail Refusal.limit_reached }
@@ -201,6 +202,32 @@ pub fn add_permit(
   id = state.permits.size() + 1
   state.permits.insert(id, Permit(terms, stamp))
   use_ref(edit state, stamp.by, terms.ref, :permit(id))
+}
+
+pub fn amend_permit(
+  edit state: State,
+  stamp: Stamp,
+  permit_id: Int,
+  terms: AmendmentTerms,
+  known: Callers,
+) -> Written {
+  permit = state.permit(permit_id)
+  if not is_regulator(stamp.by) { fail Refusal.forbidden }
+  if state.refs.get((stamp.by, terms.ref)) is some(earlier) {
+    is_same = earlier is :amendment(amended_id, id)
+      and amended_id == permit_id
+      and state.amendment(permit_id, id).terms == terms
+    return repeat_of(earlier, is_same)
+  }
+
+  if terms.sellers.any(seller => not known.is_party(seller)) { fail Refusal.unknown_party }
+  id = state.amendments.count_under(permit_id) + 1
+  if id > amendments_per_permit { fail Refusal.limit_reached }
+
+  amendment = Amendment { terms, stamp }
+  state.amendments.insert((permit_id, id), amendment)
+  state.permits.put(permit_id, permit.after_amending(amendment))
+  use_ref(edit state, stamp.by, terms.ref, :amendment(permit_id, id))
 }
 
 pub fn add_sale(

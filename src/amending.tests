@@ -1,0 +1,185 @@
+// Changes of a permit's sellers, a request at a time.
+import server/scenarios { kill, start, wait }
+import ./client {
+  balances, bank_body, caller, cancel_body, create, open_market, pass_body, permit_body, refusal,
+  reserved_sale_body, sale_body, sellers_body, survey_body, tokens_setting, with_server,
+}
+
+with scenarios
+
+const path = "/permits/1/sellers"
+
+test "any regulator replaces a permit's sellers, and the permit shows the latest change" {
+  with_server(() => {
+    (ida, joe) = (caller("reg-ida"), caller("reg-joe"))
+    open_market()
+    wait(1m)
+    changed = joe.post(path, sellers_body("a1", ["dee", "ann"]))
+    expect changed.status() == 201
+    expect changed.body
+      == `{"id":1,"ref":"p1","by":"reg-ida","at":"2027-03-01T09:00:00Z",`
+        + `"holder":"bob","watershed":"020600060101","required":400,"sellers":["dee","ann"],`
+        + `"covered":0,"reserved":0,"amended_by":"reg-joe","amended_at":"2027-03-01T09:01:00Z"}`
+
+    // The same list counts as a change.
+    wait(1m)
+    same = ida.post(path, sellers_body("a1", ["dee", "ann"]))
+    expect (same.status(), same.text_at("amended_by"), same.text_at("amended_at"))
+      == (201, "reg-ida", "2027-03-01T09:02:00Z")
+  })
+}
+
+test "the new list decides who sells, who reserves and who sees, and sales stand" {
+  with_server(() => {
+    (ann, dee) = (caller("ann"), caller("dee"))
+    open_market()
+    create("reg-ida", "/banks", bank_body("b2", sponsor: "dee"))
+    create("reg-ida", "/banks/2/surveys", pass_body("v2", 1))
+    sale = ann.post("/sales", sale_body("s1", 100))
+    changed = caller("reg-ida").post(path, sellers_body("a1", ["dee"]))
+    expect changed.int_at("covered") == 100
+    if each(false, true) {
+      kill()
+      start([])
+    }
+
+    for name in ["reg-joe", "bob", "dee"] {
+      expect caller(name).get("/permits/1").body == changed.body
+      expect caller(name).get("/permits").json_at("items") == "[{changed.body}]"
+    }
+
+    for name in ["ann", "cyd"] {
+      expect refusal(caller(name).get("/permits/1")) == "403 forbidden"
+      expect caller(name).get("/permits").json_at("items") == "[]"
+    }
+
+    for trade in ["/sales", "/reservations"] {
+      expect refusal(ann.post(trade, sale_body("x", 1))) == "409 not_seller"
+      expect dee.post(trade, sale_body(trade[1..], 1, bank: 2)).status() == 201
+    }
+
+    again = ann.post("/sales", sale_body("s1", 100))
+    expect again.status() == 200 and again.body == sale.body
+    expect ann.get("/sales/1").body == sale.body
+    expect ann.get("/sales").json_at("items") == "[{sale.body}]"
+    expect refusal(dee.get("/sales/1")) == "403 forbidden"
+  })
+}
+
+test "a seller who is struck off can sell what they had reserved, until it's cancelled" {
+  with_server(() => {
+    ann = caller("ann")
+    open_market()
+    create("ann", "/reservations", sale_body("r1", 40))
+    create("ann", "/reservations", sale_body("r2", 10))
+    expect caller("reg-ida").post(path, sellers_body("a1", ["cyd"])).int_at("reserved") == 50
+
+    expect refusal(ann.post("/sales", reserved_sale_body("s1", 41))) == "409 over_reservation"
+    create("ann", "/sales", reserved_sale_body("s1", 40))
+    expect ann.get("/reservations/1").text_at("status") == "completed"
+    expect refusal(ann.get("/permits/1")) == "403 forbidden"
+
+    create(each("reg-ida", "ann"), "/reservations/2/cancel", cancel_body("c1"))
+    expect refusal(ann.post("/sales", reserved_sale_body("s2", 1, 2))) == "409 not_open"
+    expect balances(1) == "active passed=1 released=150 available=110 reserved=0 frozen=0 sold=40"
+  })
+}
+
+test "a change of sellers is refused in the spec's order" {
+  with_server(() => {
+    (ida, bob, body) = (caller("reg-ida"), caller("bob"), sellers_body("a1", ["cyd", "ann"]))
+    open_market()
+    create("reg-ida", "/permits", permit_body("p2"))
+    expect refusal(bob.post("/permits/01/sellers", "")) == "404 not_found"
+    expect refusal(bob.get("/permits/3/sellers")) == "405 method_not_allowed"
+    for missing in ["/permits/3/sellers", "/permits/99999999999999999999999/sellers"] {
+      expect refusal(bob.post(missing, "")) == "400 bad_json"
+      expect refusal(bob.post(missing, sellers_body("a1", []))) == "400 invalid_field"
+      expect refusal(bob.post(missing, body)) == "404 not_found"
+    }
+
+    for name in ["ann", "bob", "dee"] {
+      expect refusal(caller(name).post(path, sellers_body("a1", ["eve"]))) == "403 forbidden"
+    }
+
+    expect refusal(ida.post(path, sellers_body("p1", ["eve"]))) == "409 ref_conflict"
+    for name in ["eve", "reg-joe"] {
+      expect refusal(ida.post(path, sellers_body("a1", ["ann", name]))) == "422 unknown_party"
+    }
+
+    for id in 1..=2 {
+      create("reg-joe", "/permits/{id}/sellers", sellers_body("j{id}", ["dee"]))
+    }
+
+    create("reg-ida", path, body)
+    create("reg-joe", "/permits/2/sellers", body)
+    expect refusal(ida.post("/permits/2/sellers", body)) == "409 ref_conflict"
+    expect refusal(ida.post(path, sellers_body("a1", ["ann", "cyd"]))) == "409 ref_conflict"
+    expect refusal(ida.post("/permits", permit_body("a1"))) == "409 ref_conflict"
+
+    // A repeat of the permit has the sellers that were first sent.
+    expect refusal(ida.post("/permits", permit_body("p1", sellers: ["cyd", "ann"])))
+      == "409 ref_conflict"
+  })
+}
+
+test "a fully covered permit whose parties have left TOKENS can be changed, but not to keep them" {
+  with_server(() => {
+    ida = caller("reg-ida")
+    open_market()
+    create("reg-ida", "/permits", permit_body("p2", required: 5))
+    create("ann", "/sales", sale_body("s1", 5, permit: 2))
+    create("reg-ida", "/permits/2/sellers", sellers_body("a1", ["ann"]))
+    kill()
+    start([tokens_setting(["reg-ida", "dee"])])
+    expect ida.post("/permits/2/sellers", sellers_body("a1", ["ann"])).status() == 200
+    expect refusal(ida.post("/permits/2/sellers", sellers_body("a2", ["ann", "dee"])))
+      == "422 unknown_party"
+    create("reg-ida", "/permits/2/sellers", sellers_body("a2", ["dee"]))
+  })
+}
+
+test "each permit can have 100 changes, whoever makes them" {
+  with_server(() => {
+    ida = caller("reg-ida")
+    open_market()
+    for n in 1..=100 {
+      create(if n <= 50 { "reg-ida" } else { "reg-joe" }, path, sellers_body("a{n}", ["ann"]))
+    }
+
+    expect refusal(ida.post(path, sellers_body("more", ["eve"]))) == "422 unknown_party"
+    expect refusal(ida.post(path, sellers_body("more", ["ann"]))) == "409 limit_reached"
+    expect ida.post(path, sellers_body("a1", ["ann"])).status() == 200
+    create("reg-ida", "/permits", permit_body("p2"))
+    create("reg-ida", "/permits/2/sellers", sellers_body("more", ["ann"]))
+  })
+}
+
+// The cases that came with the ticket.
+test "a repeat shows the permit as it now stands, and brings back no older list" {
+  with_server(() => {
+    (ida, ann, bob) = (caller("reg-ida"), caller("ann"), caller("bob"))
+    create("reg-ida", "/banks", bank_body("b1"))
+    create("reg-ida", "/permits", permit_body("p1"))
+    create("reg-ida", "/banks/1/surveys", pass_body("v1", 1))
+    create("ann", "/sales", sale_body("s1", 125))
+    create("reg-ida", "/banks/1/surveys", survey_body("v2", "fail"))
+
+    expect refusal(bob.post(path, sellers_body("a1", ["bob"]))) == "403 forbidden"
+    expect refusal(ida.post(path, sellers_body("a1", ["bob", "zed"]))) == "422 unknown_party"
+    first = ida.post(path, sellers_body("a1", ["bob"]))
+    expect (first.status(), first.json_at("sellers"), first.text_at("amended_by"))
+      == (201, `["bob"]`, "reg-ida")
+    expect refusal(ann.get("/permits/1")) == "403 forbidden"
+    expect refusal(ann.post("/sales", sale_body("s3", 10))) == "409 not_seller"
+
+    second = ida.post(path, sellers_body("a2", ["bob", "ann"]))
+    expect (second.status(), second.json_at("sellers"), second.int_at("covered"))
+      == (201, `["bob","ann"]`, 125)
+
+    wait(1m)
+    repeats = [ida.post(path, sellers_body("a1", ["bob"])), ida.post("/permits", permit_body("p1"))]
+    for again in repeats { expect again.status() == 200 and again.body == second.body }
+    expect ann.get("/permits/1").body == second.body
+  })
+}
