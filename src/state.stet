@@ -178,6 +178,12 @@ pub State is saved_state.Stored {
     kept_surveys = tx.keeps_rule("a bank follows its surveys", banks_follow_surveys(before, after))
     proved require kept_surveys
 
+    kept_sellers = tx.keeps_rule(
+      "sellers move only with a regulator's change",
+      sellers_follow_amendments(before, after, tx.user_id),
+    )
+    proved require kept_sellers
+
     kept_ids = tx.keeps_rule("ids count from 1 without gaps", ids_have_no_gaps(before, after))
     proved require kept_ids
 
@@ -339,8 +345,8 @@ fn is_listed(state: State, seller: Str, permit_id: Id) -> Bool {
   state.permits.get(permit_id) is some(permit) and permit.sellers().any(name => name == seller)
 }
 
-// P6. Each new record or cancellation is in its caller's name, and takes a ref that they hadn't
-// used. Since a ref is never given up, they can't make a second with it.
+// P6. Each new record, cancellation or amendment is in its caller's name, and takes a ref that they
+// hadn't used. Since a ref is never given up, they can't make a second with it.
 fn refs_are_used_up(before: State, after: State, caller: Str) -> Bool {
   after.banks.all_changes(before.banks, (id, old_bank, new_bank) => {
     if old_bank is not none { return true }
@@ -358,6 +364,11 @@ fn refs_are_used_up(before: State, after: State, caller: Str) -> Bool {
       survey = new_survey else return true
       survey.stamp.by == caller
         and takes_ref(before, after, caller, survey.terms.ref, :survey(bank_id, id))
+    })
+    and after.amendments.all_changes(before.amendments, ((permit_id, id), _, new_amendment) => {
+      amendment = new_amendment else return true
+      amendment.stamp.by == caller
+        and takes_ref(before, after, caller, amendment.terms.ref, :amendment(permit_id, id))
     })
     and after.sales.all_changes(before.sales, (id, _, new_sale) => {
       sale = new_sale else return true
@@ -415,7 +426,25 @@ fn has_effect(survey: Survey, was: Bank, bank: Bank) -> Bool {
   }
 }
 
-// A survey's id is left to `banks_follow_surveys`.
+// P10. A new amendment is a regulator's, and becomes its permit's latest. Nothing else moves that,
+// and each takes a new ref, so a write that's sent again can't bring back an older list.
+fn sellers_follow_amendments(before: State, after: State, caller: Str) -> Bool {
+  after.amendments.all_changes(before.amendments, ((permit_id, id), _, new_amendment) => {
+    amendment = new_amendment else return true
+    is_regulator(caller)
+      and id == before.amendments.count_under(permit_id) + 1
+      and after.permits.get(permit_id) is some(permit)
+      and permit.latest_amendment == amendment
+  })
+    and after.permits.all_changes(before.permits, (id, old_permit, new_permit) => {
+      permit = new_permit else return true
+      was = old_permit else return permit.latest_amendment is none
+      permit.latest_amendment == was.latest_amendment
+        or after.amendments.count_under(id) > before.amendments.count_under(id)
+    })
+}
+
+// A survey's id is left to `banks_follow_surveys`, and an amendment's to the rule above.
 fn ids_have_no_gaps(before: State, after: State) -> Bool {
   after.banks.all_changes(before.banks, (id, was, _) => {
     was is not none or before.banks.size() < id <= after.banks.size()

@@ -1,10 +1,11 @@
 // These tests break each rule on purpose. The routes never do, so nothing else would notice if one
 // were weakened.
 import ./bank { Finding, SurveyTerms, survey }
+import ./permit { AmendmentTerms }
 import ./reservation { Cancellation, Deal, ReservationTerms, cancel, sell_reserved }
 import ./sale { SaleTerms }
 import ./samples { bank_terms, new_bank, new_permit, stamp_of }
-import ./values { Ref, Units }
+import ./values { Party, Ref, Units }
 
 // Ann's bank 1 has released 150 units, and she has sold 10 of them to permit 1. She isn't one of
 // permit 2's sellers, and permit 3 is in another watershed.
@@ -331,4 +332,77 @@ test "a cancelled reservation is never reopened" {
     state.reservations.remove(1)
     force_reservation(edit state)
   }, cancelled) == "no record is deleted or rewritten"
+}
+
+// ## Changes of sellers
+
+fn amendment_to(seller: Party, by: Str = "reg-ida") -> Amendment {
+  Amendment { terms: AmendmentTerms { ref: "to-{seller}", sellers: [seller] }, stamp: stamp_of(by) }
+}
+
+// Saves a change of permit 1's sellers without asking whether it's allowed.
+fn force_amendment(edit state: State, amendment: Amendment, id: Int = 1) {
+  state.amendments.insert((1, id), amendment)
+  move_sellers(edit state, amendment)
+  state.refs.put((amendment.stamp.by, amendment.terms.ref), :amendment(1, id))
+}
+
+fn move_sellers(edit state: State, amendment: Amendment) {
+  state.permits.put(1, state.permit(1).after_amending(amendment))
+}
+
+// Permit 1's seller was Ann, then Dee, and is now Cyd.
+fn amended_market() -> State {
+  var state = reserved_market()
+  force_amendment(edit state, amendment_to("dee"))
+  force_amendment(edit state, amendment_to("cyd"), 2)
+  state
+}
+
+const follows_amendments = "sellers move only with a regulator's change"
+
+test "a change of sellers is a regulator's, is its permit's next, and has its effect" {
+  to_cyd = amendment_to("cyd")
+  expect broken_rule("reg-ida", state => force_amendment(edit state, to_cyd)) == ""
+  expect broken_rule("bob", state => force_amendment(edit state, amendment_to("cyd", by: "bob")))
+    == follows_amendments
+  expect broken_rule("reg-ida", state => force_amendment(edit state, to_cyd, each(0, 2)))
+    == follows_amendments
+  expect broken_rule("reg-ida", state => {
+    force_amendment(edit state, to_cyd)
+    move_sellers(edit state, amendment_to("dee"))
+  }) == follows_amendments
+}
+
+test "without a new change, not even a regulator moves a permit's sellers, forward or back" {
+  (before, amendment) = (amended_market(), amendment_to(each("dee", "bob")))
+  expect broken_rule("reg-ida", state => move_sellers(edit state, amendment), before)
+    == follows_amendments
+  expect broken_rule("reg-ida", state => state.permits.put(1, reserved_market().permit(1)), before)
+    == follows_amendments
+  expect broken_rule("reg-ida", state => {
+    state.permits.insert(4, new_permit().after_amending(amendment))
+    state.refs.put(("reg-ida", "p"), :permit(4))
+  }) == follows_amendments
+}
+
+test "a change of sellers takes a new ref of its caller's, and is never deleted" {
+  (rule, before) = ("each record uses up a ref", amended_market())
+  expect broken_rule("reg-joe", state => force_amendment(edit state, amendment_to("cyd"))) == rule
+  expect broken_rule("reg-ida", state => {
+    force_amendment(edit state, amendment_to("dee"), 3)
+    state.refs.put(("reg-ida", "to-dee"), :amendment(1, 1))
+  }, before) == rule
+
+  expect broken_rule("reg-ida", state => state.amendments.remove((1, 1)), before)
+    == "no record is deleted or rewritten"
+}
+
+test "a seller who was struck off sells only what they had reserved" {
+  before = amended_market()
+  expect broken_rule("ann", state => force_reserved_sale(edit state, 1), before) == ""
+  expect broken_rule("ann", state => force_sale(edit state, "ann", "s2", 1), before)
+    == "only a sponsor sells, where they may"
+  expect broken_rule("ann", state => force_reservation(edit state, id: 2), before)
+    == "only a sponsor reserves, where they may"
 }
