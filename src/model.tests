@@ -6,7 +6,7 @@ import time
 import server/scenarios { Reply, kill, start, wait }
 import ./client {
   balances, bank_body, caller, cancel_body, everyone, pass_body, permit_body, refusal,
-  reserved_sale_body, sale_body, survey_body, with_server,
+  reserved_sale_body, sale_body, sellers_body, survey_body, with_server,
 }
 
 with scenarios
@@ -14,12 +14,14 @@ with scenarios
 data NewBank { sponsor: Text, watershed: Text, total: Int }
 data NewSurvey { bank: Int, result: Text, milestone: Int }
 data NewPermit { holder: Text, sellers: List<Text>, watershed: Text, required: Int }
+data NewSellers { permit: Int, sellers: List<Text> }
 data NewSale { bank: Int, permit: Int, units: Int, reservation: Int? = none }
 
 type Action =
   | bank(NewBank)
   | survey(NewSurvey)
   | permit(NewPermit)
+  | sellers(NewSellers)
   | sale(NewSale)
   | reservation(NewSale)
   | cancel(Int)
@@ -37,6 +39,7 @@ data Model {
   banks: List<NewBank> = [],
   surveys: List<NewSurvey> = [],
   permits: List<NewPermit> = [],
+  changes: List<(NewSellers, Stamp)> = [],
   sales: List<NewSale> = [],
   reservations: List<NewSale> = [],
   cancellations: Map<Int, Stamp> = Map(),  // by reservation
@@ -61,6 +64,18 @@ fn Model.sold(self, bank: Int) -> Int {
 
 fn Model.covered(self, permit: Int) -> Int {
   @sales.filter(sale => sale.permit == permit).sum(sale => sale.units)
+}
+
+fn Model.latest_change(self, permit: Int) -> (NewSellers, Stamp)? {
+  @changes.last_where(change => change.0.permit == permit)
+}
+
+fn Model.sellers(self, permit: Int) -> List<Text> {
+  if @latest_change(permit) is some((change, _)) {
+    change.sellers
+  } else {
+    @permits[permit - 1].sellers
+  }
 }
 
 fn Model.sold_from(self, reservation: Int) -> Int {
@@ -105,6 +120,7 @@ fn Model.answer(self, write: Write) -> Text {
   (exists, may_write) = match write.action {
     :bank(_) | :permit(_) => (true, write.by.starts_with("reg-"))
     :survey(survey) => (survey.bank <= @banks.size, write.by.starts_with("reg-"))
+    :sellers(change) => (change.permit <= @permits.size, write.by.starts_with("reg-"))
     :sale(sale) | :reservation(sale) => (
       sale.bank <= @banks.size
         and sale.permit <= @permits.size
@@ -128,6 +144,7 @@ fn Model.answer(self, write: Write) -> Text {
   match write.action {
     :bank(bank) => parties_answer([bank.sponsor])
     :permit(permit) => parties_answer(permit.sellers + [permit.holder])
+    :sellers(change) => parties_answer(change.sellers)
     :survey(survey) => @survey_answer(survey)
     :sale(sale) | :reservation(sale) => @sale_answer(sale)
     :cancel(id) => if @status(id) == "open" { "201" } else { "409 not_open" }
@@ -158,7 +175,10 @@ fn Model.sale_answer(self, sale: NewSale) -> Text {
   }
 
   (bank, permit) = (@banks[sale.bank - 1], @permits[sale.permit - 1])
-  if sale.reservation is none and not permit.sellers.has(bank.sponsor) { return "409 not_seller" }
+  if sale.reservation is none and not @sellers(sale.permit).has(bank.sponsor) {
+    return "409 not_seller"
+  }
+
   if @is_frozen(sale.bank) { return "409 frozen" }
   if permit.watershed[..bank.watershed.size] != bank.watershed { return "409 wrong_watershed" }
   if sale.reservation is some(id) {
@@ -183,6 +203,7 @@ fn Model.accept(edit self, write: Write, at: Text) {
       units = (@available(survey.bank) - available_before).abs()
     }
     :permit(permit) => @permits.push(permit)
+    :sellers(change) => @changes.push((change, Stamp { by: write.by, at }))
     :sale(sale) => @sales.push(sale)
     :reservation(reservation) => @reservations.push(reservation)
     :cancel(id) => @cancellations[id] = Stamp { by: write.by, at }
@@ -198,6 +219,7 @@ fn Model.records_at(self, path: Str) -> List<Record> {
 // A record as it now stands: the fields that were sent, and those that the spec adds.
 fn Model.json_of(self, record: Record) -> Text {
   id = record.id
+  var write = record.write
   common = json.object().int("id", id).text("by", record.write.by).text("at", record.at)
   added = match record.write.action {
     :bank(_) => common.text("status", if @is_frozen(id) { "frozen" } else { "active" })
@@ -208,7 +230,16 @@ fn Model.json_of(self, record: Record) -> Text {
       .int("frozen", @released(id) - @sold(id) - @reserved_in(id) - @available(id))
       .int("sold", @sold(id))
     :survey(survey) => common.text("note", "").int("bank", survey.bank).int("units", record.units)
-    :permit(_) => common.int("covered", @covered(id)).int("reserved", @reserved_for(id))
+    :permit(permit) => {
+      write.action = :permit(NewPermit { ..permit, sellers: @sellers(id) })
+      fields = common.int("covered", @covered(id)).int("reserved", @reserved_for(id))
+      if @latest_change(id) is some((_, amended)) {
+        fields.text("amended_by", amended.by).text("amended_at", amended.at)
+      } else {
+        fields
+      }
+    }
+    :sellers(change) => return @json_of(@records_at("/permits")[change.permit - 1])
     :sale(sale) => common.text("holder", @permits[sale.permit - 1].holder)
     :reservation(reservation) => {
       fields = common
@@ -225,7 +256,7 @@ fn Model.json_of(self, record: Record) -> Text {
     :cancel(reservation) => return @json_of(@records_at("/reservations")[reservation - 1])
   }
 
-  sorted(record.write.body().trim_suffix("}") + "," + added.finish().trim_prefix("\{"))
+  sorted(write.body().trim_suffix("}") + "," + added.finish().trim_prefix("\{"))
 }
 
 // Key order is free.
@@ -236,10 +267,10 @@ fn sorted(object: Str) -> Text {
 fn Model.shows(self, record: Record, name: Text) -> Bool {
   name.starts_with("reg-") or match record.write.action {
     :bank(_) | :survey(_) => true
-    :permit(permit) => name == permit.holder or permit.sellers.has(name)
+    :permit(permit) => name == permit.holder or @sellers(record.id).has(name)
     :sale(sale) | :reservation(sale) =>
       name == record.write.by or name == @permits[sale.permit - 1].holder
-    :cancel(_) => panic("a cancellation isn't looked up")
+    :sellers(_) | :cancel(_) => panic("it isn't looked up")
   }
 }
 
@@ -271,17 +302,36 @@ fn recent_reservation(edit rng: random.Rng, model: Model) -> Int {
   max(model.reservations.size + 1 - rng.below(4), 1)
 }
 
+fn open_reservation(edit rng: random.Rng, model: Model) -> Int? {
+  ids = List.filled_by(model.reservations.size, i => i + 1).filter(id => model.status(id) == "open")
+  rng.choice(ids)
+}
+
 // It usually has its reservation's bank and permit.
 fn random_reserved_sale(edit rng: random.Rng, model: Model) -> NewSale {
-  id = recent_reservation(edit rng, model)
+  recent = recent_reservation(edit rng, model)
+  id = if rng.below(2) == 0 { open_reservation(edit rng, model) else recent } else { recent }
   sale = NewSale { ..random_sale(edit rng), reservation: id }
   named = model.reservations.get(id - 1) else return sale
   if rng.below(5) == 0 { sale } else { NewSale { ..sale, bank: named.bank, permit: named.permit } }
 }
 
+// It often strikes off the maker of an open reservation, and otherwise tends to list Ann.
+fn random_change(edit rng: random.Rng, model: Model, party: Text) -> NewSellers {
+  if rng.below(3) == 0 and open_reservation(edit rng, model) is some(id) {
+    return NewSellers { permit: model.reservations[id - 1].permit, sellers: ["dee"] }
+  }
+
+  other = pick(edit rng, ["ann", "bob", "dee"])
+  NewSellers {
+    permit: 1 + rng.below(6),
+    sellers: if other == party { [party] } else { [other, party] },
+  }
+}
+
 fn random_action(edit rng: random.Rng, model: Model) -> Action {
   party = pick(edit rng, ["ann", "ann", "ann", "bob", "bob", "eve", "reg-joe"])
-  match rng.below(24) {
+  match rng.below(27) {
     0 => :bank(NewBank {
       sponsor: party,
       watershed: pick(edit rng, ["02", "02", "0206", "020600060101"]),
@@ -301,6 +351,7 @@ fn random_action(edit rng: random.Rng, model: Model) -> Action {
     6..=11 => :sale(random_sale(edit rng))
     12..=17 => :reservation(random_reservation(edit rng, model))
     18..=21 => :sale(random_reserved_sale(edit rng, model))
+    22..=24 => :sellers(random_change(edit rng, model, party))
     else => :cancel(recent_reservation(edit rng, model))
   }
 }
@@ -328,6 +379,7 @@ fn Write.path(self) -> Text {
     :bank(_) => "/banks"
     :survey(survey) => "/banks/{survey.bank}/surveys"
     :permit(_) => "/permits"
+    :sellers(change) => "/permits/{change.permit}/sellers"
     :sale(_) => "/sales"
     :reservation(_) => "/reservations"
     :cancel(id) => "/reservations/{id}/cancel"
@@ -341,6 +393,7 @@ fn Write.body(self) -> Text {
     :survey(survey) => survey_body(@ref, survey.result)
     :permit(permit) =>
       permit_body(@ref, permit.holder, permit.sellers, permit.watershed, permit.required)
+    :sellers(change) => sellers_body(@ref, change.sellers)
     :sale(sale) if sale.reservation is some(id) =>
       reserved_sale_body(@ref, sale.units, id, sale.bank, sale.permit)
     :sale(sale) | :reservation(sale) => sale_body(@ref, sale.units, sale.bank, sale.permit)
@@ -356,7 +409,12 @@ fn compare_write(edit model: Model, write: Write) -> Text {
   expect answer == if reply.status() < 400 { "{reply.status()}" } else { refusal(reply) }
 
   if answer == "201" {
-    at = reply.text_at(if write.action is :cancel(_) { "cancelled_at" } else { "at" })
+    at = reply.text_at(match write.action {
+      :sellers(_) => "amended_at"
+      :cancel(_) => "cancelled_at"
+      else => "at"
+    })
+
     expect sent - 1s < (time.parse(at) else panic("`at` is a time")) <= Clock.now()
     model.accept(write, at)
   }
@@ -400,14 +458,33 @@ fn compare_lookups(model: Model, name: Text, path: Str) {
   expect refusal(caller(name).get("{path}/{records.size + 1}")) == "404 not_found"
 }
 
+// Each run starts with these, or some would make hardly any sales.
+const opening: List<Action> = [
+  :bank(NewBank { sponsor: "ann", watershed: "02", total: 200 }),
+  :survey(NewSurvey { bank: 1, result: "pass", milestone: 1 }),
+  :permit(NewPermit { holder: "bob", sellers: ["ann"], watershed: "020600060101", required: 100 }),
+]
+
 test "the server agrees with the model" {
   set_time_limit(120s)
-  var answers = Set<Text>()
+  var answers = Set<Text>(), sales_after_striking_off = 0
   seed = each(0..8)
   with_server(() => {
     var rng = random.new(u64(seed)), model = Model {}
-    for step in 0..1000 {
-      answers.add(compare_write(edit model, random_write(edit rng, model)))
+    for i, action in opening {
+      expect compare_write(edit model, Write { by: "reg-ida", ref: "o{i}", action }) == "201"
+    }
+
+    for step in 0..1200 {
+      write = random_write(edit rng, model)
+      answer = compare_write(edit model, write)
+      answers.add(answer)
+      if answer == "201"
+          and write.action is :sale(sale)
+          and not model.sellers(sale.permit).has(write.by) {
+        sales_after_striking_off += 1
+      }
+
       wait(1s)  // so that no two records have the same time
       if step == 500 {
         kill()
@@ -427,4 +504,5 @@ test "the server agrees with the model" {
 
   // The run was varied enough to mean something. The model has 16 answers in all.
   expect answers.size >= 14
+  expect sales_after_striking_off > 0
 }
