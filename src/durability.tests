@@ -4,7 +4,7 @@ import tasks
 import server/scenarios { Reply, power_loss, start }
 import ./client {
   balances, bank_body, caller, cancel_body, create, open_market, pass_body, permit_body,
-  reserved_sale_body, sale_body, survey_body, with_server,
+  reserved_sale_body, sale_body, sellers_body, survey_body, with_server,
 }
 
 with scenarios
@@ -29,6 +29,10 @@ fn cancellation(by: Str) -> Write {
   Write { by, path: "/reservations/1/cancel", body: cancel_body("c1") }
 }
 
+fn amendment(by: Str, ref: Str, seller: Text) -> Write {
+  Write { by, path: "/permits/1/sellers", body: sellers_body(ref, [seller]) }
+}
+
 fn freeze() -> Write {
   Write { by: "reg-ida", path: "/banks/1/surveys", body: survey_body("v2", "fail") }
 }
@@ -49,6 +53,7 @@ fn one_of_each_kind() -> List<Write> {
     reservation("ann", "r2", 10),
     reserved_sale("s2", 25),
     cancellation("bob"),
+    amendment("reg-joe", "a1", "dee"),
   ]
 }
 
@@ -64,6 +69,7 @@ fn count_of(path: Str) -> Int { caller("reg-ida").get(path).int_at("items.size")
 
 // How many writes like this one have taken effect.
 fn Write.count(self) -> Int {
+  if @path.ends_with("/sellers") { return caller("dee").get("/permits").int_at("items.size") }
   if not @path.ends_with("/cancel") { return count_of(@path) }
   if caller("reg-ida").get("/reservations/1").text_at("status") == "cancelled" { 1 } else { 0 }
 }
@@ -177,8 +183,32 @@ test "what's cancelled during a freeze is frozen, whichever is first" {
   })
 }
 
+test "a seller who races being struck off sells before it or is refused, and keeps a reservation" {
+  with_server(() => {
+    open_deal()
+    outcomes =
+      race([sale("ann", "s1", 100), amendment("reg-ida", "a1", "dee"), reserved_sale("s2", 40)])
+    covered = if outcomes == ["201", "201", "not_seller"] { 40 } else { 140 }
+    expect covered == 40 or outcomes == ["201", "201", "201"]
+
+    permit = caller("bob").get("/permits/1")
+    expect (permit.json_at("sellers"), permit.int_at("covered")) == (`["dee"]`, covered)
+    expect_books_to_balance()
+  })
+}
+
+test "a repeat that races a newer change of sellers doesn't bring back its list" {
+  with_server(() => {
+    open_market()
+    older = amendment("reg-ida", "a1", "cyd")
+    expect older.send().status() == 201
+    expect race([older, amendment("reg-joe", "a1", "dee"), older]) == ["200", "200", "201"]
+    expect caller("bob").get("/permits/1").json_at("sellers") == `["dee"]`
+  })
+}
+
 test "identical writes at once make one record" {
-  write = one_of_each_kind()[each(0..7)]
+  write = one_of_each_kind()[each(0..8)]
   with_server(() => {
     open_deal()
     before = write.count()
@@ -198,7 +228,7 @@ test "of different writes that race for a ref, one gets it" {
 
 test "whatever fails, an acknowledged write survives, and any other is whole or absent" {
   set_time_limit(120s)
-  write = one_of_each_kind()[each(0..7)]
+  write = one_of_each_kind()[each(0..8)]
   with_server(() => {
     open_deal()
     before = write.count()

@@ -4,10 +4,16 @@ import server/scenarios { anonymous }
 import server/two_worlds
 import ./client {
   bank_body, caller, cancel_body, create, open_market, pass_body, permit_body, refusal,
-  reserved_sale_body, sale_body, survey_body, with_server,
+  reserved_sale_body, sale_body, sellers_body, survey_body, with_server,
 }
 
 with scenarios
+
+fn try_to_list_themselves(names: [Text], permit: Int) {
+  for name in names {
+    _ = caller(name).post("/permits/{permit}/sellers", sellers_body("a1", [name]))
+  }
+}
 
 fn pages_of(path: Str) -> List<Text> {
   ["limit=1", "limit=2", "after=1&limit=1", "after=2&limit=1"].map(query => "{path}?{query}")
@@ -39,6 +45,7 @@ test "nothing tells an outsider a permit's terms, not even a refused sale" {
     _ = ann.post("/sales", sale_body("s1", 1, permit: 2))
     create("reg-ida", "/banks/1/surveys", survey_body("v2", "fail"))
     _ = ann.post("/sales", sale_body("s2", 1, permit: 2))
+    try_to_list_themselves(["ann", "bob"], permit: 2)
     worlds.also_get(pages_of("/permits") + ["/permits/2"])
   })
 }
@@ -69,6 +76,7 @@ test "nothing tells a seller the ref or the amount of a rival's sale" {
     for ref in ["s2", "x3", "s2"] { _ = cyd.post("/sales", sale_body(ref, 10, bank: 2)) }
     for ref in ["s3", "x2"] { _ = cyd.post("/reservations", sale_body(ref, 10, bank: 2)) }
     create("cyd", "/reservations/1/cancel", cancel_body("c1"))
+    try_to_list_themselves(["cyd", "dee"], permit: 1)
     worlds.also_get(pages_of("/sales") + ["/sales/2", "/sales/3"])
   })
 }
@@ -110,6 +118,31 @@ test "nothing tells a seller the ref, the amount or the status of a rival's rese
 
     create("cyd", "/sales", reserved_sale_body("x1", 1, 3, bank: 2))
     create("cyd", "/reservations/3/cancel", cancel_body("c1"))
+    try_to_list_themselves(["cyd", "dee"], permit: 1)
     worlds.also_get(pages_of("/reservations") + ["/reservations/1", "/reservations/2"])
+  })
+}
+
+test "nothing tells a seller who was struck off what became of the permit's sellers" {
+  set_time_limit(120s)
+  two_worlds.run(with_server, worlds => {
+    (ida, ann, path) = (caller("reg-ida"), caller("ann"), "/permits/1/sellers")
+    open_market()
+    create("ann", "/reservations", sale_body("r1", 40))
+    _ = worlds.secretly_either(
+      owner: ida,
+      outsiders: [ann, anonymous()],
+      () => ida.post(path, sellers_body("a1", ["cyd"])),
+      () => {
+        create("reg-joe", path, sellers_body("x1", ["bob"]))
+        ida.post(path, sellers_body("x2", ["dee", "cyd"]))
+      },
+    )
+
+    for trade in ["/sales", "/reservations"] { _ = ann.post(trade, sale_body("s1", 1)) }
+    for units in [41, 10] { _ = ann.post("/sales", reserved_sale_body("s1", units)) }
+    create("ann", "/reservations/1/cancel", cancel_body("c1"))
+    try_to_list_themselves(["ann"], permit: 1)
+    worlds.also_get(pages_of("/permits") + ["/permits/1"])
   })
 }
