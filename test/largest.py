@@ -1,6 +1,9 @@
 #!/usr/bin/env python3
-"""Takes the built program to its limits on banks and surveys, and reads the largest pages."""
-from support.registry import REGULATORS, Client, Server, bank, create_many, first_pass
+"""Takes the built program to its limits on banks, surveys and changes of sellers, and reads the
+largest pages."""
+from support.registry import (
+    REGULATORS, SPONSORS, Client, Server, bank, create_many, first_pass, permit,
+)
 
 LIMIT_REACHED = (409, {"error": "limit_reached"})
 
@@ -22,10 +25,19 @@ with Server():
     assert first.create(surveys, dict(ref="freeze", result="fail"))["id"] == 2001
     assert first.post(surveys, dict(ref="more", result="fail")) == LIMIT_REACHED
 
+    sellers = "/permits/1/sellers"
+    last.create("/permits", permit("permit"))
+    create_many(REGULATORS[5], sellers, 99, lambda n: dict(ref=f"a{n}", sellers=SPONSORS[n % 20:]))
+    changed = first.create(sellers, dict(ref="reverse", sellers=SPONSORS[::-1]))
+    assert changed["sellers"] == SPONSORS[::-1]
+
 with Server():
     reader = Client("holder")
     assert [record["id"] for record in reader.list_all("/banks")] == list(range(1, 10_001))
     assert [record["note"] for record in reader.list_all(surveys)] == [note] * 1999 + ["", ""]
     assert Client(REGULATORS[5]).post("/banks", bank("more")) == LIMIT_REACHED
+    assert Client(REGULATORS[5]).post(sellers, dict(ref="more", sellers=SPONSORS)) == LIMIT_REACHED
+    assert Client(REGULATORS[5]).post(sellers, dict(ref="a0", sellers=SPONSORS)) == (200, changed)
+    assert list(Client(SPONSORS[0]).list_all("/permits")) == [changed]
     assert reader.call("POST", "/sales", b" " * 65_536) == (400, {"error": "bad_json"})
     assert reader.call("POST", "/sales", b" " * 65_537) == (413, {"error": "too_large"})

@@ -48,6 +48,7 @@ with Server():
     fill_with(next(registrars).post("/banks", bank(ref, milestones=LARGE_SCHEDULE)) for ref in refs)
     fill_with(next(registrars).post("/banks", bank(ref)) for ref in refs)
     fill_with(next(registrars).post("/permits", permit(ref)) for ref in refs)
+    fill_with(regulator.post("/permits/1/sellers", dict(ref=ref, sellers=SPONSORS)) for ref in refs)
     fill_with(sponsor.post("/sales", sale | dict(ref=ref)) for ref in refs)
     fill_with(sponsor.post("/reservations", sale | dict(ref=ref)) for ref in refs)
     fill_with(sponsor.post("/sales", sale | dict(ref=ref, reservation=1)) for ref in refs)
