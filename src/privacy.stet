@@ -66,7 +66,8 @@ fn outcome_of_write(edit state: State, write: fn(edit State) -> Written fails Re
 
 // A sale, a reservation or a cancellation gets the same reply, and copies nothing hidden to where
 // its caller could read it later. The other writes need no such proof: their own claims say that
-// they refuse all but regulators, from whom nothing is hidden, having looked only at the banks.
+// they refuse all but regulators, from whom nothing is hidden, having looked only at which
+// banks and permits exist.
 pub fn no_sale_reveals(
   edit one: State,
   edit other: State,
@@ -74,6 +75,10 @@ pub fn no_sale_reveals(
   terms: SaleTerms,
 ) -> ProofOnly<Bool> fails nothing {
   proved require look_alike(one, other, stamp.by) and have_same_refs(one, other, stamp.by)
+
+  // A seller who was struck off can sell from a reservation to a permit that they can't see. Its
+  // holder and its watershed then tell them nothing new. Every change keeps this true.
+  proved require one.has_tradable_reservations() and other.has_tradable_reservations()
   claim result
 
   proof own_sales_agree(one, other, stamp.by)

@@ -183,6 +183,7 @@ pub fn add_permit(
       and not before.permits.has(id)
       and state.permits.row(id) is some(made)
       and made.terms == terms
+      and made.sellers() == terms.sellers
       and made.stamp == stamp
   }
 
@@ -211,6 +212,48 @@ pub fn amend_permit(
   terms: AmendmentTerms,
   known: Callers,
 ) -> Written {
+  spec before = old state
+  claim if before.permits.row(permit_id) is some(was) {
+    if not stamp.by.starts_with("reg-") {
+      fails Refusal.forbidden
+    } else if before.refs.row((stamp.by, terms.ref)) is some(earlier) {
+      if earlier is :amendment(of_permit, id)
+          and of_permit == permit_id
+          and before.amendments.row((permit_id, id))?.terms == terms {
+        succeeds and result.is_repeat and result.record == earlier
+      } else {
+        fails and if before.has_sound_refs() { fails Refusal.ref_conflict }
+      }
+    } else if any seller in terms.sellers { not may_be_named(known, seller) } {
+      fails Refusal.unknown_party
+    } else if before.amendments.count_under(permit_id) >= 100 {
+      fails Refusal.limit_reached
+    } else {
+      succeeds
+        and not result.is_repeat
+        and result.record is :amendment(of_permit, _)
+        and of_permit == permit_id
+        and state.permits.row(permit_id) is some(now)
+        and now.sellers() == terms.sellers
+        and now.latest_amendment == Amendment { terms, stamp }
+        and state.amendments.count_under(permit_id) == before.amendments.count_under(permit_id) + 1
+        and now.terms == was.terms
+        and now.stamp == was.stamp
+        and now.covered == was.covered
+        and now.reserved == was.reserved
+    }
+  } else {
+    fails Refusal.not_found
+  }
+
+  claim if fails or result.is_repeat { identical(state, before) }
+
+  // P10: it undoes no sale, and touches no reservation, bank or other permit.
+  claim identical(state.sales, before.sales)
+    and identical(state.reservations, before.reservations)
+    and identical(state.banks, before.banks)
+    and state.permits.differs_only_at(before.permits, permit_id)
+
   permit = state.permit(permit_id)
   if not is_regulator(stamp.by) { fail Refusal.forbidden }
   if state.refs.get((stamp.by, terms.ref)) is some(earlier) {
