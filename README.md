@@ -1,6 +1,6 @@
 # Mitigation Credit Release Registry
 
-An HTTP service in which regulators release a wetland bank's credits as its milestones pass, and its sponsor sells them to permit holders in the same watershed. While a deal closes, the sponsor can reserve credits for a permit. A failed survey freezes the available credits, and stops all sales until it's cleared. SPEC.md has the API, and NOTES.md has the open questions and what was decided where the spec is silent.
+An HTTP service in which regulators release a wetland bank's credits as its milestones pass, and its sponsor sells them to permit holders in the same watershed. While a deal closes, the sponsor can reserve credits for a permit. A regulator can change who may sell to a permit. A failed survey freezes the available credits, and stops all sales until it's cleared. SPEC.md has the API, and NOTES.md has the open questions and what was decided where the spec is silent.
 
 ## Running it
 
@@ -17,9 +17,11 @@ It listens on 127.0.0.1. In another terminal, register a bank, pass its first mi
 
 A bank can have 2,000 surveys. A `fail` on an active bank is accepted even then, as number 2,001, but no `clear` is, so **a bank that's frozen at that limit stays frozen for good.**
 
-Data from before there were reservations opens as it is, with each `reserved` at 0. An older build may then refuse it, so back it up first.
+A permit's sellers can be changed 100 times. **A seller who is struck off can still sell what their open reservations hold,** so to stop that too, cancel those reservations.
 
-Records are kept in memory, and each write is synced to DATA before it's answered. With 100,000 permits, 1,000,000 sales and 1,000,000 reservations it took about 340 MB and 8 seconds to restart, on four cores. Allow for surveys' notes on top of that, since the limits would let them reach 160 GB.
+An older build's data opens as it is, with each `reserved` at 0 if it's from before there were reservations. An older build may then refuse it, so back it up first.
+
+Records are kept in memory, and each write is synced to DATA before it's answered. With 100,000 permits, 1,000,000 sales and 1,000,000 reservations it took about 340 MB and 8 seconds to restart, on four cores. Allow for surveys' notes on top of that, since the limits would let them reach 160 GB. Allow for changes of sellers too: one with 20 short names takes about 300 bytes, and there may be 10,000,000.
 
 ## What's proved
 
@@ -37,29 +39,32 @@ The rest assumes that the store's library works as it says, and covers calls tha
 For every change that any route can save, including a route that's added later:
 - `sold` and `covered` move by exactly the units of the sales that are saved with them. So does a reservation's `sold`, for the sales that name it.
 - Each `reserved` moves by exactly as much as what its reservations hold.
-- A sale or a new reservation is saved only for the sponsor of an active bank, who is one of the permit's sellers, and only within the bank's watershed.
+- A sale or a new reservation is saved only for the sponsor of an active bank, and only within the bank's watershed. They have to be one of the permit's present sellers, except for a sale from a reservation.
 - A sale that names a reservation is by its maker, and has its bank and its permit. Only its maker, its holder or a regulator cancels it, and once it's completed or cancelled it never changes.
 - Only a regulator adds a bank, a permit or a survey.
+- A permit's sellers move only with a regulator's change that's saved with them, and become that change's list. Its `holder`, `watershed` and `required` never change (P10).
 - A bank starts active with nothing passed, and its status and `passed` move only with a survey that's saved in the same change. Each saved survey is one that R3 and R6 allow, has the effect and the `units` that R4 to R6 give it, and is its bank's next.
-- Each new record or cancellation takes a ref that its caller hadn't used, and a ref always names one that its caller made with it. No record or ref is deleted, and only the running figures of a bank, a permit or an open reservation ever change.
+- Each new record, cancellation or change of sellers takes a ref that its caller hadn't used, and a ref always names one that its caller made with it. No record or ref is deleted, and only a permit's sellers and the running figures of a bank, a permit or an open reservation ever change.
 - Ids count from 1 without gaps.
 
 These are checked again as each change is saved, apart from what a ref names. Nothing checks the records that were there already.
 
 After any run of such changes, from a new registry or from data that had no reservations:
 - **Each `reserved` equals what its open reservations hold (P8).**
-- **The sponsor can sell all that a reservation holds (P7),** at once or in parts, given a new ref, a bank that isn't frozen, and room under the limits on sales (src/guarantee.stet). Like any write, that sale can still get 507.
+- **The sponsor can sell all that a reservation holds (P7),** at once or in parts, and even once they've been struck off the permit, given a new ref, a bank that isn't frozen, and room under the limits on sales (src/guarantee.stet). Like any write, that sale can still get 507.
 
-For each of the six writes, once its fields have been read:
-- **Its answer.** It's refused as the first row of the spec's failures that applies says, from the missing record down, and is otherwise accepted, with the fields that were sent. A repeat gives the record that its ref made. A refusal or a repeat changes nothing. An accepted write can still get 507, if there's no room to save it.
+For each of the seven writes, once its fields have been read:
+- **Its answer.** It's refused as the first row of the spec's failures that applies says, from the missing record down, and is otherwise accepted, with the fields that were sent. A repeat gives the record that its ref made. A refusal or a repeat changes nothing, so it brings back no older list of sellers. An accepted write can still get 507, if there's no room to save it.
 - **Its limits.** It gets `limit_reached` exactly at the spec's numbers, and a caller's limit counts just the records that they made. A cancellation never does.
+
+A change of sellers leaves the permit with just the list that was sent, in its order. It changes no sale, reservation, bank or other permit, nor the permit's `covered` or `reserved`.
 
 For reads:
 - **Lookups.** A permit, a sale or a reservation is given exactly when it exists and R1 lets the viewer see it.
 - **Lists.** A page has just the next records that the viewer may see, in rising order, with none left out. `next` is its last id exactly when more of them follow.
 - **The viewer** is the caller who signed in. Every read goes through `routes.show`, and every write through `routes.save`.
 
-**What R1 hides stays hidden** (src/privacy.stet). If two registries have the same ids, and the same records that a caller may see, then the answer that's worked out for that caller is the same in both, for any GET. With the same refs of their own, it is for any sale, reservation or cancellation too. The other writes refuse everyone but regulators, who see everything. That stops short of:
+**What R1 hides stays hidden** (src/privacy.stet). If two registries have the same ids, and the same records that a caller may see, then the answer that's worked out for that caller is the same in both, for any GET. With the same refs of their own, it is for any sale, reservation or cancellation too, if both were made by runs of changes as above. The other writes refuse everyone but regulators, who see everything. That stops short of:
 - Sending the answer. It's only tested that `routes.show` and `routes.save` send it and nothing else, so a slip in either could still show a hidden record.
 - What the spec gives away: which ids are in use, and the balances of every bank and of a permit that the caller sees, `reserved` included. Those are visible on purpose.
 - How long a reply takes, and a 507 when hidden records have filled the memory or the disk.
@@ -67,11 +72,11 @@ For reads:
 
 ## What's only tested
 
-- Tokens, reading requests, the JSON and the status of replies, the order of failures down to `invalid_field`, whether a refused lookup is 403 or 404, a reservation's `status` word, `at` and `cancelled_at`. So is that each route calls the right lookup, list or write, with the id, the paging or the fields that it read, and gives a write the caller's name and the names in TOKENS. src/main.tests has examples. src/model.tests compares long random runs with a plain model, down to each field of each record that comes back.
+- Tokens, reading requests, the JSON and the status of replies, the order of failures down to `invalid_field`, whether a refused lookup is 403 or 404, a reservation's `status` word, `at`, `cancelled_at` and `amended_at`. So is that each route calls the right lookup, list or write, with the id, the paging or the fields that it read, and gives a write the caller's name and the names in TOKENS. src/main.tests has examples. src/model.tests compares long random runs with a plain model, down to each field of each record that comes back.
 - That the whole server's replies, with their headers, give nothing hidden away. src/privacy.tests compares them in two worlds.
 - That each rule on a change refuses a bad one (src/state.tests).
 - Simultaneous requests, crashes, power cuts and bad disks (P4 to P6), in simulation by src/durability.tests. test/kill.py kills the real program under load.
 - That a bank can still be frozen once other writes have filled the memory (test/memory.py).
-- That the real program can hold as many records as the limits allow. test/largest.py reaches those on banks and on one bank's surveys, and slow/full.py, which is run by hand, those on permits, sales and reservations.
+- That the real program can hold as many records as the limits allow. test/largest.py reaches those on banks, on one bank's surveys and on one permit's changes of sellers, and slow/full.py, which is run by hand, those on permits, sales and reservations. Changes of sellers were tried by hand up to 320,000 in all.
 
 That an older build's data still opens is checked against the types in saved/, and was tried by hand.
