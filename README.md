@@ -25,46 +25,51 @@ Records are kept in memory, and each write is synced to DATA before it's answere
 
 ## What's proved
 
-For every input:
+R1, P1 and the like are the rules and promises in SPEC.md.
+
+For the functions that work out balances, whatever their input:
 - **Release (P1).** The units released are the total times the passed percents, rounded down. That never exceeds the total, and equals it just when every milestone has passed.
 - **Sale (P2).** The sale function gives the first refusal in R7 that applies, and changes nothing. If none applies, it moves exactly the amount.
 - **Reserving.** A reservation is refused just as that sale would be. Otherwise it moves exactly the amount from `available` into both `reserved` figures.
-- **Selling from a reservation.** It's refused with the first of R14's 409s that applies. Otherwise it moves exactly the amount from what's held to `sold` and `covered`, and leaves `available` alone.
-- **Cancelling (P9).** Any open reservation can be cancelled, and no other. What it held goes to `available`, or to `frozen` in a frozen bank. No credit is lost, no sale is undone, and no freeze is lifted.
+- **Selling from a reservation.** It gets the first of R14's numbered refusals that applies. Otherwise it moves exactly the amount from what's held to `sold` and `covered`, and leaves `available` alone.
+- **Cancelling (P9).** A cancellation is refused exactly when the reservation isn't open. Otherwise what it held goes to `available`, or to `frozen` in a frozen bank. No credit is lost, no sale is undone, and no freeze is lifted.
 - **Survey (P3).** The survey function refuses exactly as R3 and R6 say, moves units as R4 to R6 say, and never changes `sold` or `reserved`.
 - **Any bank or permit.** A bank's `released` is what its passed milestones allow, and equals `available` + `reserved` + `frozen` + `sold`. A frozen bank has nothing available. A permit's `covered` + `reserved` is at most its `required`.
 
-The rest assumes that the store's library works as it says, and covers calls that return, so not one that panics or runs out of time or memory.
+Selling from a reservation and cancelling both check, on every call, that the bank and the permit have reserved at least what it holds, and panic if not. P8, below, rules that out for the registry's own data.
+
+The rest assumes that the store's library works as it says. It doesn't cover a request that panics, or runs out of time or memory. **No proof says that there's room to save a write.** With the memory or the disk full, one that the rules accept can still get 507, even a cancellation, a change of sellers or a sale from a reservation.
 
 For every change that any route can save, including a route that's added later:
 - `sold` and `covered` move by exactly the units of the sales that are saved with them. So does a reservation's `sold`, for the sales that name it.
 - Each `reserved` moves by exactly as much as what its reservations hold.
 - A sale or a new reservation is saved only for the sponsor of an active bank, and only within the bank's watershed. They have to be one of the permit's present sellers, except for a sale from a reservation.
-- A sale that names a reservation is by its maker, and has its bank and its permit. Only its maker, its holder or a regulator cancels it, and once it's completed or cancelled it never changes.
+- Only a reservation's maker sells from it, and only from its bank to its permit.
+- Only a reservation's maker, its holder or a regulator cancels it. A completed or cancelled reservation never changes.
 - Only a regulator adds a bank, a permit or a survey.
-- A permit's sellers move only with a regulator's change that's saved with them, and become that change's list. Its `holder`, `watershed` and `required` never change (P10).
+- Only a regulator changes a permit's sellers, and each change is kept on record with its list. A permit's `holder`, `watershed` and `required` never change (P10).
 - A bank starts active with nothing passed, and its status and `passed` move only with a survey that's saved in the same change. Each saved survey is one that R3 and R6 allow, has the effect and the `units` that R4 to R6 give it, and is its bank's next.
-- Each new record, cancellation or change of sellers takes a ref that its caller hadn't used, and a ref always names one that its caller made with it. No record or ref is deleted, and only a permit's sellers and the running figures of a bank, a permit or an open reservation ever change.
+- Each new record, cancellation or change of sellers takes a ref that its caller hadn't used. That ref goes on naming what they made with it.
+- No record or ref is deleted, and only a permit's sellers and the running figures of a bank, a permit or an open reservation ever change.
 - Ids count from 1 without gaps.
 
-These are checked again as each change is saved, apart from what a ref names. Nothing checks the records that were there already.
+These are also checked as each change is saved, apart from what a ref names. They aren't checked for the records that are in DATA at startup.
 
 After any run of such changes, from a new registry or from data that had no reservations:
 - **Each `reserved` equals what its open reservations hold (P8).**
-- **The sponsor can sell all that a reservation holds (P7),** at once or in parts, and even once they've been struck off the permit, given a new ref, a bank that isn't frozen, and room under the limits on sales (src/guarantee.stet). Like any write, that sale can still get 507.
+- **The sponsor can sell all that a reservation holds (P7),** at once or in parts, and even once they've been struck off the permit, given a new ref, a bank that isn't frozen, and room under the limits on sales (src/guarantee.stet).
 
 For each of the seven writes, once its fields have been read:
-- **Its answer.** It's refused as the first row of the spec's failures that applies says, from the missing record down, and is otherwise accepted, with the fields that were sent. A repeat gives the record that its ref made. A refusal or a repeat changes nothing, so it brings back no older list of sellers. An accepted write can still get 507, if there's no room to save it.
-- **Its limits.** It gets `limit_reached` exactly at the spec's numbers, and a caller's limit counts just the records that they made. A cancellation never does.
-
-A change of sellers leaves the permit with just the list that was sent, in its order. It changes no sale, reservation, bank or other permit, nor the permit's `covered` or `reserved`.
+- **Its answer.** It gets the first refusal that applies in the spec's table of failures, from the row for a missing record down. If none applies, it's accepted with those fields. A repeat gives the record that its ref made. A refusal or a repeat changes nothing, so it brings back no older list of sellers.
+- **Its limits.** It gets `limit_reached` exactly at the spec's numbers, and a caller's limit counts just the records that they made. A cancellation never gets `limit_reached`.
+- **A change of sellers** leaves the permit with just the new list, in its order. It changes no sale, reservation, bank or other permit, nor the permit's `covered` or `reserved`.
 
 For reads:
 - **Lookups.** A permit, a sale or a reservation is given exactly when it exists and R1 lets the viewer see it.
 - **Lists.** A page has just the next records that the viewer may see, in rising order, with none left out. `next` is its last id exactly when more of them follow.
 - **The viewer** is the caller who signed in. Every read goes through `routes.show`, and every write through `routes.save`.
 
-**What R1 hides stays hidden** (src/privacy.stet). If two registries have the same ids, and the same records that a caller may see, then the answer that's worked out for that caller is the same in both, for any GET. With the same refs of their own, it is for any sale, reservation or cancellation too, if both were made by runs of changes as above. The other writes refuse everyone but regulators, who see everything. That stops short of:
+**What R1 hides stays hidden** (src/privacy.stet). The answer that's worked out for a GET depends only on which ids are in use, and on the records that the caller may see. The answer to a sale, a reservation or a cancellation depends only on those and on the caller's own refs, as long as the data was made by changes like those above. The other writes refuse everyone but regulators, who see everything. The proof doesn't cover:
 - Sending the answer. It's only tested that `routes.show` and `routes.save` send it and nothing else, so a slip in either could still show a hidden record.
 - What the spec gives away: which ids are in use, and the balances of every bank and of a permit that the caller sees, `reserved` included. Those are visible on purpose.
 - How long a reply takes, and a 507 when hidden records have filled the memory or the disk.
