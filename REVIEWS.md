@@ -1,5 +1,38 @@
 # Reviews
 
+## 2027-01-06, of 2124467
+
+This review looked where the one below didn't. The code is the same, so that one's seven questions are still open.
+
+**One small bug found.**
+
+### Bug: with a small memory limit, the first freeze is refused once memory is full
+- **Input.** Start on a new DATA with STET_MEMORY=32M. Register 100 banks, and pass each one's milestone. Have five regulators take turns to register permits, one at a time, with refs of 64 characters and 20 sellers, until one gets 507. That took about 31,090. At once, send `POST /banks/1/surveys` with `"result":"fail"` and a note of 2,000 letters. No bank has been frozen before.
+- **The right answer** is 201, with the bank frozen. NOTES.md says that the next 5% of memory is kept for freezes, "with notes of any length", and no freeze had used any of it.
+- **What it did.** It gave 507 `storage_full`, and the bank stayed active. The same request got 201 a second or two later, and a note of 1,000 letters was accepted at once.
+
+Over several runs like this, it happened after all 7 fills at 32M, and after 3 of 9 at 48M, each of those after a restart. It never happened at 64M, which test/memory.py uses, or at 128M or 256M.
+
+### For the owner to decide
+1. **With memory full, pages far smaller than a megabyte get 503.** NOTES.md warns only of "about a megabyte or more". With STET_MEMORY=64M, I filled memory with surveys whose notes had 2,000 letters, restarted, and filled it again. A lone caller's page of 100 surveys (209 KB) got 503, and pages of 150 and 200 still did 30 s later. The default page of 50 worked, as did a page of 200 at 128M and 256M. Should README.md name a least STET_MEMORY, such as 128M? Neither this nor the bug was seen there.
+2. **At the limit on changes of sellers, a restart takes a minute.** With 100,000 permits and 10,000,000 changes, it took 61 s after a kill, and connections were refused meanwhile. They took 1.4 GB of memory and 1.9 GB in DATA, and making them wrote 1.2 GB of log. README.md gives no time for this. Is a minute acceptable?
+
+### Tried, with nothing wrong
+- **All 10,000,000 changes of sellers,** from 200 connections, with a kill partway and another at the end. Every permit's sellers and every seller's list of permits were right. 5,000 repeats brought back no older list, and a 101st change got `limit_reached`.
+- **A full or failing disk,** during sales from eight connections. It was imitated with a limit on file size and with injected ENOSPC and EIO, so no real disk was filled. Every acknowledged sale survived, none that got 507 did, and writes resumed without a restart. Started under that limit, it still served reads.
+- **600,000 surveys with the longest notes** (4.9 GB), with five kills while the journal was being rewritten. Every note came back, in order.
+- **Upgrades and going back.** 28 kills and disk errors while the build opened and first wrote to data from before reservations lost nothing. Both older builds refused data with records that they didn't know, and left it whole.
+- **39 copies of DATA made during writes.** Each opened with all that had been acknowledged. Removing or emptying either journal file in mid-rewrite lost nothing, or else the server refused to start.
+- **200,000 generated and corrupted bodies** for the seven writes, against a separate reader written from SPEC.md. They had repeated and escaped keys, deep nesting and bad UTF-8. Every 400 matched, and every accepted field came back as sent.
+- **Connections:** 1,800 pipelined requests from several callers on one, requests hidden in refused bodies, a body cut short, HTTP/1.0, `Expect`, and conditional and idempotency headers. Neither 3,000 unfinished requests from strangers nor a log that nobody read stopped a write.
+- **Callers:** 5,000 of them, one name with two tokens, odd names and long tokens.
+- **Restarts with memory full** of permits, sales or banks, and with too low a limit, which it refused without harming the data.
+
+Setting the clock back wasn't tried.
+
+### Noticed
+- A client that closes its sending side right after a GET of a list sometimes gets 503 (31 of 200 times), since the server library cancels a read when its client seems to have gone. All 200 such writes got 201.
+
 ## 2027-01-06, of a5ee588
 
 **No bug found.**
