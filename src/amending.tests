@@ -183,3 +183,56 @@ test "a repeat shows the permit as it now stands, and brings back no older list"
     expect ann.get("/permits/1").body == second.body
   })
 }
+
+test "a seller is struck off only once their reservation is cancelled, which frees the permit" {
+  with_server(() => {
+    (ida, ann, to_cyd) = (caller("reg-ida"), caller("ann"), sellers_body("a1", ["cyd"]))
+    create("reg-ida", "/permits", permit_body("p1", sellers: ["ann", "cyd"], required: 500))
+    for i, sponsor in ["ann", "cyd"] {
+      create("reg-ida", "/banks", bank_body("b{i}", sponsor, total: 9000))
+      create("reg-ida", "/banks/{i + 1}/surveys", pass_body("v{i}", 1))
+    }
+
+    create("ann", "/reservations", sale_body("r1", 500))
+    if each(false, true) {
+      kill()
+      start([])
+    }
+
+    before = ann.get("/permits/1").body
+    expect refusal(ida.post(path, to_cyd)) == "409 has_reservation"
+    expect ann.get("/permits/1").body == before
+
+    create("reg-ida", "/reservations/1/cancel", cancel_body("c1"))
+    create("reg-ida", path, to_cyd)
+    create("cyd", "/sales", sale_body("s1", 1, bank: 2))
+    expect refusal(ann.post("/sales", reserved_sale_body("s1", 500))) == "409 not_open"
+  })
+}
+
+// The cases that came with the ticket on striking off.
+test "an open reservation blocks only a new change that leaves out its maker" {
+  with_server(() => {
+    ida = caller("reg-ida")
+    open_market()
+    create("ann", "/sales", sale_body("s1", 125))
+    create("ann", "/reservations", sale_body("r1", 15))
+    create("bob", "/reservations/1/cancel", cancel_body("c1"))
+    create("reg-ida", path, sellers_body("a1", ["bob"]))
+    create("reg-ida", path, sellers_body("a2", ["bob", "ann"]))
+
+    create("ann", "/reservations", sale_body("r2", 20))
+    expect refusal(ida.post(path, sellers_body("a3", ["bob"]))) == "409 has_reservation"
+    expect refusal(ida.post(path, sellers_body("a3", ["bob", "zed"]))) == "422 unknown_party"
+    kept = ida.post(path, sellers_body("a3", ["ann"]))
+    expect (kept.status(), kept.json_at("sellers"), kept.int_at("covered"), kept.int_at("reserved"))
+      == (201, `["ann"]`, 125, 20)
+    again = ida.post(path, sellers_body("a1", ["bob"]))
+    expect again.status() == 200 and again.body == kept.body
+
+    create("reg-ida", "/reservations/2/cancel", cancel_body("c2"))
+    last = ida.post(path, sellers_body("a4", ["bob"]))
+    expect (last.status(), last.json_at("sellers"), last.int_at("covered"), last.int_at("reserved"))
+      == (201, `["bob"]`, 125, 0)
+  })
+}
