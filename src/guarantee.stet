@@ -11,10 +11,13 @@ spec fn is_sound(state: State) -> Bool {
   state.has_exact_reserves() and state.has_tradable_reservations()
 }
 
-// A sale by a reservation's maker of no more than it holds, from a bank that isn't frozen.
+// A sale by a reservation's maker of no more than it holds, from a bank that isn't frozen. The
+// reservation isn't one that an older build stranded, and no change strands another
+// (`State.rules`).
 spec fn asks_for_what_is_held(state: State, seller: Str, terms: SaleTerms) -> Bool {
   terms.reservation is some(id)
     and state.reservations.row(id) is some(reservation)
+    and not state.is_stranded(id)
     and seller == reservation.stamp.by
     and terms.bank == reservation.terms.bank
     and terms.permit == reservation.terms.permit

@@ -144,7 +144,7 @@ fn Model.answer(self, write: Write) -> Text {
   match write.action {
     :bank(bank) => parties_answer([bank.sponsor])
     :permit(permit) => parties_answer(permit.sellers + [permit.holder])
-    :sellers(change) => parties_answer(change.sellers)
+    :sellers(change) => @change_answer(change)
     :survey(survey) => @survey_answer(survey)
     :sale(sale) | :reservation(sale) => @sale_answer(sale)
     :cancel(id) => if @status(id) == "open" { "201" } else { "409 not_open" }
@@ -157,6 +157,19 @@ fn parties_answer(names: [Text]) -> Text {
   } else {
     "422 unknown_party"
   }
+}
+
+fn Model.change_answer(self, change: NewSellers) -> Text {
+  if parties_answer(change.sellers) != "201" { return "422 unknown_party" }
+  for i, reservation in @reservations {
+    if reservation.permit == change.permit
+        and @status(i + 1) == "open"
+        and not change.sellers.any(name => name == @maker_of(i + 1)) {
+      return "409 has_reservation"
+    }
+  }
+
+  "201"
 }
 
 fn Model.survey_answer(self, survey: NewSurvey) -> Text {
@@ -175,10 +188,7 @@ fn Model.sale_answer(self, sale: NewSale) -> Text {
   }
 
   (bank, permit) = (@banks[sale.bank - 1], @permits[sale.permit - 1])
-  if sale.reservation is none and not @sellers(sale.permit).has(bank.sponsor) {
-    return "409 not_seller"
-  }
-
+  if not @sellers(sale.permit).has(bank.sponsor) { return "409 not_seller" }
   if @is_frozen(sale.bank) { return "409 frozen" }
   if permit.watershed[..bank.watershed.size] != bank.watershed { return "409 wrong_watershed" }
   if sale.reservation is some(id) {
@@ -316,7 +326,7 @@ fn random_reserved_sale(edit rng: random.Rng, model: Model) -> NewSale {
   if rng.below(5) == 0 { sale } else { NewSale { ..sale, bank: named.bank, permit: named.permit } }
 }
 
-// It often strikes off the maker of an open reservation, and otherwise tends to list Ann.
+// It often tries to strike off the maker of an open reservation, and otherwise tends to list Ann.
 fn random_change(edit rng: random.Rng, model: Model, party: Text) -> NewSellers {
   if rng.below(3) == 0 and open_reservation(edit rng, model) is some(id) {
     return NewSellers { permit: model.reservations[id - 1].permit, sellers: ["dee"] }
@@ -467,7 +477,7 @@ const opening: List<Action> = [
 
 test "the server agrees with the model" {
   set_time_limit(120s)
-  var answers = Set<Text>(), sales_after_striking_off = 0
+  var answers = Set<Text>()
   seed = each(0..8)
   with_server(() => {
     var rng = random.new(u64(seed)), model = Model {}
@@ -476,15 +486,7 @@ test "the server agrees with the model" {
     }
 
     for step in 0..1200 {
-      write = random_write(edit rng, model)
-      answer = compare_write(edit model, write)
-      answers.add(answer)
-      if answer == "201"
-          and write.action is :sale(sale)
-          and not model.sellers(sale.permit).has(write.by) {
-        sales_after_striking_off += 1
-      }
-
+      answers.add(compare_write(edit model, random_write(edit rng, model)))
       wait(1s)  // so that no two records have the same time
       if step == 500 {
         kill()
@@ -502,7 +504,7 @@ test "the server agrees with the model" {
     }
   })
 
-  // The run was varied enough to mean something. The model has 16 answers in all.
-  expect answers.size >= 14
-  expect sales_after_striking_off > 0
+  // The run was varied enough to mean something. The model has 17 answers in all.
+  expect answers.size >= 15
+  expect answers.has("409 has_reservation")
 }

@@ -22,6 +22,7 @@ pub table Refusal      | status: u16 {
   wrong_reservation    | 409
   not_open             | 409
   over_reservation     | 409
+  has_reservation      | 409
   limit_reached        | 409
 }
 

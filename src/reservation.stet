@@ -96,6 +96,8 @@ pub spec fn reserved_sale_refusal(
     :wrong_reservation
   } else if reservation.sold == reservation.terms.units or reservation.cancellation is not none {
     :not_open
+  } else if every seller in permit.sellers() { seller != bank.terms.sponsor } {
+    :not_seller
   } else if bank.status == :frozen {
     :frozen
   } else if not lies_inside(permit.terms.watershed.bytes, bank.terms.watershed.bytes) {

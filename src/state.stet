@@ -7,6 +7,7 @@ import ./permit { Amendment, Permit }
 import ./refusal { Refusal }
 import ./reservation { Reservation }
 import ./sale { Id, Sale }
+import ./values { Party }
 
 pub type RecordId =
   | bank(Int)
@@ -133,6 +134,16 @@ pub fn State.reservations_made_by(self, name: Str) -> Int {
   @reservations.count_by(it => it.maker, name)
 }
 
+// R16: whether someone who isn't among `sellers` has an open reservation on the permit.
+pub spec fn State.has_unlisted_maker(self, permit_id: Int, sellers: [Party]) -> Bool {
+  any id: Int {
+    @reservations.row(id) is some(it)
+      and it.status() == :open
+      and it.terms.permit == permit_id
+      and every seller in sellers { seller != it.stamp.by }
+  }
+}
+
 pub State is saved_state.Stored {
   // These are proved for every route, including any that's added later.
   fn rules(before: State, after: State, edit tx: Tx) {
@@ -191,6 +202,9 @@ pub State is saved_state.Stored {
       proved require if before.has_sound_refs() { after.has_sound_refs() }
       proved require if before.has_exact_reserves() { after.has_exact_reserves() }
       proved require if before.has_tradable_reservations() { after.has_tradable_reservations() }
+      proved require every id: Int {
+        if after.is_stranded(id) { before.is_stranded(id) }
+      }
     }
   }
 }
@@ -295,13 +309,12 @@ fn sales_are_lawful(before: State, after: State, caller: Str) -> Bool {
   after.sales.all_changes(before.sales, (_, _, new_sale) => {
     sale = new_sale else return true
     may_trade(before, caller, sale.terms.bank, sale.terms.permit, sale.holder)
-      and (sale.terms.reservation is not none or is_listed(before, caller, sale.terms.permit))
       and may_use_its_reservation(before, caller, sale)
   })
 }
 
 // P7. That the reservation was open, and held enough, is left to `keeps_history` and its own
-// claims. That its maker was listed when they made it is left to `reservations_are_lawful`.
+// claims.
 fn may_use_its_reservation(state: State, seller: Str, sale: Sale) -> Bool {
   id = sale.terms.reservation else return true
   state.reservations.get(id) is some(reservation)
@@ -316,7 +329,6 @@ fn reservations_are_lawful(before: State, after: State, caller: Str) -> Bool {
     new_reservation is some(made)
       and made.held() == made.terms.units
       and may_trade(before, caller, made.terms.bank, made.terms.permit, made.holder)
-      and is_listed(before, caller, made.terms.permit)
   })
 }
 
@@ -337,12 +349,9 @@ fn may_trade(state: State, seller: Str, bank_id: Id, permit_id: Id, buyer: Str) 
   permit = state.permits.get(permit_id) else return false
   seller == bank.terms.sponsor
     and bank.status == :active
+    and permit.sellers().any(name => name == seller)
     and permit.terms.watershed.starts_with(bank.terms.watershed)
     and buyer == permit.terms.holder
-}
-
-fn is_listed(state: State, seller: Str, permit_id: Id) -> Bool {
-  state.permits.get(permit_id) is some(permit) and permit.sellers().any(name => name == seller)
 }
 
 // P6. Each new record, cancellation or amendment is in its caller's name, and takes a ref that they
@@ -514,8 +523,7 @@ pub spec fn held_for_permit(reservation: Reservation, id: Int) -> Int {
   if reservation.terms.permit == id { reservation.held() } else { 0 }
 }
 
-// Each reservation's maker is its bank's sponsor, and may sell what it holds to its permit's
-// holder.
+// Each reservation's maker is its bank's sponsor, and its permit is in that bank's watershed.
 pub spec fn State.has_tradable_reservations(self) -> Bool {
   every id: Int {
     if @reservations.row(id) is some(reservation) {
@@ -528,8 +536,18 @@ pub spec fn State.has_tradable_reservations(self) -> Bool {
   }
 }
 
+// Whether a reservation is open though its maker isn't one of its permit's sellers. No change
+// strands one, but an older build's data may have some.
+pub spec fn State.is_stranded(self, id: Int) -> Bool {
+  @reservations.row(id) is some(reservation)
+    and reservation.status() == :open
+    and not (@permits.row(reservation.terms.permit) is some(permit)
+      and any seller in permit.sellers() { seller == reservation.stamp.by })
+}
+
 pub proof fn new_state_has_sound_reserves() {
   claim State {}.has_exact_reserves() and State {}.has_tradable_reservations()
+  claim every id: Int { not State {}.is_stranded(id) }
 }
 
 // So has data from before there were reservations.
@@ -540,4 +558,5 @@ pub proof fn old_data_has_sound_reserves(state: State) {
   }
 
   claim state.has_exact_reserves() and state.has_tradable_reservations()
+  claim every id: Int { not state.is_stranded(id) }
 }

@@ -266,10 +266,12 @@ fn force_deal(edit state: State, deal: Deal) {
   state.permits.put(1, deal.permit)
 }
 
-// Takes 10 units from reservation 1, and saves a sale of them that names `named`.
+// Takes 10 units from reservation 1, whoever its permit lists, and saves a sale of them that names
+// `named`.
 fn force_reserved_sale(edit state: State, named: Id?) {
   terms = SaleTerms { ref: "s2", bank: 1, permit: 1, units: 10, reservation: named }
-  force_deal(edit state, sell_reserved(state.reservation(1), state.bank(1), state.permit(1), terms))
+  deal = sell_reserved(state.reservation(1), state.bank(1), new_permit().after_reserving(30), terms)
+  force_deal(edit state, Deal { ..deal, permit: state.permit(1).after_buying_reserved(10) })
   state.sales.insert(2, Sale { terms, stamp: stamp_of("ann"), holder: "bob" })
   state.refs.put(("ann", "s2"), :sale(2))
 }
@@ -282,10 +284,11 @@ test "a reservation's credits go only to a sale that names it" {
     == "sold and covered are the sums of their sales"
 }
 
-test "a reservation can be sold though its maker isn't one of the permit's sellers now" {
+test "a reservation can't be sold if its maker isn't one of the permit's sellers now" {
   var before = reserved_market()
   before.permits.put(1, new_permit(seller: "cyd").after_buying(10).after_reserving(30))
-  expect broken_rule("ann", state => force_reserved_sale(edit state, 1), before) == ""
+  expect broken_rule("ann", state => force_reserved_sale(edit state, 1), before)
+    == "only a sponsor sells, where they may"
   expect broken_rule("ann", state => force_sale(edit state, "ann", "s2", 1), before)
     == "only a sponsor sells, where they may"
 }
@@ -398,9 +401,10 @@ test "a change of sellers takes a new ref of its caller's, and is never deleted"
     == "no record is deleted or rewritten"
 }
 
-test "a seller who was struck off sells only what they had reserved" {
+test "a seller who was struck off neither sells nor reserves" {
   before = amended_market()
-  expect broken_rule("ann", state => force_reserved_sale(edit state, 1), before) == ""
+  expect broken_rule("ann", state => force_reserved_sale(edit state, 1), before)
+    == "only a sponsor sells, where they may"
   expect broken_rule("ann", state => force_sale(edit state, "ann", "s2", 1), before)
     == "only a sponsor sells, where they may"
   expect broken_rule("ann", state => force_reservation(edit state, id: 2), before)

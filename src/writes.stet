@@ -226,6 +226,8 @@ pub fn amend_permit(
       }
     } else if any seller in terms.sellers { not may_be_named(known, seller) } {
       fails Refusal.unknown_party
+    } else if before.has_unlisted_maker(permit_id, terms.sellers) {
+      fails Refusal.has_reservation
     } else if before.amendments.count_under(permit_id) >= 100 {
       fails Refusal.limit_reached
     } else {
