@@ -1,18 +1,18 @@
 # Notes
 
 ## Open questions about the spec
-**Should a seller who is struck off a permit still be able to sell what they had reserved for it?** The ticket on changing sellers says that the new list decides who may sell, and doesn't mention open reservations. Rule 9 (P7) says that the sponsor can sell all that one holds. Rule 9 is kept, so today they can, though they can make no other sale or reservation, and no longer see the permit. To stop that sale too, a regulator cancels the reservation. The other choices are to refuse the change while one is open, to have the change cancel it, or to add an exception to P7.
+None.
 
 ## Rules that must always hold
 1. No credit is sold before a regulator has released it, and none is sold twice.
 2. Nothing is sold or newly reserved from a frozen bank. Neither a freeze nor a cancellation loses credits or undoes a sale, and no survey changes a reservation.
-3. A permit is covered or reserved for only by a seller who is on its list at the time, which for a sale from a reservation is the time of reserving. The credits are from its own watershed, and `covered` + `reserved` never exceeds `required`.
+3. A permit is covered or reserved for only by its listed sellers, from its own watershed, and `covered` + `reserved` never exceeds `required`.
 4. Only a regulator registers a bank or a permit, changes a permit's sellers or files a survey, and only a bank's sponsor sells or reserves its credits. Only a reservation's maker, its holder or a regulator cancels it.
 5. Nobody sees a permit, a sale or a reservation that they have no part in, apart from regulators. No reply depends on one, beyond what ids and balances give away. Balances are visible on purpose, `reserved` included.
 6. Sending a write again never does it twice, and never brings back an older list of sellers.
 7. A write that was acknowledged is never lost or rewritten, and no write is half done.
 8. Credits are released, frozen and unfrozen only by a survey on record, which says how many, except that a cancellation freezes what its reservation held in a frozen bank. A passed milestone is never taken back.
-9. Reserved credits, and the room for them in the permit, go to no other sale or reservation. Unless it's cancelled, the bank is frozen or a limit is reached, the sponsor can sell all that a reservation holds.
+9. Reserved credits, and the room for them in the permit, go to no other sale or reservation. Unless it's cancelled, the bank is frozen or a limit is reached, the sponsor can sell all that a reservation holds. No change of sellers stops them. The one other exception is a reservation whose maker an older build struck off, until they're listed again.
 10. Each `reserved` equals what its open reservations hold.
 11. A permit's `holder`, `watershed` and `required` never change, and a change of its sellers undoes no sale.
 

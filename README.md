@@ -17,9 +17,9 @@ It listens on 127.0.0.1. In another terminal, register a bank, pass its first mi
 
 A bank can have 2,000 surveys. A `fail` on an active bank is accepted even then, as number 2,001, but no `clear` is, so **a bank that's frozen at that limit stays frozen for good.**
 
-A permit's sellers can be changed 100 times. **A seller who is struck off can still sell what their open reservations hold,** so to stop that too, cancel those reservations.
+A permit's sellers can be changed 100 times. To strike off a seller who has open reservations on the permit, cancel those first, or the change gets `has_reservation`.
 
-An older build's data opens as it is, with each `reserved` at 0 if it's from before there were reservations. An older build may then refuse it, so back it up first.
+An older build's data opens as it is, with each `reserved` at 0 if it's from before there were reservations. An older build may then refuse it, so back it up first. If it has an open reservation whose maker is already struck off, a sale from that gets `not_seller`, and every change that leaves them out is refused, until it's cancelled or they're listed again.
 
 Records are kept in memory, and each write is synced to DATA before it's answered. With 100,000 permits, 1,000,000 sales and 1,000,000 reservations it took about 340 MB and 8 seconds to restart, on four cores. Allow for surveys' notes on top of that, since the limits would let them reach 160 GB. Allow for changes of sellers too: one with 20 short names takes about 300 bytes, and there may be 10,000,000.
 
@@ -43,7 +43,7 @@ The rest assumes that the store's library works as it says. It doesn't cover a r
 For every change that any route can save, including a route that's added later:
 - `sold` and `covered` move by exactly the units of the sales that are saved with them. So does a reservation's `sold`, for the sales that name it.
 - Each `reserved` moves by exactly as much as what its reservations hold.
-- A sale or a new reservation is saved only for the sponsor of an active bank, and only within the bank's watershed. They have to be one of the permit's present sellers, except for a sale from a reservation.
+- A sale or a new reservation is saved only for the sponsor of an active bank, who is one of the permit's present sellers, and only within the bank's watershed. That includes a sale from a reservation.
 - Only a reservation's maker sells from it, and only from its bank to its permit.
 - Only a reservation's maker, its holder or a regulator cancels it. A completed or cancelled reservation never changes.
 - Only a regulator adds a bank, a permit or a survey.
@@ -57,12 +57,12 @@ These are also checked as each change is saved, apart from what a ref names. The
 
 After any run of such changes, from a new registry or from data that had no reservations:
 - **Each `reserved` equals what its open reservations hold (P8).**
-- **The sponsor can sell all that a reservation holds (P7),** at once or in parts, and even once they've been struck off the permit, given a new ref, a bank that isn't frozen, and room under the limits on sales (src/guarantee.stet).
+- **The sponsor can sell all that a reservation holds (P7),** at once or in parts, given a new ref, a bank that isn't frozen, and room under the limits on sales (src/guarantee.stet). No change of sellers stops them, since none leaves an open reservation's maker off its permit. In an older build's data, that holds for each reservation whose maker is listed, or from when they are.
 
 For each of the seven writes, once its fields have been read:
 - **Its answer.** It gets the first refusal that applies in the spec's table of failures, from the row for a missing record down. If none applies, it's accepted with those fields. A repeat gives the record that its ref made. A refusal or a repeat changes nothing, so it brings back no older list of sellers.
 - **Its limits.** It gets `limit_reached` exactly at the spec's numbers, and a caller's limit counts just the records that they made. A cancellation never gets `limit_reached`.
-- **A change of sellers** leaves the permit with just the new list, in its order. It changes no sale, reservation, bank or other permit, nor the permit's `covered` or `reserved`.
+- **A change of sellers** gets `has_reservation` exactly when it leaves out the maker of an open reservation on that permit, unless an earlier refusal applies. One that's accepted leaves the permit with just the new list, in its order. It changes no sale, reservation, bank or other permit, nor the permit's `covered` or `reserved`.
 
 For reads:
 - **Lookups.** A permit, a sale or a reservation is given exactly when it exists and R1 lets the viewer see it.

@@ -66,22 +66,26 @@ test "the new list decides who sells, who reserves and who sees, and sales stand
   })
 }
 
-test "a seller who is struck off can sell what they had reserved, until it's cancelled" {
+test "each maker's open reservations on that permit block a change, and no others do" {
   with_server(() => {
-    ann = caller("ann")
+    ida = caller("reg-ida")
     open_market()
+    create("reg-ida", "/permits", permit_body("p2"))
+    create("reg-ida", "/banks", bank_body("b2", sponsor: "cyd"))
+    create("reg-ida", "/banks/2/surveys", pass_body("v2", 1))
     create("ann", "/reservations", sale_body("r1", 40))
     create("ann", "/reservations", sale_body("r2", 10))
-    expect caller("reg-ida").post(path, sellers_body("a1", ["cyd"])).int_at("reserved") == 50
+    create("cyd", "/reservations", sale_body("r3", 10, bank: 2))
+    create("ann", "/reservations", sale_body("r4", 10, permit: 2))
+    expect refusal(ida.post(path, sellers_body("a1", ["ann", "dee"]))) == "409 has_reservation"
 
-    expect refusal(ann.post("/sales", reserved_sale_body("s1", 41))) == "409 over_reservation"
-    create("ann", "/sales", reserved_sale_body("s1", 40))
-    expect ann.get("/reservations/1").text_at("status") == "completed"
-    expect refusal(ann.get("/permits/1")) == "403 forbidden"
-
-    create(each("reg-ida", "ann"), "/reservations/2/cancel", cancel_body("c1"))
-    expect refusal(ann.post("/sales", reserved_sale_body("s2", 1, 2))) == "409 not_open"
-    expect balances(1) == "active passed=1 released=150 available=110 reserved=0 frozen=0 sold=40"
+    create("ann", "/reservations/2/cancel", cancel_body("c1"))
+    create("ann", "/sales", reserved_sale_body("s1", 39))
+    expect refusal(ida.post(path, sellers_body("a1", ["cyd"]))) == "409 has_reservation"
+    create("ann", "/sales", reserved_sale_body("s2", 1))
+    create("reg-ida", path, sellers_body("a1", ["cyd"]))
+    expect caller("ann").get("/reservations/1").text_at("status") == "completed"
+    expect refusal(caller("ann").get("/permits/1")) == "403 forbidden"
   })
 }
 
@@ -147,6 +151,8 @@ test "each permit can have 100 changes, whoever makes them" {
       create(if n <= 50 { "reg-ida" } else { "reg-joe" }, path, sellers_body("a{n}", ["ann"]))
     }
 
+    create("ann", "/reservations", sale_body("r1", 1))
+    expect refusal(ida.post(path, sellers_body("more", ["cyd"]))) == "409 has_reservation"
     expect refusal(ida.post(path, sellers_body("more", ["eve"]))) == "422 unknown_party"
     expect refusal(ida.post(path, sellers_body("more", ["ann"]))) == "409 limit_reached"
     expect ida.post(path, sellers_body("a1", ["ann"])).status() == 200

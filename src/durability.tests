@@ -29,8 +29,8 @@ fn cancellation(by: Str) -> Write {
   Write { by, path: "/reservations/1/cancel", body: cancel_body("c1") }
 }
 
-fn amendment(by: Str, ref: Str, seller: Text) -> Write {
-  Write { by, path: "/permits/1/sellers", body: sellers_body(ref, [seller]) }
+fn amendment(by: Str, ref: Str, sellers: [Text]) -> Write {
+  Write { by, path: "/permits/1/sellers", body: sellers_body(ref, sellers) }
 }
 
 fn freeze() -> Write {
@@ -53,7 +53,7 @@ fn one_of_each_kind() -> List<Write> {
     reservation("ann", "r2", 10),
     reserved_sale("s2", 25),
     cancellation("bob"),
-    amendment("reg-joe", "a1", "dee"),
+    amendment("reg-joe", "a1", ["ann", "dee"]),
   ]
 }
 
@@ -183,13 +183,12 @@ test "what's cancelled during a freeze is frozen, whichever is first" {
   })
 }
 
-test "a seller who races being struck off sells before it or is refused, and keeps a reservation" {
+test "a seller who races being struck off sells before it or is refused" {
   with_server(() => {
-    open_deal()
-    outcomes =
-      race([sale("ann", "s1", 100), amendment("reg-ida", "a1", "dee"), reserved_sale("s2", 40)])
-    covered = if outcomes == ["201", "201", "not_seller"] { 40 } else { 140 }
-    expect covered == 40 or outcomes == ["201", "201", "201"]
+    open_market()
+    outcomes = race([sale("ann", "s1", 100), amendment("reg-ida", "a1", ["dee"])])
+    covered = if outcomes == ["201", "not_seller"] { 0 } else { 100 }
+    expect covered == 0 or outcomes == ["201", "201"]
 
     permit = caller("bob").get("/permits/1")
     expect (permit.json_at("sellers"), permit.int_at("covered")) == (`["dee"]`, covered)
@@ -197,12 +196,38 @@ test "a seller who races being struck off sells before it or is refused, and kee
   })
 }
 
+test "of a reservation and the striking off of its maker that race, just one is accepted" {
+  with_server(() => {
+    open_market()
+    outcomes = race([reservation("ann", "r1", 40), amendment("reg-ida", "a1", ["dee"])])
+    permit = caller("bob").get("/permits/1")
+    expect (outcomes, permit.json_at("sellers"), permit.int_at("reserved"))
+      == if count_of("/reservations") == 1 {
+        (["201", "has_reservation"], `["ann","cyd"]`, 40)
+      } else {
+        (["201", "not_seller"], `["dee"]`, 0)
+      }
+  })
+}
+
+test "striking off never stops a sale from a reservation that it races" {
+  with_server(() => {
+    open_deal()
+    outcomes = race([amendment("reg-ida", "a1", ["dee"]), reserved_sale("s1", 40)])
+    permit = caller("bob").get("/permits/1")
+    is_struck_off = permit.json_at("sellers") == `["dee"]`
+    expect outcomes == ["201", if is_struck_off { "201" } else { "has_reservation" }]
+    expect permit.int_at("covered") == 40
+    expect_books_to_balance()
+  })
+}
+
 test "a repeat that races a newer change of sellers doesn't bring back its list" {
   with_server(() => {
     open_market()
-    older = amendment("reg-ida", "a1", "cyd")
+    older = amendment("reg-ida", "a1", ["cyd"])
     expect older.send().status() == 201
-    expect race([older, amendment("reg-joe", "a1", "dee"), older]) == ["200", "200", "201"]
+    expect race([older, amendment("reg-joe", "a1", ["dee"]), older]) == ["200", "200", "201"]
     expect caller("bob").get("/permits/1").json_at("sellers") == `["dee"]`
   })
 }

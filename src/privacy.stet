@@ -75,10 +75,6 @@ pub fn no_sale_reveals(
   terms: SaleTerms,
 ) -> ProofOnly<Bool> fails nothing {
   proved require look_alike(one, other, stamp.by) and have_same_refs(one, other, stamp.by)
-
-  // A seller who was struck off can sell from a reservation to a permit that they can't see. Its
-  // holder and its watershed then tell them nothing new. Every change keeps this true.
-  proved require one.has_tradable_reservations() and other.has_tradable_reservations()
   claim result
 
   proof own_sales_agree(one, other, stamp.by)

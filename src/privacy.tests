@@ -129,6 +129,7 @@ test "nothing tells a seller who was struck off what became of the permit's sell
     (ida, ann, path) = (caller("reg-ida"), caller("ann"), "/permits/1/sellers")
     open_market()
     create("ann", "/reservations", sale_body("r1", 40))
+    create("reg-ida", "/reservations/1/cancel", cancel_body("c1"))
     _ = worlds.secretly_either(
       owner: ida,
       outsiders: [ann, anonymous()],
@@ -141,7 +142,7 @@ test "nothing tells a seller who was struck off what became of the permit's sell
 
     for trade in ["/sales", "/reservations"] { _ = ann.post(trade, sale_body("s1", 1)) }
     for units in [41, 10] { _ = ann.post("/sales", reserved_sale_body("s1", units)) }
-    create("ann", "/reservations/1/cancel", cancel_body("c1"))
+    _ = ann.post("/reservations/1/cancel", cancel_body("c1"))
     try_to_list_themselves(["ann"], permit: 1)
     worlds.also_get(pages_of("/permits") + ["/permits/1"])
   })

@@ -109,8 +109,7 @@ pub spec fn reserved_sale_refusal(
   }
 }
 
-// R14. The bank and the permit are those that the sale names. The sponsor needn't still be one of
-// the permit's sellers, since P7 promises them this sale.
+// R14. The bank and the permit are those that the sale names.
 pub fn sell_reserved(
   reservation: Reservation,
   bank: Bank,

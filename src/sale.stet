@@ -70,15 +70,15 @@ pub fn sell(bank: Bank, permit: Permit, units: Amount) -> Sold {
 
 // R7.
 pub fn sale_refusal(bank: Bank, permit: Permit, units: Amount) -> Refusal? {
-  if not permit.sellers().has(bank.terms.sponsor) { return :not_seller }
   if trade_refusal(bank, permit) is some(refusal) { return refusal }
   if units > bank.available { return :insufficient_credits }
   if permit.covered + permit.reserved + units > permit.terms.required { return :over_requirement }
   none
 }
 
-// The refusals in R7 that a sale from a reservation gets too.
+// R7's first three refusals, which don't depend on the amount.
 pub fn trade_refusal(bank: Bank, permit: Permit) -> Refusal? {
+  if not permit.sellers().has(bank.terms.sponsor) { return :not_seller }
   if bank.status == :frozen { return :frozen }
   if not permit.terms.watershed.starts_with(bank.terms.watershed) { return :wrong_watershed }
   none

@@ -37,7 +37,12 @@ pub State is store.Tables
 pub data BankIndexes { maker: store.Index<Text> }
 pub data PermitIndexes { maker: store.Index<Text>, party: store.Index<Text> }
 pub data SaleIndexes { maker: store.Index<Text>, party: store.Index<Text> }
-pub data ReservationIndexes { maker: store.Index<Text>, party: store.Index<Text> }
+
+pub data ReservationIndexes {
+  maker: store.Index<Text>,
+  party: store.Index<Text>,
+  open: store.Index<(Int, Text)>,  // just the open ones, by `permit_and_maker`
+}
 
 BankIndexes is store.Indexes<Int, Bank> {
   fn add_keys(edit self, _id: Int, bank: Bank) { @maker.add(bank.stamp.by) }
@@ -84,7 +89,12 @@ ReservationIndexes is store.Indexes<Int, Reservation> {
     @maker.add(reservation.stamp.by)
     @party.add(reservation.stamp.by)
     @party.add(reservation.holder)
+    if reservation.status() == :open { @open.add(permit_and_maker(reservation)) }
   }
+}
+
+fn permit_and_maker(reservation: Reservation) -> (Int, Text) {
+  (Int(reservation.terms.permit), reservation.stamp.by)
 }
 
 pub const database = saved_state.Database<State>.new()
@@ -134,14 +144,70 @@ pub fn State.reservations_made_by(self, name: Str) -> Int {
   @reservations.count_by(it => it.maker, name)
 }
 
-// R16: whether someone who isn't among `sellers` has an open reservation on the permit.
-pub spec fn State.has_unlisted_maker(self, permit_id: Int, sellers: [Party]) -> Bool {
-  any id: Int {
+// R16: whether someone who isn't among `sellers` has an open reservation on the permit. It reads
+// one reservation for each maker, so at most one more than there are sellers.
+pub fn State.has_unlisted_maker(self, permit_id: Int, sellers: [Party]) -> Bool {
+  claim result == any id: Int {
     @reservations.row(id) is some(it)
       and it.status() == :open
       and it.terms.permit == permit_id
       and every seller in sellers { seller != it.stamp.by }
   }
+
+  var last: (Int, Text)? = none
+  loop {
+    invariant if last is some(key) { key.0 == permit_id }
+    invariant every id: Int {
+      if @reservations.row(id) is some(it)
+          and it.status() == :open
+          and it.terms.permit == permit_id
+          and last is some(key)
+          and permit_and_maker(it) <= key {
+        any seller in sellers { seller == it.stamp.by }
+      }
+    }
+
+    next = @next_open_reservation(permit_id, last) else return false
+    if next.terms.permit != permit_id { return false }
+    if not sellers.any(seller => seller == next.stamp.by) { return true }
+    last = permit_and_maker(next)
+  }
+}
+
+// The first in the index `open` after the key `last`, or with no such key, from this permit on.
+fn State.next_open_reservation(self, permit_id: Int, last: (Int, Text)?) -> Reservation? {
+  claim if result is some(next) {
+    next.status() == :open
+      and (if last is some(key) {
+        permit_and_maker(next) > key
+      } else {
+        next.terms.permit >= permit_id
+      })
+      and any id: Int { @reservations.row(id) == some(next) }
+  }
+
+  claim every id: Int {
+    if @reservations.row(id) is some(it) and it.status() == :open and it.terms.permit >= permit_id {
+      (last is some(key) and permit_and_maker(it) <= key)
+        or (result is some(next) and permit_and_maker(next) <= permit_and_maker(it))
+    }
+  }
+
+  open = @reservations.all_by(it => it.open)
+  found = if last is some(key) {
+    open.after(key).limit(1).values()
+  } else {
+    open.from(permit_id).limit(1).values()
+  }
+
+  prove every id: Int {
+    if @reservations.row(id) is some(it) and it.status() == :open and it.terms.permit >= permit_id {
+      (last is some(key) and permit_and_maker(it) <= key)
+        or (found.size > 0 and permit_and_maker(found[0]) <= permit_and_maker(it))
+    }
+  }
+
+  found.first()
 }
 
 pub State is saved_state.Stored {

@@ -266,6 +266,7 @@ pub fn amend_permit(
   }
 
   if terms.sellers.any(seller => not known.is_party(seller)) { fail Refusal.unknown_party }
+  if state.has_unlisted_maker(permit_id, terms.sellers) { fail Refusal.has_reservation }
   id = state.amendments.count_under(permit_id) + 1
   if id > amendments_per_permit { fail Refusal.limit_reached }
 

@@ -1,4 +1,5 @@
 import ./bank { Finding }
+import ./permit { Sellers }
 import ./samples { bank_terms, permit_terms, stamp_of }
 import ./values { Amount, Party, Ref }
 
@@ -106,6 +107,43 @@ test "a sale from a reservation counts toward the limits on sales" {
     small,
   ) fails Refusal.limit_reached
   expect state.reservation(1).held() == 4
+}
+
+fn change_sellers(edit state: State, ref: Ref, sellers: Sellers) -> Written {
+  amend_permit(edit state, stamp_of("reg-ida"), 1, AmendmentTerms { ref, sellers }, known())
+}
+
+// As an older build could leave it: Ann's reservation is open, though only Cyd is listed.
+fn stranded_market() -> State {
+  var state = market()
+  _ = make_reservation(edit state, "ann", "r", units: 5)
+  terms = AmendmentTerms { ref: "old", sellers: ["cyd"] }
+  to_cyd = Amendment { terms, stamp: stamp_of("reg-ida") }
+  state.amendments.insert((1, 1), to_cyd)
+  state.permits.put(1, state.permit(1).after_amending(to_cyd))
+  state
+}
+
+test "a stranded reservation blocks changes, and can't be sold, until its maker is listed again" {
+  var state = stranded_market()
+  terms = SaleTerms { ref: "s", bank: 1, permit: 1, units: 5, reservation: 1 }
+  expect add_sale(edit state, stamp_of("ann"), terms) fails Refusal.not_seller
+  expect change_sellers(edit state, "a", ["cyd"]) fails Refusal.has_reservation
+  expect change_sellers(edit state, "a", ["bob", "cyd"]) fails Refusal.has_reservation
+
+  _ = change_sellers(edit state, "a", ["cyd", "ann"])
+  expect add_sale(edit state, stamp_of("ann"), terms).record == :sale(1)
+}
+
+test "a stranded reservation gets not_seller before frozen, and can be cancelled" {
+  var state = stranded_market()
+  terms = SaleTerms { ref: "s", bank: 1, permit: 1, units: 6, reservation: 1 }
+  _ = file_survey(edit state, 1, "freeze", :failure)
+  expect add_sale(edit state, stamp_of("ann"), terms) fails Refusal.not_seller
+
+  _ = cancel_reservation(edit state, stamp_of(each("ann", "cyd", "reg-joe")), 1, "c")
+  expect add_sale(edit state, stamp_of("ann"), terms) fails Refusal.not_open
+  expect change_sellers(edit state, "a", ["bob"]).record == :amendment(1, 2)
 }
 
 test "the limit on a bank's surveys never blocks a freeze, and lets nothing else by" {
