@@ -161,6 +161,31 @@ test "each permit can have 100 changes, whoever makes them" {
   })
 }
 
+test "after 100 changes, sellers can still be struck off, down to the last" {
+  with_server(() => {
+    ida = caller("reg-ida")
+    open_market()
+    for n in 1..=100 {
+      create("reg-ida", path, sellers_body("a{n}", ["ann", "cyd", "dee"]))
+    }
+
+    create("ann", "/reservations", sale_body("r1", 1))
+    create("reg-ida", path, sellers_body("x1", ["cyd", "ann"]))
+    expect refusal(ida.post(path, sellers_body("x2", ["cyd"]))) == "409 has_reservation"
+    create("reg-ida", "/reservations/1/cancel", cancel_body("c1"))
+
+    // Reordering, swapping, adding, and a shorter list that adds.
+    others: List<List<Text>> = [["ann", "cyd"], ["cyd", "dee"], ["cyd", "ann", "dee"], ["dee"]]
+    for sellers in others {
+      expect refusal(ida.post(path, sellers_body("x2", sellers))) == "409 limit_reached"
+    }
+
+    create("reg-ida", path, sellers_body("x2", ["cyd"]))
+    expect refusal(caller("ann").post("/sales", sale_body("s1", 1))) == "409 not_seller"
+    expect refusal(ida.post(path, sellers_body("x3", [each("cyd", "dee")]))) == "409 limit_reached"
+  })
+}
+
 // The cases that came with the ticket.
 test "a repeat shows the permit as it now stands, and brings back no older list" {
   with_server(() => {
