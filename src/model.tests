@@ -169,7 +169,11 @@ fn Model.change_answer(self, change: NewSellers) -> Text {
     }
   }
 
-  "201"
+  present = @sellers(change.permit)
+  only_removes =
+    change.sellers.size < present.size and change.sellers.all(name => present.has(name))
+  is_at_limit = @changes.count(earlier => earlier.0.permit == change.permit) >= 100
+  if is_at_limit and not only_removes { "409 limit_reached" } else { "201" }
 }
 
 fn Model.survey_answer(self, survey: NewSurvey) -> Text {
@@ -504,7 +508,40 @@ test "the server agrees with the model" {
     }
   })
 
-  // The run was varied enough to mean something. The model has 17 answers in all.
+  // The run was varied enough to mean something. The model has 17 answers, besides limit_reached.
   expect answers.size >= 15
   expect answers.has("409 has_reservation")
+}
+
+// Most of the parties, in any order.
+fn random_sellers(edit rng: random.Rng) -> List<Text> {
+  var names: List<Text> = ["ann", "bob", "cyd", "dee"]
+  rng.shuffle(edit names)
+  names.truncate(4 - rng.below(2) * rng.below(4))
+  names
+}
+
+test "the server agrees with the model on one permit's changes, past their limit" {
+  set_time_limit(120s)
+  var answers = Set<Text>(), model = Model {}
+  seed = each(0..4)
+  with_server(() => {
+    var rng = random.new(u64(seed))
+    for i, action in opening {
+      expect compare_write(edit model, Write { by: "reg-ida", ref: "o{i}", action }) == "201"
+    }
+
+    for step in 0..300 {
+      (by, action): (Text, Action) = match rng.below(8) {
+        0 => ("ann", :reservation(NewSale { bank: 1, permit: 1, units: 1 }))
+        1 | 2 => ("reg-joe", :cancel(open_reservation(edit rng, model) else 1))
+        else => ("reg-ida", :sellers(NewSellers { permit: 1, sellers: random_sellers(edit rng) }))
+      }
+
+      answers.add(compare_write(edit model, Write { by, ref: "r{step}", action }))
+    }
+  })
+
+  expect answers.has("409 has_reservation") and answers.has("409 limit_reached")
+  expect model.changes.size > 100
 }

@@ -11,7 +11,7 @@ import ./reservation {
 }
 import ./sale { Sale, SaleTerms, sell }
 import ./state { RecordId, State }
-import ./values { Ref, Stamp }
+import ./values { Party, Ref, Stamp }
 
 // The record that a write made, or that the write it repeats had made. A freeze is a `fail` that
 // has just frozen an active bank.
@@ -39,6 +39,12 @@ spec fn Quota.is_used_up(self, all: Int, by_caller: Int) -> Bool {
 // R2.
 spec fn may_be_named(known: Callers, name: Str) -> Bool {
   known.names.has(name) and not name.starts_with("reg-")
+}
+
+// Whether a change removes at least one name and adds none.
+spec fn only_removes(present: [Party], sellers: [Party]) -> Bool {
+  (any name in present { every seller in sellers { seller != name } })
+    and every seller in sellers { any name in present { name == seller } }
 }
 
 pub fn add_bank(
@@ -228,7 +234,7 @@ pub fn amend_permit(
       fails Refusal.unknown_party
     } else if before.has_unlisted_maker(permit_id, terms.sellers) {
       fails Refusal.has_reservation
-    } else if before.amendments.count_under(permit_id) >= 100 {
+    } else if before.amendments.count_under(permit_id) >= 100 and not only_removes(was.sellers(), terms.sellers) {
       fails Refusal.limit_reached
     } else {
       succeeds
