@@ -15,6 +15,7 @@ None.
 9. Reserved credits, and the room for them in the permit, go to no other sale or reservation. Unless it's cancelled, the bank is frozen or a limit is reached, the sponsor can sell all that a reservation holds. No change of sellers stops them. The one other exception is a reservation whose maker an older build struck off, until they're listed again.
 10. Each `reserved` equals what its open reservations hold.
 11. A permit's `holder`, `watershed` and `required` never change, and a change of its sellers undoes no sale.
+12. The limit on changes never blocks a change that only removes sellers.
 
 ## Where the spec is silent
 - A path id of `0` counts as having a leading zero. An id with more digits than any record has is a path whose record doesn't exist.

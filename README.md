@@ -17,11 +17,11 @@ It listens on 127.0.0.1. In another terminal, register a bank, pass its first mi
 
 A bank can have 2,000 surveys. A `fail` on an active bank is accepted even then, as number 2,001, but no `clear` is, so **a bank that's frozen at that limit stays frozen for good.**
 
-A permit's sellers can be changed 100 times. To strike off a seller who has open reservations on the permit, cancel those first, or the change gets `has_reservation`.
+A permit's sellers can be changed 100 times. After that, the only changes accepted are those that remove sellers and add none. A list can't be empty, so **a permit's last seller then stays for good.** To strike off a seller who has open reservations on the permit, cancel those first, or the change gets `has_reservation`.
 
 An older build's data opens as it is, with each `reserved` at 0 if it's from before there were reservations. An older build may then refuse it, so back it up first. If it has an open reservation whose maker is already struck off, a sale from that gets `not_seller`, and every change that leaves them out is refused, until it's cancelled or they're listed again.
 
-Records are kept in memory, and each write is synced to DATA before it's answered. With 100,000 permits, 1,000,000 sales and 1,000,000 reservations it took about 340 MB and 8 seconds to restart, on four cores. Allow for surveys' notes on top of that, since the limits would let them reach 160 GB. Allow for changes of sellers too: one with 20 short names takes about 300 bytes, and there may be 10,000,000.
+Records are kept in memory, and each write is synced to DATA before it's answered. With 100,000 permits, 1,000,000 sales and 1,000,000 reservations it took about 340 MB and 8 seconds to restart, on four cores. Allow for surveys' notes on top of that, since the limits would let them reach 160 GB. Allow for changes of sellers too: one with 20 short names takes about 300 bytes, and there may be 11,900,000.
 
 ## What's proved
 
@@ -61,7 +61,7 @@ After any run of such changes, from a new registry or from data that had no rese
 
 For each of the seven writes, once its fields have been read:
 - **Its answer.** It gets the first refusal that applies in the spec's table of failures, from the row for a missing record down. If none applies, it's accepted with those fields. A repeat gives the record that its ref made. A refusal or a repeat changes nothing, so it brings back no older list of sellers.
-- **Its limits.** It gets `limit_reached` exactly at the spec's numbers, and a caller's limit counts just the records that they made. A cancellation never gets `limit_reached`.
+- **Its limits.** It gets `limit_reached` exactly at the spec's numbers, and a caller's limit counts just the records that they made. A cancellation never gets `limit_reached`, and nor does a change that only removes sellers.
 - **A change of sellers** gets `has_reservation` exactly when it leaves out the maker of an open reservation on that permit, unless an earlier refusal applies. One that's accepted leaves the permit with just the new list, in its order. It changes no sale, reservation, bank or other permit, nor the permit's `covered` or `reserved`.
 
 For reads:

@@ -40,6 +40,11 @@ pub fn Permit.sellers(self) -> [Party] {
   if @latest_amendment is some(latest) { latest.terms.sellers } else { @terms.sellers }
 }
 
+// Whether this list would remove at least one seller, and add none.
+pub fn Permit.is_narrowed_to(self, sellers: [Party]) -> Bool {
+  sellers.all(name => @sellers().has(name)) and @sellers().any(name => not sellers.has(name))
+}
+
 pub fn Permit.after_amending(self, take amendment: Amendment) -> Permit {
   Permit { ..self, latest_amendment: amendment }
 }

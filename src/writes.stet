@@ -43,8 +43,12 @@ spec fn may_be_named(known: Callers, name: Str) -> Bool {
 
 // Whether a change removes at least one name and adds none.
 spec fn only_removes(present: [Party], sellers: [Party]) -> Bool {
-  (any name in present { every seller in sellers { seller != name } })
-    and every seller in sellers { any name in present { name == seller } }
+  (any name in present {
+    every seller in sellers { seller != name }
+  })
+    and every seller in sellers {
+      any name in present { name == seller }
+    }
 }
 
 pub fn add_bank(
@@ -234,7 +238,8 @@ pub fn amend_permit(
       fails Refusal.unknown_party
     } else if before.has_unlisted_maker(permit_id, terms.sellers) {
       fails Refusal.has_reservation
-    } else if before.amendments.count_under(permit_id) >= 100 and not only_removes(was.sellers(), terms.sellers) {
+    } else if before.amendments.count_under(permit_id) >= 100
+        and not only_removes(was.sellers(), terms.sellers) {
       fails Refusal.limit_reached
     } else {
       succeeds
@@ -274,7 +279,9 @@ pub fn amend_permit(
   if terms.sellers.any(seller => not known.is_party(seller)) { fail Refusal.unknown_party }
   if state.has_unlisted_maker(permit_id, terms.sellers) { fail Refusal.has_reservation }
   id = state.amendments.count_under(permit_id) + 1
-  if id > amendments_per_permit { fail Refusal.limit_reached }
+  if id > amendments_per_permit and not permit.is_narrowed_to(terms.sellers) {
+    fail Refusal.limit_reached
+  }
 
   amendment = Amendment { terms, stamp }
   state.amendments.insert((permit_id, id), amendment)

@@ -39,5 +39,9 @@ with Server():
     assert Client(REGULATORS[5]).post(sellers, dict(ref="more", sellers=SPONSORS)) == LIMIT_REACHED
     assert Client(REGULATORS[5]).post(sellers, dict(ref="a0", sellers=SPONSORS)) == (200, changed)
     assert list(Client(SPONSORS[0]).list_all("/permits")) == [changed]
+    regulator = Client(REGULATORS[5])
+    for n in range(1, 20):
+        regulator.create(sellers, dict(ref=f"strike{n}", sellers=SPONSORS[n:]))
+    assert regulator.post(sellers, dict(ref="more", sellers=SPONSORS[:1])) == LIMIT_REACHED
     assert reader.call("POST", "/sales", b" " * 65_536) == (400, {"error": "bad_json"})
     assert reader.call("POST", "/sales", b" " * 65_537) == (413, {"error": "too_large"})
