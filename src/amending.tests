@@ -127,7 +127,7 @@ test "a change of sellers is refused in the spec's order" {
   })
 }
 
-test "a fully covered permit whose parties have left TOKENS can be changed, but not to keep them" {
+test "a fully covered permit whose parties have left TOKENS can be changed, and can keep a seller" {
   with_server(() => {
     ida = caller("reg-ida")
     open_market()
@@ -137,9 +137,30 @@ test "a fully covered permit whose parties have left TOKENS can be changed, but 
     kill()
     start([tokens_setting(["reg-ida", "dee"])])
     expect ida.post("/permits/2/sellers", sellers_body("a1", ["ann"])).status() == 200
-    expect refusal(ida.post("/permits/2/sellers", sellers_body("a2", ["ann", "dee"])))
-      == "422 unknown_party"
-    create("reg-ida", "/permits/2/sellers", sellers_body("a2", ["dee"]))
+    create("reg-ida", "/permits/2/sellers", sellers_body("a2", ["ann", "dee"]))
+    create("reg-ida", "/permits/2/sellers", sellers_body("a3", ["dee"]))
+
+    // It's no help to be on an earlier list, or on another permit's, or to be the holder.
+    expect refusal(ida.post("/permits/2/sellers", sellers_body("a4", [
+      each("ann", "cyd", "bob"),
+      "dee",
+    ]))) == "422 unknown_party"
+  })
+}
+
+test "a maker who has left TOKENS can be kept, and can't be dropped while their reservation is open" {
+  with_server(() => {
+    open_market()
+    create("ann", "/reservations", sale_body("r1", 40))
+    kill()
+    start([tokens_setting(["reg-ida", "dee"])])
+    expect refusal(caller("reg-ida").post(path, sellers_body("a1", ["dee"])))
+      == "409 has_reservation"
+    create("reg-ida", path, sellers_body("a1", ["dee", "ann"]))
+
+    kill()
+    start([tokens_setting(["ann"])])
+    create("ann", "/sales", reserved_sale_body("s1", 40))
   })
 }
 
