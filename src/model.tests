@@ -6,7 +6,7 @@ import time
 import server/scenarios { Reply, kill, start, wait }
 import ./client {
   balances, bank_body, caller, cancel_body, everyone, pass_body, permit_body, refusal,
-  reserved_sale_body, sale_body, sellers_body, survey_body, with_server,
+  reserved_sale_body, sale_body, sellers_body, survey_body, tokens_setting, with_server,
 }
 
 with scenarios
@@ -35,6 +35,7 @@ data Record { write: Write, id: Int, at: Text, units: Int }
 data Stamp { by: Text, at: Text }
 
 data Model {
+  tokens: List<Text> = everyone,  // the names in TOKENS
   records: List<Record> = [],
   banks: List<NewBank> = [],
   surveys: List<NewSurvey> = [],
@@ -134,6 +135,7 @@ fn Model.answer(self, write: Write) -> Text {
     )
   }
 
+  if not @tokens.has(write.by) { return "401 unauthorized" }
   if not exists { return "404 not_found" }
   if not may_write { return "403 forbidden" }
   if @records.any(record => record.write == write) { return "200" }
@@ -142,8 +144,8 @@ fn Model.answer(self, write: Write) -> Text {
   }
 
   match write.action {
-    :bank(bank) => parties_answer([bank.sponsor])
-    :permit(permit) => parties_answer(permit.sellers + [permit.holder])
+    :bank(bank) => @parties_answer([bank.sponsor])
+    :permit(permit) => @parties_answer(permit.sellers + [permit.holder])
     :sellers(change) => @change_answer(change)
     :survey(survey) => @survey_answer(survey)
     :sale(sale) | :reservation(sale) => @sale_answer(sale)
@@ -151,8 +153,8 @@ fn Model.answer(self, write: Write) -> Text {
   }
 }
 
-fn parties_answer(names: [Text]) -> Text {
-  if names.all(name => everyone.has(name) and not name.starts_with("reg-")) {
+fn Model.parties_answer(self, names: [Text]) -> Text {
+  if names.all(name => @tokens.has(name) and not name.starts_with("reg-")) {
     "201"
   } else {
     "422 unknown_party"
@@ -160,7 +162,9 @@ fn parties_answer(names: [Text]) -> Text {
 }
 
 fn Model.change_answer(self, change: NewSellers) -> Text {
-  if parties_answer(change.sellers) != "201" { return "422 unknown_party" }
+  present = @sellers(change.permit)
+  added = change.sellers.filter(name => not present.has(name))
+  if @parties_answer(added) != "201" { return "422 unknown_party" }
   for i, reservation in @reservations {
     if reservation.permit == change.permit
         and @status(i + 1) == "open"
@@ -169,9 +173,7 @@ fn Model.change_answer(self, change: NewSellers) -> Text {
     }
   }
 
-  present = @sellers(change.permit)
-  only_removes =
-    change.sellers.size < present.size and change.sellers.all(name => present.has(name))
+  only_removes = added.is_empty() and change.sellers.size < present.size
   is_at_limit = @changes.count(earlier => earlier.0.permit == change.permit) >= 100
   if is_at_limit and not only_removes { "409 limit_reached" } else { "201" }
 }
@@ -508,7 +510,8 @@ test "the server agrees with the model" {
     }
   })
 
-  // The run was varied enough to mean something. The model has 17 answers, besides limit_reached.
+  // The run was varied enough to mean something. The model has 17 answers, besides unauthorized and
+  // limit_reached.
   expect answers.size >= 15
   expect answers.has("409 has_reservation")
 }
@@ -521,7 +524,7 @@ fn random_sellers(edit rng: random.Rng) -> List<Text> {
   names
 }
 
-test "the server agrees with the model on one permit's changes, past their limit" {
+test "the server agrees with the model on one permit's changes, as TOKENS changes and past their limit" {
   set_time_limit(120s)
   var answers = Set<Text>(), model = Model {}
   seed = each(0..4)
@@ -531,7 +534,14 @@ test "the server agrees with the model on one permit's changes, past their limit
       expect compare_write(edit model, Write { by: "reg-ida", ref: "o{i}", action }) == "201"
     }
 
-    for step in 0..300 {
+    for step in 0..400 {
+      if step % 20 == 0 {
+        absent = pick(edit rng, ["ann", "cyd", "dee", "nobody", "nobody"])
+        model.tokens = everyone.filter(name => name != absent)
+        kill()
+        start([tokens_setting(model.tokens)])
+      }
+
       (by, action): (Text, Action) = match rng.below(8) {
         0 => ("ann", :reservation(NewSale { bank: 1, permit: 1, units: 1 }))
         1 | 2 => ("reg-joe", :cancel(open_reservation(edit rng, model) else 1))
@@ -542,6 +552,8 @@ test "the server agrees with the model on one permit's changes, past their limit
     }
   })
 
-  expect answers.has("409 has_reservation") and answers.has("409 limit_reached")
+  expect ["422 unknown_party", "409 has_reservation", "409 limit_reached"].all(
+    it => answers.has(it)
+  )
   expect model.changes.size > 100
 }

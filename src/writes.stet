@@ -234,7 +234,7 @@ pub fn amend_permit(
       } else {
         fails and if before.has_sound_refs() { fails Refusal.ref_conflict }
       }
-    } else if any seller in terms.sellers { not may_be_named(known, seller) } {
+    } else if any seller in terms.sellers { not may_be_named(known, seller) and every name in was.sellers() { name != seller } } {
       fails Refusal.unknown_party
     } else if before.has_unlisted_maker(permit_id, terms.sellers) {
       fails Refusal.has_reservation
