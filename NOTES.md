@@ -23,7 +23,7 @@ None.
 - A string that holds half a surrogate pair, such as `"\ud83d"`, is `invalid_field`. A body that begins with a byte-order mark is `bad_json`.
 - HEAD works wherever GET does, as RFC 9110 asks.
 - A permit can still buy, and be reserved for, once its holder has left TOKENS. A reservation stays open when its maker leaves, until its holder or a regulator cancels it.
-- A change of sellers checks only the names in the new list, so it works once the holder has left TOKENS, but can't keep a seller who has left.
+- A change of sellers works once the permit's holder has left TOKENS.
 - Completed and cancelled reservations still count toward the limits on reservations.
 - A write, even a cancellation or a sale from a reservation, gets 507 `storage_full` if the disk is full, or if records fill 70% of the memory (the machine's, or STET_MEMORY). The next 5% is kept for freezes, which are `fail` surveys on active banks, with notes of any length. A full disk stops those too. Repeats are still answered, but a page of about a megabyte or more may get 503.
 - Other failures outside the spec's table keep the server library's status, in the same JSON form: `malformed` for what isn't valid HTTP or has a path over 4,096 bytes, `unavailable` under overload, and so on. After a 5xx, send the write again with the same ref.

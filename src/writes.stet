@@ -234,7 +234,9 @@ pub fn amend_permit(
       } else {
         fails and if before.has_sound_refs() { fails Refusal.ref_conflict }
       }
-    } else if any seller in terms.sellers { not may_be_named(known, seller) and every name in was.sellers() { name != seller } } {
+    } else if any seller in terms.sellers {
+      not may_be_named(known, seller) and every name in was.sellers() { name != seller }
+    } {
       fails Refusal.unknown_party
     } else if before.has_unlisted_maker(permit_id, terms.sellers) {
       fails Refusal.has_reservation
@@ -276,7 +278,10 @@ pub fn amend_permit(
     return repeat_of(earlier, is_same)
   }
 
-  if terms.sellers.any(seller => not known.is_party(seller)) { fail Refusal.unknown_party }
+  if terms.sellers.any(seller => not permit.sellers().has(seller) and not known.is_party(seller)) {
+    fail Refusal.unknown_party
+  }
+
   if state.has_unlisted_maker(permit_id, terms.sellers) { fail Refusal.has_reservation }
   id = state.amendments.count_under(permit_id) + 1
   if id > amendments_per_permit and not permit.is_narrowed_to(terms.sellers) {
