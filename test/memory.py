@@ -1,13 +1,13 @@
 #!/usr/bin/env python3
-"""Fills the built program's memory with every kind of write, and then freezes banks."""
+"""Fills the least memory that the program accepts with every kind of write, and then freezes banks."""
 import itertools
-import os
 
-from support.registry import SPONSORS, Client, Server, bank, create_many, first_pass, permit
+from support.registry import (
+    LARGE_SCHEDULE, SPONSORS, Client, Server, bank, create_many, first_pass, permit,
+    use_least_memory,
+)
 
-os.environ["STET_MEMORY"] = "64M"
 STORAGE_FULL = (507, {"error": "storage_full"})
-LARGE_SCHEDULE = [{"name": "🦆" * 200, "percent": 5}] * 20
 
 # The ids of banks. The large ones are the first of those that fill the memory.
 FROZEN, ACTIVE, LARGE = range(1, 1001), range(1001, 2001), range(2001, 2101)
@@ -33,6 +33,7 @@ def freeze_with_notes_of_all_sizes(bank_ids):
         assert regulator.call("GET", f"/banks/{bank_id}")[1]["status"] == "frozen"
 
 
+use_least_memory()
 with Server():
     regulator, sponsor = Client("reg-0"), Client(SPONSORS[0])
     registrars = itertools.cycle([Client(f"reg-{n}") for n in range(1, 6)])

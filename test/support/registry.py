@@ -9,6 +9,7 @@ from concurrent.futures import ThreadPoolExecutor
 PORT = int(os.environ["PORT"])
 REGULATORS = [f"reg-{n}" for n in range(6)]
 SPONSORS = [f"sponsor-{n}" for n in range(20)]
+LARGE_SCHEDULE = [{"name": "🦆" * 200, "percent": 5}] * 20  # 16 KB
 
 
 def token(name):
@@ -39,6 +40,18 @@ class Server:
     def kill(self):
         self.process.kill()
         self.process.wait()
+
+
+def use_least_memory():
+    """Sets STET_MEMORY to the lowest limit at which the program starts, and returns that in MiB."""
+    for limit in range(16, 129):
+        os.environ["STET_MEMORY"] = f"{limit}M"
+        try:
+            with Server():
+                return limit
+        except SystemExit:
+            assert not os.path.exists("data"), f"it made DATA, but didn't start with {limit}M"
+    raise SystemExit("the server doesn't start with 128M")
 
 
 class Client:
