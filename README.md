@@ -21,6 +21,8 @@ A permit's sellers can be changed 100 times. After that, the only changes accept
 
 An older build's data opens as it is, with each `reserved` at 0 if it's from before there were reservations. An older build may then refuse it, so back it up first. If it has an open reservation whose maker is already struck off, a sale from that gets `not_seller`, and every change that leaves them out is refused, until it's cancelled or they're listed again.
 
+**It needs a memory limit of at least 128M.** That's STET_MEMORY, or else the container's or the machine's. With less, it couldn't keep room for freezes, so it says so and exits with 2, without touching DATA.
+
 Records are kept in memory, and each write is synced to DATA before it's answered. With 100,000 permits, 1,000,000 sales and 1,000,000 reservations it took about 340 MB and 8 seconds to restart, on four cores. Allow for surveys' notes on top of that, since the limits would let them reach 160 GB. Allow for changes of sellers too: one with 20 short names takes about 300 bytes, and there may be 11,900,000.
 
 ## What's proved
@@ -81,7 +83,7 @@ For reads:
 - That the whole server's replies, with their headers, give nothing hidden away. src/privacy.tests compares them in two worlds.
 - That each rule on a change refuses a bad one (src/state.tests).
 - Simultaneous requests, crashes, power cuts and bad disks (P4 to P6), in simulation by src/durability.tests. test/kill.py kills the real program under load.
-- That a bank can still be frozen once other writes have filled the memory (test/memory.py).
+- That a bank can still be frozen once other writes have filled the memory (test/memory.py and test/first_freeze.py, at 128M), and that it won't start with less.
 - That the real program can hold as many records as the limits allow. test/largest.py reaches those on banks, on one bank's surveys and on one permit's changes of sellers, and slow/full.py, which is run by hand, those on permits, sales and reservations. Changes of sellers were tried by hand up to 320,000 in all.
 
 That an older build's data still opens is checked against the types in saved/, and was tried by hand.

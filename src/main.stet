@@ -11,7 +11,8 @@ import server/http
 import server/saved_state
 import ./callers { Callers }
 import ./guarantee  // so that its claims are proved
-import ./privacy    // likewise
+import ./memory
+import ./privacy  // likewise
 import ./replies
 import ./routes
 import ./state { database }
@@ -59,6 +60,7 @@ fn main() {
 
   // Check the settings first, since opening the data may upgrade it, and that can't be undone.
   http_config.validate(host)
+  memory.require_enough()
   with saved_state.Store = database.open(store_options), settings.Given = settings.give(known) {
     cores.each(config.core_count(port), _ => {
       http.serve(
