@@ -86,6 +86,22 @@ test "reservations have the limits of sales, counted separately" {
   expect make_sale(edit state, "cyd", "s1").record == :sale(3)
 }
 
+test "a sponsor who has reached either limit on sales can't reserve, but keeps what they had" {
+  var state = market()
+  _ = make_reservation(edit state, "ann", "r1")
+  for ref in ["s1", "s2"] { _ = make_sale(edit state, "ann", ref) }
+  expect make_reservation(edit state, "ann", "r2") fails Refusal.limit_reached
+  expect make_reservation(edit state, "ann", "r2", units: 150) fails Refusal.insufficient_credits
+
+  _ = make_reservation(edit state, "cyd", "r1")
+  _ = make_sale(edit state, "cyd", "s1")
+  expect make_reservation(edit state, "cyd", "r2") fails Refusal.limit_reached
+
+  expect make_reservation(edit state, each("ann", "cyd"), "r1").is_repeat
+  expect state.permit(1).reserved == 2
+  expect cancel_reservation(edit state, stamp_of("ann"), 1, "c").record == :cancellation(1)
+}
+
 test "at the limit on reservations, one can be cancelled, but that makes no room" {
   var state = market()
   for ref in ["a", "b"] { _ = make_reservation(edit state, "ann", ref) }
