@@ -1,9 +1,9 @@
 // Proves what a reservation is for (P7): whatever else has happened since it was made, its sponsor
 // can sell all that it holds. Nothing calls these functions.
-import ./reservation { Reservation }
-import ./sale { SaleTerms }
+import ./reservation { Reservation, ReservationTerms }
+import ./sale { Id, SaleTerms }
 import ./state { State, held_for_permit, held_in_bank }
-import ./values { Stamp }
+import ./values { Ref, Stamp }
 import ./writes { Written }
 
 // Every change keeps these true (`State.rules`).
@@ -34,7 +34,27 @@ pub fn what_is_held_can_be_sold(edit state: State, stamp: Stamp, terms: SaleTerm
   writes.add_sale(edit state, stamp, terms)
 }
 
-// That claim leaves out a call that panics. A sale or a cancellation does that if a reservation's
+// Nobody reserves what they can't sell: once a reservation is made, a sale of all of it with a new
+// ref is accepted, whatever the limits have come to.
+pub fn what_is_reserved_can_be_sold_at_once(
+  edit state: State,
+  stamp: Stamp,
+  terms: ReservationTerms,
+  ref: Ref,
+) -> Bool fails nothing {
+  proved require ref != terms.ref and state.refs.row((stamp.by, ref)) is none
+  claim result
+
+  made = writes.add_reservation(edit state, stamp, terms) catch _ { return true }
+  if made.is_repeat { return true }
+  :reservation(id) = made.record else return false
+  reservation = Id.of(id) else return false
+  sale = SaleTerms { ref, bank: terms.bank, permit: terms.permit, units: terms.units, reservation }
+  sold = writes.add_sale(edit state, stamp, sale) catch _ { return false }
+  not sold.is_repeat
+}
+
+// Those claims leave out a call that panics. A sale or a cancellation does that if a reservation's
 // bank or permit is missing or has too little reserved, which this rules out.
 pub proof fn every_reservation_is_backed(state: State, id: Int, reservation: Reservation) {
   require is_sound(state), state.reservations.row(id) == some(reservation)

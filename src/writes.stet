@@ -381,7 +381,8 @@ pub fn add_reservation(
       }
     } else if sell(from, to, terms.units).verdict is :refused(refusal) {
       fails Refusal(word) and word == refusal
-    } else if quota.is_used_up(before.reservations.size(), before.reservations_made_by(stamp.by)) {
+    } else if quota.is_used_up(before.reservations.size(), before.reservations_made_by(stamp.by))
+        or quota.is_used_up(before.sales.size(), before.sales_made_by(stamp.by)) {
       fails Refusal.limit_reached
     } else {
       succeeds
