@@ -63,8 +63,10 @@ After any run of such changes, from a new registry or from data that had no rese
 
 For each of the seven writes, once its fields have been read:
 - **Its answer.** It gets the first refusal that applies in the spec's table of failures, from the row for a missing record down. If none applies, it's accepted with those fields. A repeat gives the record that its ref made. A refusal or a repeat changes nothing, so it brings back no older list of sellers.
-- **Its limits.** It gets `limit_reached` exactly at the spec's numbers, and a caller's limit counts just the records that they made. A cancellation never gets `limit_reached`, and nor does a change that only removes sellers.
+- **Its limits.** It gets `limit_reached` exactly at the spec's numbers, and a caller's limit counts just the records that they made. A new reservation also needs room under both limits on sales. A cancellation never gets `limit_reached`, and nor does a change that only removes sellers.
 - **A change of sellers** gets `has_reservation` exactly when it leaves out the maker of an open reservation on that permit, unless an earlier refusal applies. One that's accepted leaves the permit with just the new list, in its order. It changes no sale, reservation, bank or other permit, nor the permit's `covered` or `reserved`.
+
+**What's just been reserved can be sold:** a sale of all of it with a new ref is accepted, if it's the next write (src/guarantee.stet). Later sales may still use up the limits on sales first.
 
 For reads:
 - **Lookups.** A permit, a sale or a reservation is given exactly when it exists and R1 lets the viewer see it.

@@ -14,6 +14,7 @@ from support.registry import (
 )
 
 LIMIT_REACHED = (409, {"error": "limit_reached"})
+HAS_RESERVATION = (409, {"error": "has_reservation"})
 started = time.monotonic()
 
 
@@ -42,22 +43,13 @@ with tempfile.TemporaryDirectory() as folder:
         assert regulator.post("/permits", permit("more")) == LIMIT_REACHED
         report("100,000 permits")
 
-        for bank_id, sponsor in enumerate(SPONSORS[:11], 1):
+        for bank_id, sponsor in enumerate(SPONSORS[:12], 1):
             regulator.create("/banks", bank(f"b{bank_id}", sponsor))
             regulator.create(f"/banks/{bank_id}/surveys", first_pass(f"v{bank_id}"))
-        for bank_id, sponsor in enumerate(SPONSORS[:10], 1):
-            create_many(sponsor, "/sales", 100_000, lambda n: sale(bank_id, n))
-            assert Client(sponsor).post("/sales", sale(bank_id, 100_000)) == LIMIT_REACHED
-        report("1,000,000 sales")
-
-    with Server():
-        report("restart")
-        assert Client(SPONSORS[10]).post("/sales", sale(11, 0)) == LIMIT_REACHED
-        assert Client(SPONSORS[0]).post("/sales", sale(1, 0))[0] == 200
-        assert sum(1 for _ in Client("holder").list_all("/sales")) == 1_000_000
-        assert sum(1 for _ in Client(SPONSORS[9]).list_all("/sales")) == 100_000
-        assert [p["covered"] for p in Client(SPONSORS[19]).list_all("/permits")] == [10] * 100_000
-        report("reading them all")
+        create_many(SPONSORS[10], "/sales", 100_000, lambda n: sale(11, n))
+        assert Client(SPONSORS[10]).post("/sales", sale(11, 100_000)) == LIMIT_REACHED
+        assert Client(SPONSORS[10]).post("/reservations", reservation(11, 0)) == LIMIT_REACHED
+        report("100,000 sales")
 
         for bank_id, sponsor in enumerate(SPONSORS[:10], 1):
             create_many(sponsor, "/reservations", 100_000, lambda n: reservation(bank_id, n))
@@ -68,12 +60,33 @@ with tempfile.TemporaryDirectory() as folder:
     with Server():
         report("restart")
         holder, sponsor = Client("holder"), Client(SPONSORS[0])
-        assert Client(SPONSORS[10]).post("/reservations", reservation(11, 0)) == LIMIT_REACHED
+        assert Client(SPONSORS[11]).post("/reservations", reservation(12, 0)) == LIMIT_REACHED
         assert sponsor.post("/reservations", reservation(1, 0))[0] == 200
         assert sum(1 for _ in holder.list_all("/reservations")) == 1_000_000
         assert sum(1 for _ in sponsor.list_all("/reservations")) == 100_000
         assert [p["reserved"] for p in holder.list_all("/permits")] == [20] * 100_000
         report("reading them all")
+
+        for bank_id, sponsor in enumerate(SPONSORS[:9], 1):
+            create_many(sponsor, "/sales", 100_000, lambda n: sale(bank_id, n))
+            assert Client(sponsor).post("/sales", sale(bank_id, 100_000)) == LIMIT_REACHED
+        report("900,000 more sales")
+
+    with Server():
+        report("restart")
+        holder, sponsor, regulator = Client("holder"), Client(SPONSORS[0]), Client(REGULATORS[5])
+        assert Client(SPONSORS[11]).post("/sales", sale(12, 0)) == LIMIT_REACHED
+        assert sponsor.post("/sales", sale(1, 0))[0] == 200
+        assert sum(1 for _ in holder.list_all("/sales")) == 1_000_000
+        assert sum(1 for _ in Client(SPONSORS[10]).list_all("/sales")) == 100_000
+        assert [p["covered"] for p in Client(SPONSORS[19]).list_all("/permits")] == [10] * 100_000
+        report("reading them all")
+
+        for n in range(1, 100_001, 100):
+            path = f"/permits/{n}/sellers"
+            assert regulator.post(path, dict(ref=f"a{n}", sellers=SPONSORS[:9])) == HAS_RESERVATION
+            regulator.create(path, dict(ref=f"a{n}", sellers=SPONSORS[:10]))
+        report("1,000 changes of sellers and as many refusals, one at a time")
 
         first = holder.call("GET", "/reservations/1")[1]
         from_first = dict(ref="more", bank=1, permit=first["permit"], units=1, reservation=1)

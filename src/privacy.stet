@@ -93,6 +93,7 @@ pub fn no_reservation_reveals(
   claim result
 
   proof own_reservations_agree(one, other, stamp.by)
+  proof own_sales_agree(one, other, stamp.by)
   in_one = outcome_of_write(edit one, state => writes.add_reservation(edit state, stamp, terms))
   in_other = outcome_of_write(edit other, state => writes.add_reservation(edit state, stamp, terms))
   proof_only(in_one == in_other and look_alike(one, other, stamp.by))

@@ -24,7 +24,6 @@ pub data Quota { in_all: Int, per_caller: Int }
 const bank_quota = Quota { in_all: 10_000, per_caller: 2_000 }
 const permit_quota = Quota { in_all: 100_000, per_caller: 20_000 }
 const sale_quota = Quota { in_all: 1_000_000, per_caller: 100_000 }
-const reservation_quota = sale_quota
 const surveys_per_bank = 2_000
 const amendments_per_permit = 100
 
@@ -362,11 +361,12 @@ pub fn add_sale(
   use_ref(edit state, stamp.by, terms.ref, :sale(id))
 }
 
+// Reservations have the same quota as sales, counted separately, and need room under both.
 pub fn add_reservation(
   edit state: State,
   stamp: Stamp,
   terms: ReservationTerms,
-  quota: Quota = reservation_quota,
+  quota: Quota = sale_quota,
 ) -> Written {
   spec before = old state
   claim if before.banks.row(terms.bank) is some(from)
@@ -409,6 +409,7 @@ pub fn add_reservation(
 
   reserved = reserve(bank, permit, terms.units)
   quota.require_room(state.reservations.size(), state.reservations_made_by(stamp.by))
+  quota.require_room(state.sales.size(), state.sales_made_by(stamp.by))
 
   id = state.reservations.size() + 1
   state.reservations.insert(id, Reservation(terms, stamp, permit.terms.holder))

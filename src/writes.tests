@@ -76,13 +76,14 @@ test "sales are limited for each sponsor and in all, and buying doesn't count" {
 
 test "reservations have the limits of sales, counted separately" {
   var state = market()
-  for ref in ["s1", "s2"] { _ = make_sale(edit state, "ann", ref) }
+  _ = make_sale(edit state, "ann", "s1")
   for ref in ["a", "b"] { _ = make_reservation(edit state, "ann", ref) }
   expect make_reservation(edit state, "ann", "c") fails Refusal.limit_reached
   expect make_reservation(edit state, "cyd", "a").record == :reservation(3)
   expect make_reservation(edit state, "cyd", "b") fails Refusal.limit_reached
   expect make_reservation(edit state, "cyd", "b", units: 150) fails Refusal.insufficient_credits
   expect make_reservation(edit state, "ann", "a").is_repeat
+  expect make_sale(edit state, "ann", "s2").record == :sale(2)
   expect make_sale(edit state, "cyd", "s1").record == :sale(3)
 }
 
