@@ -23,7 +23,7 @@ An older build's data opens as it is, with each `reserved` at 0 if it's from bef
 
 **It needs a memory limit of at least 128M.** That's STET_MEMORY, or else the container's or the machine's. With less, it couldn't keep room for freezes, so it says so and exits with 2, without touching DATA.
 
-Records are kept in memory, and each write is synced to DATA before it's answered. With 100,000 permits, 1,000,000 sales and 1,000,000 reservations it took about 340 MB and 8 seconds to restart, on four cores. Allow for surveys' notes on top of that, since the limits would let them reach 160 GB. Allow for changes of sellers too: one with 20 short names takes about 300 bytes, and there may be 11,900,000.
+Records are kept in memory, and each write is synced to DATA before it's answered. With 100,000 permits, 1,000,000 sales and 1,000,000 reservations it took about 340 MB and 8 seconds to restart, on four cores. Allow about 15 bytes more for each reservation that's open. Allow for surveys' notes too, since the limits would let them reach 160 GB. A change of sellers with 20 short names takes about 300 bytes, and there may be 11,900,000.
 
 ## What's proved
 
@@ -59,7 +59,7 @@ These are also checked as each change is saved, apart from what a ref names. The
 
 After any run of such changes, from a new registry or from data that had no reservations:
 - **Each `reserved` equals what its open reservations hold (P8).**
-- **The sponsor can sell all that a reservation holds (P7),** at once or in parts, given a new ref, a bank that isn't frozen, and room under the limits on sales (src/guarantee.stet). No change of sellers stops them, since none leaves an open reservation's maker off its permit. In an older build's data, that holds for each reservation whose maker is listed, or from when they are.
+- **The sponsor can sell all that a reservation holds (P7),** at once or in parts, given a new ref, a bank that isn't frozen, and room under the limits on sales (src/guarantee.stet). No change of sellers stops them, since none leaves an open reservation's maker off its permit. Where an older build had already done that, this holds once the maker is listed again.
 
 For each of the seven writes, once its fields have been read:
 - **Its answer.** It gets the first refusal that applies in the spec's table of failures, from the row for a missing record down. If none applies, it's accepted with those fields. A repeat gives the record that its ref made. A refusal or a repeat changes nothing, so it brings back no older list of sellers.
@@ -86,6 +86,6 @@ For reads:
 - That each rule on a change refuses a bad one (src/state.tests).
 - Simultaneous requests, crashes, power cuts and bad disks (P4 to P6), in simulation by src/durability.tests. test/kill.py kills the real program under load.
 - That a bank can still be frozen once other writes have filled the memory (test/memory.py and test/first_freeze.py, at 128M), and that it won't start with less.
-- That the real program can hold as many records as the limits allow. test/largest.py reaches those on banks, on one bank's surveys and on one permit's changes of sellers, and slow/full.py, which is run by hand, those on permits, sales and reservations. Changes of sellers were tried by hand up to 320,000 in all.
+- That the real program can hold as many records as the limits allow. test/largest.py reaches those on banks, on one bank's surveys and on one permit's changes of sellers, and slow/full.py, which is run by hand, those on permits, sales and reservations. It also times changes of sellers with 1,000,000 reservations stored, which took under a millisecond each. Changes of sellers were tried by hand up to 10,000,000 in all.
 
-That an older build's data still opens is checked against the types in saved/, and was tried by hand.
+That an older build's data still opens is checked against the types in saved/, and was tried by hand. src/writes.tests has examples of a reservation whose maker was already struck off.

@@ -35,7 +35,7 @@ pub fn what_is_held_can_be_sold(edit state: State, stamp: Stamp, terms: SaleTerm
 }
 
 // Nobody reserves what they can't sell: once a reservation is made, a sale of all of it with a new
-// ref is accepted, whatever the limits have come to.
+// ref is accepted as the next write.
 pub fn what_is_reserved_can_be_sold_at_once(
   edit state: State,
   stamp: Stamp,

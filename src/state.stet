@@ -200,6 +200,7 @@ fn State.next_open_reservation(self, permit_id: Int, last: (Int, Text)?) -> Rese
     open.from(permit_id).limit(1).values()
   }
 
+  // The claim above, of the list, which is what the store's own claims describe.
   prove every id: Int {
     if @reservations.row(id) is some(it) and it.status() == :open and it.terms.permit >= permit_id {
       (last is some(key) and permit_and_maker(it) <= key)
