@@ -1,4 +1,6 @@
-// The stored records, and the rules that every change to them has to follow.
+// The stored records: their tables, indexes and lookups.
+part state/facts, state/open_reservations, state/rules
+
 import server/saved_state { Tx }
 import server/store
 import ./bank { Bank, Survey }
@@ -142,488 +144,4 @@ pub fn State.reservations_made_by(self, name: Str) -> Int {
     == min(@reservations.contents().filter((_, made) => made.stamp.by == name).size(), 1 << 50)
 
   @reservations.count_by(it => it.maker, name)
-}
-
-// R16: whether someone who isn't among `sellers` has an open reservation on the permit. It reads
-// one reservation for each maker, so at most one more than there are sellers.
-pub fn State.has_unlisted_maker(self, permit_id: Int, sellers: [Party]) -> Bool {
-  claim result == any id: Int {
-    @reservations.row(id) is some(it)
-      and it.status() == :open
-      and it.terms.permit == permit_id
-      and every seller in sellers { seller != it.stamp.by }
-  }
-
-  var last: (Int, Text)? = none
-  loop {
-    invariant if last is some(key) { key.0 == permit_id }
-    invariant every id: Int {
-      if @reservations.row(id) is some(it)
-          and it.status() == :open
-          and it.terms.permit == permit_id
-          and last is some(key)
-          and permit_and_maker(it) <= key {
-        any seller in sellers { seller == it.stamp.by }
-      }
-    }
-
-    next = @next_open_reservation(permit_id, last) else return false
-    if next.terms.permit != permit_id { return false }
-    if not sellers.any(seller => seller == next.stamp.by) { return true }
-    last = permit_and_maker(next)
-  }
-}
-
-// The first in the index `open` after the key `last`, or with no such key, from this permit on.
-fn State.next_open_reservation(self, permit_id: Int, last: (Int, Text)?) -> Reservation? {
-  claim if result is some(next) {
-    next.status() == :open
-      and (if last is some(key) {
-        permit_and_maker(next) > key
-      } else {
-        next.terms.permit >= permit_id
-      })
-      and any id: Int { @reservations.row(id) == some(next) }
-  }
-
-  claim every id: Int {
-    if @reservations.row(id) is some(it) and it.status() == :open and it.terms.permit >= permit_id {
-      (last is some(key) and permit_and_maker(it) <= key)
-        or (result is some(next) and permit_and_maker(next) <= permit_and_maker(it))
-    }
-  }
-
-  open = @reservations.all_by(it => it.open)
-  found = if last is some(key) {
-    open.after(key).limit(1).values()
-  } else {
-    open.from(permit_id).limit(1).values()
-  }
-
-  // The claim above, of the list, which is what the store's own claims describe.
-  prove every id: Int {
-    if @reservations.row(id) is some(it) and it.status() == :open and it.terms.permit >= permit_id {
-      (last is some(key) and permit_and_maker(it) <= key)
-        or (found.size > 0 and permit_and_maker(found[0]) <= permit_and_maker(it))
-    }
-  }
-
-  found.first()
-}
-
-pub State is saved_state.Stored {
-  // These are proved for every route, including any that's added later.
-  fn rules(before: State, after: State, edit tx: Tx) {
-    kept_history = tx.keeps_rule("no record is deleted or rewritten", keeps_history(before, after))
-    proved require kept_history
-
-    kept_totals =
-      tx.keeps_rule("sold and covered are the sums of their sales", totals_add_up(before, after))
-    proved require kept_totals
-
-    kept_reserved =
-      tx.keeps_rule("reserved is what reservations hold", reserved_adds_up(before, after))
-    proved require kept_reserved
-
-    kept_regulation = tx.keeps_rule(
-      "only a regulator registers or surveys",
-      is_regulator(tx.user_id) or is_only_trade(before, after),
-    )
-    proved require kept_regulation
-
-    kept_sales = tx.keeps_rule(
-      "only a sponsor sells, where they may",
-      sales_are_lawful(before, after, tx.user_id),
-    )
-    proved require kept_sales
-
-    kept_reservations = tx.keeps_rule(
-      "only a sponsor reserves, where they may",
-      reservations_are_lawful(before, after, tx.user_id),
-    )
-    proved require kept_reservations
-
-    kept_cancellations = tx.keeps_rule(
-      "only a party or a regulator cancels",
-      cancellations_are_lawful(before, after, tx.user_id),
-    )
-    proved require kept_cancellations
-
-    kept_refs =
-      tx.keeps_rule("each record uses up a ref", refs_are_used_up(before, after, tx.user_id))
-    proved require kept_refs
-
-    kept_surveys = tx.keeps_rule("a bank follows its surveys", banks_follow_surveys(before, after))
-    proved require kept_surveys
-
-    kept_sellers = tx.keeps_rule(
-      "sellers move only with a regulator's change",
-      sellers_follow_amendments(before, after, tx.user_id),
-    )
-    proved require kept_sellers
-
-    kept_ids = tx.keeps_rule("ids count from 1 without gaps", ids_have_no_gaps(before, after))
-    proved require kept_ids
-
-    if not tx.skips_proof {
-      proved require if before.has_sound_refs() { after.has_sound_refs() }
-      proved require if before.has_exact_reserves() { after.has_exact_reserves() }
-      proved require if before.has_tradable_reservations() { after.has_tradable_reservations() }
-      proved require every id: Int {
-        if after.is_stranded(id) { before.is_stranded(id) }
-      }
-    }
-  }
-}
-
-// R9. Only a permit's sellers, and the running figures of a bank, a permit or an open reservation,
-// may change.
-fn keeps_history(before: State, after: State) -> Bool {
-  // A new table won't compile until it's listed here.
-  State { banks, surveys, permits, amendments, sales, reservations, refs } = after
-
-  surveys.all_old_rows(before.surveys, _ => false)
-    and amendments.all_old_rows(before.amendments, _ => false)
-    and sales.all_old_rows(before.sales, _ => false)
-    and refs.all_old_rows(before.refs, _ => false)
-    and banks.all_changes(before.banks, (_, old_bank, new_bank) => {
-      was = old_bank else return true
-      new_bank is some(bank) and bank.terms == was.terms and bank.stamp == was.stamp
-    })
-    and permits.all_changes(before.permits, (_, old_permit, new_permit) => {
-      was = old_permit else return true
-      new_permit is some(permit) and permit.terms == was.terms and permit.stamp == was.stamp
-    })
-    and reservations.all_changes(before.reservations, (_, old_reservation, new_reservation) => {
-      was = old_reservation else return true
-      was.status() == :open
-        and new_reservation is some(reservation)
-        and reservation.terms == was.terms
-        and reservation.stamp == was.stamp
-        and reservation.holder == was.holder
-    })
-}
-
-// P4. Bank's and Permit's own claims keep these totals within `released` and `required`.
-fn totals_add_up(before: State, after: State) -> Bool {
-  sold_adds_up = after.sales.totals_match(
-    before.sales,
-    key: sale => Int(sale.terms.bank),
-    amount: sale => sale.terms.units,
-    totals: after.banks,
-    totals_before: before.banks,
-    total: bank => bank.sold,
-  )
-
-  covered_adds_up = after.sales.totals_match(
-    before.sales,
-    key: sale => Int(sale.terms.permit),
-    amount: sale => sale.terms.units,
-    totals: after.permits,
-    totals_before: before.permits,
-    total: permit => permit.covered,
-  )
-
-  // A sale that names no reservation adds nothing, under an id that none has.
-  reservations_add_up = after.sales.totals_match(
-    before.sales,
-    key: sale => if sale.terms.reservation is some(id) { Int(id) } else { 0 },
-    amount: sale => if sale.terms.reservation is none { 0 } else { sale.terms.units },
-    totals: after.reservations,
-    totals_before: before.reservations,
-    total: reservation => reservation.sold,
-  )
-
-  sold_adds_up and covered_adds_up and reservations_add_up
-}
-
-// P8.
-fn reserved_adds_up(before: State, after: State) -> Bool {
-  banks_add_up = after.reservations.totals_match(
-    before.reservations,
-    key: reservation => Int(reservation.terms.bank),
-    amount: reservation => reservation.held(),
-    totals: after.banks,
-    totals_before: before.banks,
-    total: bank => bank.reserved,
-  )
-
-  permits_add_up = after.reservations.totals_match(
-    before.reservations,
-    key: reservation => Int(reservation.terms.permit),
-    amount: reservation => reservation.held(),
-    totals: after.permits,
-    totals_before: before.permits,
-    total: permit => permit.reserved,
-  )
-
-  banks_add_up and permits_add_up
-}
-
-// Whether a change adds no bank, permit or survey, and leaves each bank's status and milestones.
-fn is_only_trade(before: State, after: State) -> Bool {
-  after.surveys.all_changes(before.surveys, (_, _, _) => false)
-    and after.permits.all_changes(before.permits, (_, old_permit, _) => old_permit is not none)
-    and after.banks.all_changes(before.banks, (_, old_bank, new_bank) => {
-      old_bank is some(was)
-        and new_bank is some(bank)
-        and bank.passed == was.passed
-        and bank.status == was.status
-    })
-}
-
-fn sales_are_lawful(before: State, after: State, caller: Str) -> Bool {
-  after.sales.all_changes(before.sales, (_, _, new_sale) => {
-    sale = new_sale else return true
-    may_trade(before, caller, sale.terms.bank, sale.terms.permit, sale.holder)
-      and may_use_its_reservation(before, caller, sale)
-  })
-}
-
-// P7. That the reservation was open, and held enough, is left to `keeps_history` and its own
-// claims.
-fn may_use_its_reservation(state: State, seller: Str, sale: Sale) -> Bool {
-  id = sale.terms.reservation else return true
-  state.reservations.get(id) is some(reservation)
-    and reservation.stamp.by == seller
-    and reservation.terms.bank == sale.terms.bank
-    and reservation.terms.permit == sale.terms.permit
-}
-
-fn reservations_are_lawful(before: State, after: State, caller: Str) -> Bool {
-  after.reservations.all_changes(before.reservations, (_, old_reservation, new_reservation) => {
-    if old_reservation is not none { return true }
-    new_reservation is some(made)
-      and made.held() == made.terms.units
-      and may_trade(before, caller, made.terms.bank, made.terms.permit, made.holder)
-  })
-}
-
-// `keeps_history` lets only an open reservation change, so one that's changed and has a
-// cancellation has just got it.
-fn cancellations_are_lawful(before: State, after: State, caller: Str) -> Bool {
-  after.reservations.all_changes(before.reservations, (_, _, new_reservation) => {
-    reservation = new_reservation else return true
-    reservation.cancellation is none
-      or caller == reservation.stamp.by
-      or caller == reservation.holder
-      or is_regulator(caller)
-  })
-}
-
-fn may_trade(state: State, seller: Str, bank_id: Id, permit_id: Id, buyer: Str) -> Bool {
-  bank = state.banks.get(bank_id) else return false
-  permit = state.permits.get(permit_id) else return false
-  seller == bank.terms.sponsor
-    and bank.status == :active
-    and permit.sellers().any(name => name == seller)
-    and permit.terms.watershed.starts_with(bank.terms.watershed)
-    and buyer == permit.terms.holder
-}
-
-// P6. Each new record, cancellation or amendment is in its caller's name, and takes a ref that they
-// hadn't used. Since a ref is never given up, they can't make a second with it.
-fn refs_are_used_up(before: State, after: State, caller: Str) -> Bool {
-  after.banks.all_changes(before.banks, (id, old_bank, new_bank) => {
-    if old_bank is not none { return true }
-    new_bank is some(bank)
-      and bank.stamp.by == caller
-      and takes_ref(before, after, caller, bank.terms.ref, :bank(id))
-  })
-    and after.permits.all_changes(before.permits, (id, old_permit, new_permit) => {
-      if old_permit is not none { return true }
-      new_permit is some(permit)
-        and permit.stamp.by == caller
-        and takes_ref(before, after, caller, permit.terms.ref, :permit(id))
-    })
-    and after.surveys.all_changes(before.surveys, ((bank_id, id), _, new_survey) => {
-      survey = new_survey else return true
-      survey.stamp.by == caller
-        and takes_ref(before, after, caller, survey.terms.ref, :survey(bank_id, id))
-    })
-    and after.amendments.all_changes(before.amendments, ((permit_id, id), _, new_amendment) => {
-      amendment = new_amendment else return true
-      amendment.stamp.by == caller
-        and takes_ref(before, after, caller, amendment.terms.ref, :amendment(permit_id, id))
-    })
-    and after.sales.all_changes(before.sales, (id, _, new_sale) => {
-      sale = new_sale else return true
-      sale.stamp.by == caller and takes_ref(before, after, caller, sale.terms.ref, :sale(id))
-    })
-    and after.reservations.all_changes(before.reservations, (id, was, new_reservation) => {
-      if was is not none { return true }
-      new_reservation is some(reservation)
-        and reservation.stamp.by == caller
-        and takes_ref(before, after, caller, reservation.terms.ref, :reservation(id))
-    })
-    and after.reservations.all_changes(before.reservations, (id, _, new_reservation) => {
-      reservation = new_reservation else return true
-      cancellation = reservation.cancellation else return true
-      cancellation.stamp.by == caller
-        and takes_ref(before, after, caller, cancellation.ref, :cancellation(id))
-    })
-}
-
-fn takes_ref(before: State, after: State, caller: Str, ref: Str, record: RecordId) -> Bool {
-  not before.refs.has((caller, ref)) and after.refs.get((caller, ref)) == some(record)
-}
-
-// R3 to R6. A new survey is its bank's next, and has its effect. Nothing else moves a bank's
-// `status` or `passed`, from which Bank's own claims fix `released`, `available` and `frozen`.
-fn banks_follow_surveys(before: State, after: State) -> Bool {
-  after.surveys.all_changes(before.surveys, ((bank_id, id), _, new_survey) => {
-    survey = new_survey else return true
-    was = before.banks.get(bank_id) else return false
-    bank = after.banks.get(bank_id) else return false
-    id == before.surveys.count_under(bank_id) + 1 and has_effect(survey, was, bank)
-  })
-    and after.banks.all_changes(before.banks, (id, old_bank, new_bank) => {
-      bank = new_bank else return true
-      was = old_bank else return bank.status == :active and bank.passed == 0
-      after.surveys.count_under(id) > before.surveys.count_under(id)
-        or (bank.status == was.status and bank.passed == was.passed)
-    })
-}
-
-// This doesn't call `bank.survey`, or a mistake there would change the rule along with the code.
-fn has_effect(survey: Survey, was: Bank, bank: Bank) -> Bool {
-  match survey.terms.finding {
-    :pass(milestone) => was.status == :active
-      and bank.status == :active
-      and milestone == was.passed + 1
-      and bank.passed == milestone
-      and survey.units == bank.released - was.released
-    :failure =>
-      bank.status == :frozen and bank.passed == was.passed and survey.units == was.available
-    :clear => was.status == :frozen
-      and bank.status == :active
-      and bank.passed == was.passed
-      and survey.units == was.frozen
-  }
-}
-
-// P10. A new amendment is a regulator's, and becomes its permit's latest. Nothing else moves that,
-// and each takes a new ref, so a write that's sent again can't bring back an older list.
-fn sellers_follow_amendments(before: State, after: State, caller: Str) -> Bool {
-  after.amendments.all_changes(before.amendments, ((permit_id, id), _, new_amendment) => {
-    amendment = new_amendment else return true
-    is_regulator(caller)
-      and id == before.amendments.count_under(permit_id) + 1
-      and after.permits.get(permit_id) is some(permit)
-      and permit.latest_amendment == amendment
-  })
-    and after.permits.all_changes(before.permits, (id, old_permit, new_permit) => {
-      permit = new_permit else return true
-      was = old_permit else return permit.latest_amendment is none
-      permit.latest_amendment == was.latest_amendment
-        or after.amendments.count_under(id) > before.amendments.count_under(id)
-    })
-}
-
-// A survey's id is left to `banks_follow_surveys`, and an amendment's to the rule above.
-fn ids_have_no_gaps(before: State, after: State) -> Bool {
-  after.banks.all_changes(before.banks, (id, was, _) => {
-    was is not none or before.banks.size() < id <= after.banks.size()
-  })
-    and after.permits.all_changes(before.permits, (id, was, _) => {
-      was is not none or before.permits.size() < id <= after.permits.size()
-    })
-    and after.sales.all_changes(before.sales, (id, was, _) => {
-      was is not none or before.sales.size() < id <= after.sales.size()
-    })
-    and after.reservations.all_changes(before.reservations, (id, was, _) => {
-      was is not none or before.reservations.size() < id <= after.reservations.size()
-    })
-}
-
-// A caller's ref names a record that they made with it, so a repeat can't show them another's.
-pub spec fn State.has_sound_refs(self) -> Bool {
-  every key: (Text, Text) {
-    if @refs.row(key) is some(record) { @was_made_with(record, key.0, key.1) }
-  }
-}
-
-pub spec fn State.was_made_with(self, record: RecordId, by: Text, ref: Text) -> Bool {
-  match record {
-    :bank(id) => @banks.row(id) is some(bank) and bank.stamp.by == by and bank.terms.ref == ref
-    :survey(bank_id, id) => @surveys.row((bank_id, id)) is some(survey)
-      and survey.stamp.by == by
-      and survey.terms.ref == ref
-    :permit(id) =>
-      @permits.row(id) is some(permit) and permit.stamp.by == by and permit.terms.ref == ref
-    :sale(id) => @sales.row(id) is some(sale) and sale.stamp.by == by and sale.terms.ref == ref
-    :reservation(id) =>
-      @reservations.row(id) is some(made) and made.stamp.by == by and made.terms.ref == ref
-    :cancellation(id) => @reservations.row(id) is some(reservation)
-      and reservation.cancellation is some(made)
-      and made.stamp.by == by
-      and made.ref == ref
-    :amendment(permit_id, id) => @amendments.row((permit_id, id)) is some(amendment)
-      and amendment.stamp.by == by
-      and amendment.terms.ref == ref
-  }
-}
-
-pub proof fn new_state_has_sound_refs() { claim State {}.has_sound_refs() }
-
-// P8, of all the rows and not just of a change.
-pub spec fn State.has_exact_reserves(self) -> Bool {
-  every id: Int {
-    (@banks.row(id)?.reserved else 0) == @sum_held_in_bank(id)
-      and (@permits.row(id)?.reserved else 0) == @sum_held_for_permit(id)
-  }
-}
-
-pub spec fn State.sum_held_in_bank(self, id: Int) -> Int {
-  @reservations.sum(it => held_in_bank(it, id))
-}
-
-pub spec fn State.sum_held_for_permit(self, id: Int) -> Int {
-  @reservations.sum(it => held_for_permit(it, id))
-}
-
-pub spec fn held_in_bank(reservation: Reservation, id: Int) -> Int {
-  if reservation.terms.bank == id { reservation.held() } else { 0 }
-}
-
-pub spec fn held_for_permit(reservation: Reservation, id: Int) -> Int {
-  if reservation.terms.permit == id { reservation.held() } else { 0 }
-}
-
-// Each reservation's maker is its bank's sponsor, and its permit is in that bank's watershed.
-pub spec fn State.has_tradable_reservations(self) -> Bool {
-  every id: Int {
-    if @reservations.row(id) is some(reservation) {
-      @banks.row(reservation.terms.bank) is some(bank)
-        and @permits.row(reservation.terms.permit) is some(permit)
-        and reservation.stamp.by == bank.terms.sponsor
-        and reservation.holder == permit.terms.holder
-        and permit.terms.watershed.starts_with(bank.terms.watershed)
-    }
-  }
-}
-
-// Whether a reservation is open though its maker isn't one of its permit's sellers. No change
-// strands one, but an older build's data may have some.
-pub spec fn State.is_stranded(self, id: Int) -> Bool {
-  @reservations.row(id) is some(reservation)
-    and reservation.status() == :open
-    and not (@permits.row(reservation.terms.permit) is some(permit)
-      and any seller in permit.sellers() { seller == reservation.stamp.by })
-}
-
-pub proof fn new_state_has_sound_reserves() {
-  claim State {}.has_exact_reserves() and State {}.has_tradable_reservations()
-  claim every id: Int { not State {}.is_stranded(id) }
-}
-
-// So has data from before there were reservations.
-pub proof fn old_data_has_sound_reserves(state: State) {
-  require state.reservations.size() == 0
-  require every id: Int {
-    (state.banks.row(id)?.reserved else 0) == 0 and (state.permits.row(id)?.reserved else 0) == 0
-  }
-
-  claim state.has_exact_reserves() and state.has_tradable_reservations()
-  claim every id: Int { not state.is_stranded(id) }
 }

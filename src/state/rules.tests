@@ -1,11 +1,11 @@
 // These tests break each rule on purpose. The routes never do, so nothing else would notice if one
 // were weakened.
-import ./bank { Finding, SurveyTerms, survey }
-import ./permit { AmendmentTerms }
-import ./reservation { Cancellation, Deal, ReservationTerms, cancel, sell_reserved }
-import ./sale { SaleTerms }
-import ./samples { bank_terms, new_bank, new_permit, stamp_of }
-import ./values { Party, Ref, Units }
+import ../bank { Finding, SurveyTerms, survey }
+import ../permit { AmendmentTerms }
+import ../reservation { Cancellation, Deal, ReservationTerms, cancel, sell_reserved }
+import ../sale { SaleTerms }
+import ../samples { bank_terms, new_bank, new_permit, stamp_of }
+import ../values { Party, Ref, Units }
 
 // Ann's bank 1 has released 150 units, and she has sold 10 of them to permit 1. She isn't one of
 // permit 2's sellers, and permit 3 is in another watershed.
