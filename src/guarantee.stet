@@ -1,19 +1,14 @@
 // Proves what a reservation is for (P7): whatever else has happened since it was made, its sponsor
-// can sell all that it holds. Nothing calls these functions.
+// can sell all that it holds. Nothing calls these functions. What they assume of the stored data is
+// among the facts that every change keeps (src/state/facts.stet).
 import ./reservation { Reservation, ReservationTerms }
 import ./sale { Id, SaleTerms }
 import ./state { State, held_for_permit, held_in_bank }
 import ./values { Ref, Stamp }
 import ./writes { Written }
 
-// Every change keeps these true (`State.rules`).
-spec fn is_sound(state: State) -> Bool {
-  state.has_exact_reserves() and state.has_tradable_reservations()
-}
-
 // A sale by a reservation's maker of no more than it holds, from a bank that isn't frozen. The
-// reservation isn't one that an older build stranded, and no change strands another
-// (`State.rules`).
+// reservation isn't one that an older build stranded.
 spec fn asks_for_what_is_held(state: State, seller: Str, terms: SaleTerms) -> Bool {
   terms.reservation is some(id)
     and state.reservations.row(id) is some(reservation)
@@ -26,7 +21,8 @@ spec fn asks_for_what_is_held(state: State, seller: Str, terms: SaleTerms) -> Bo
 }
 
 pub fn what_is_held_can_be_sold(edit state: State, stamp: Stamp, terms: SaleTerms) -> Written {
-  proved require is_sound(state) and asks_for_what_is_held(state, stamp.by, terms)
+  proved require state.has_exact_reserves() and state.has_tradable_reservations()
+  proved require asks_for_what_is_held(state, stamp.by, terms)
   proved require state.refs.row((stamp.by, terms.ref)) is none
   proved require state.sales.size() < 1_000_000 and state.sales_made_by(stamp.by) < 100_000
   claim succeeds and not result.is_repeat
@@ -57,7 +53,8 @@ pub fn what_is_reserved_can_be_sold_at_once(
 // Those claims leave out a call that panics. A sale or a cancellation does that if a reservation's
 // bank or permit is missing or has too little reserved, which this rules out.
 pub proof fn every_reservation_is_backed(state: State, id: Int, reservation: Reservation) {
-  require is_sound(state), state.reservations.row(id) == some(reservation)
+  require state.has_exact_reserves() and state.has_tradable_reservations()
+  require state.reservations.row(id) == some(reservation)
   claim state.banks.row(reservation.terms.bank) is some(bank)
     and state.permits.row(reservation.terms.permit) is some(permit)
     and reservation.is_backed_by(bank, permit)

@@ -1,5 +1,36 @@
-// What's true of all the stored data.
+// What's true of all the stored data, where a rule is about one change. A new registry starts out
+// with each fact, and `State.rules` proves that no change loses one. Nothing checks them as the
+// server runs.
 part of state
+
+// Each is kept whether or not the others hold, and a proof assumes just those that it needs.
+pub type Fact =
+  | sound_refs
+  | exact_reserves
+  | tradable_reservations
+  | not_stranded(reservation: Int)  // One for each id, since older data may lack it for some.
+
+pub spec fn State.holds(self, fact: Fact) -> Bool {
+  match fact {
+    :sound_refs => @has_sound_refs()
+    :exact_reserves => @has_exact_reserves()
+    :tradable_reservations => @has_tradable_reservations()
+    :not_stranded(id) => not @is_stranded(id)
+  }
+}
+
+pub proof fn new_state_holds(fact: Fact) { claim State {}.holds(fact) }
+
+// Data from before there were reservations starts out with every fact that's about them.
+pub proof fn old_data_holds(state: State, fact: Fact) {
+  require fact != :sound_refs
+  require state.reservations.size() == 0
+  require every id: Int {
+    (state.banks.row(id)?.reserved else 0) == 0 and (state.permits.row(id)?.reserved else 0) == 0
+  }
+
+  claim state.holds(fact)
+}
 
 // A caller's ref names a record that they made with it, so a repeat can't show them another's.
 pub spec fn State.has_sound_refs(self) -> Bool {
@@ -8,7 +39,7 @@ pub spec fn State.has_sound_refs(self) -> Bool {
   }
 }
 
-pub spec fn State.was_made_with(self, record: RecordId, by: Text, ref: Text) -> Bool {
+spec fn State.was_made_with(self, record: RecordId, by: Text, ref: Text) -> Bool {
   match record {
     :bank(id) => @banks.row(id) is some(bank) and bank.stamp.by == by and bank.terms.ref == ref
     :survey(bank_id, id) => @surveys.row((bank_id, id)) is some(survey)
@@ -28,8 +59,6 @@ pub spec fn State.was_made_with(self, record: RecordId, by: Text, ref: Text) -> 
       and amendment.terms.ref == ref
   }
 }
-
-pub proof fn new_state_has_sound_refs() { claim State {}.has_sound_refs() }
 
 // P8, of all the rows and not just of a change.
 pub spec fn State.has_exact_reserves(self) -> Bool {
@@ -68,27 +97,11 @@ pub spec fn State.has_tradable_reservations(self) -> Bool {
   }
 }
 
-// Whether a reservation is open though its maker isn't one of its permit's sellers. No change
-// strands one, but an older build's data may have some.
+// Whether a reservation is open though its maker isn't one of its permit's sellers, as an older
+// build could leave it.
 pub spec fn State.is_stranded(self, id: Int) -> Bool {
   @reservations.row(id) is some(reservation)
     and reservation.status() == :open
     and not (@permits.row(reservation.terms.permit) is some(permit)
       and any seller in permit.sellers() { seller == reservation.stamp.by })
-}
-
-pub proof fn new_state_has_sound_reserves() {
-  claim State {}.has_exact_reserves() and State {}.has_tradable_reservations()
-  claim every id: Int { not State {}.is_stranded(id) }
-}
-
-// So has data from before there were reservations.
-pub proof fn old_data_has_sound_reserves(state: State) {
-  require state.reservations.size() == 0
-  require every id: Int {
-    (state.banks.row(id)?.reserved else 0) == 0 and (state.permits.row(id)?.reserved else 0) == 0
-  }
-
-  claim state.has_exact_reserves() and state.has_tradable_reservations()
-  claim every id: Int { not state.is_stranded(id) }
 }

@@ -55,12 +55,12 @@ pub State is saved_state.Stored {
     kept_ids = tx.keeps_rule("ids count from 1 without gaps", ids_have_no_gaps(before, after))
     proved require kept_ids
 
+    // The facts are about every row, so they're proved and never checked. A change that skips its
+    // proof is left out here, as `keeps_rule` leaves it out above, so that a test can break a rule
+    // on purpose. package.stet forbids any route to skip it.
     if not tx.skips_proof {
-      proved require if before.has_sound_refs() { after.has_sound_refs() }
-      proved require if before.has_exact_reserves() { after.has_exact_reserves() }
-      proved require if before.has_tradable_reservations() { after.has_tradable_reservations() }
-      proved require every id: Int {
-        if after.is_stranded(id) { before.is_stranded(id) }
+      proved require every fact: Fact {
+        if before.holds(fact) { after.holds(fact) }
       }
     }
   }
