@@ -2,9 +2,9 @@
 // can sell all that it holds. Nothing calls these functions. What they assume of the stored data is
 // among the facts that every change keeps (src/state/facts.stet).
 import ./reservation { Reservation, ReservationTerms }
-import ./sale { Id, SaleTerms }
+import ./sale { SaleTerms }
 import ./state { State, held_for_permit, held_in_bank }
-import ./values { Ref, Stamp }
+import ./values { Id, Ref, Stamp }
 import ./writes { Written }
 
 // A sale by a reservation's maker of no more than it holds, from a bank that isn't frozen. The

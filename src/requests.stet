@@ -9,8 +9,8 @@ import ./reads { Cursor, PageSize, Paging }
 import ./refusal { Refusal }
 import ./release { Percent }
 import ./reservation { ReservationTerms }
-import ./sale { Id, SaleTerms }
-import ./values { Amount, Label, Note, Party, Ref, Watershed, is_digits }
+import ./sale { SaleTerms }
+import ./values { Amount, Id, Label, Note, Party, Ref, Watershed, is_digits }
 
 const bank_fields: [Str] = ["ref", "name", "sponsor", "watershed", "total", "milestones"]
 const milestone_fields: [Str] = ["name", "percent"]

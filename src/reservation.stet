@@ -5,8 +5,8 @@ import ./bank { Bank }
 import ./callers { is_regulator }
 import ./permit { Permit }
 import ./refusal { Refusal }
-import ./sale { Id, SaleTerms, lies_inside, sale_refusal, sell, trade_refusal }
-import ./values { Amount, Party, Ref, Stamp, Units }
+import ./sale { SaleTerms, lies_inside, sale_refusal, sell, trade_refusal }
+import ./values { Amount, Id, Party, Ref, Stamp, Units }
 
 // What the sponsor sent, which never changes.
 pub data ReservationTerms { ref: Ref, bank: Id, permit: Id, units: Amount }

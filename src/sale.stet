@@ -3,9 +3,8 @@ import ./bank { Bank }
 import ./callers { is_regulator }
 import ./permit { Permit }
 import ./refusal { Refusal }
-import ./values { Amount, Party, Ref, Stamp }
+import ./values { Amount, Id, Party, Ref, Stamp }
 
-pub type Id = Int where 1 <= it <= 1_000_000_000
 pub data SaleTerms { ref: Ref, bank: Id, permit: Id, units: Amount, reservation: Id? = none }
 pub data Sale { terms: SaleTerms, stamp: Stamp, holder: Party }
 

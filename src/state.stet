@@ -8,8 +8,8 @@ import ./callers { is_regulator }
 import ./permit { Amendment, Permit }
 import ./refusal { Refusal }
 import ./reservation { Reservation }
-import ./sale { Id, Sale }
-import ./values { Party }
+import ./sale { Sale }
+import ./values { Id, Party }
 
 pub type RecordId =
   | bank(Int)

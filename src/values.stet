@@ -4,6 +4,9 @@
 pub type Units = Int where 0 <= it <= 1_000_000_000
 pub type Amount = Int where 1 <= it <= 1_000_000_000
 
+// The id of a record, as a body names it.
+pub type Id = Int where 1 <= it <= 1_000_000_000
+
 pub type Label = Text where 1 <= it.char_count() <= 200
 pub type Note = Text where it.char_count() <= 2000
 pub type Party = Text where it.size >= 1
