@@ -5,9 +5,18 @@ import ./refusal { Refusal }
 // Deep nesting is valid JSON, so it's left for the field that holds it to refuse.
 const parsing = json.Options { allow_duplicates: true, from_request: true, keep_deeper_raw: true }
 
-pub fn parse_object(body: [u8]) -> json.Doc {
+// Parses a body that has just these fields.
+pub fn parse_fields(body: [u8], names: [Str]) -> json.Doc {
+  doc = parse_object(body, required: names)
+  allow_only(doc.root(), names)
+  doc
+}
+
+// Parses a body that may have or need more fields. Its reader then calls `allow_only`.
+pub fn parse_object(body: [u8], required: [Str]) -> json.Doc {
   doc = json.parse_with(body, parsing) catch _ { fail Refusal.bad_json }
   if doc.root().as_object() is none { fail Refusal.bad_json }
+  require_all(doc.root(), required)
   doc
 }
 

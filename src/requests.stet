@@ -1,9 +1,9 @@
 // Reads what a caller sent. Every missing field is looked for before any value is judged, since
 // `missing_field` comes before `invalid_field`.
-import json { Node }
+import json { Doc, Node }
 import server/http
 import ./bank { BankTerms, Finding, Milestone, Schedule, SurveyTerms }
-import ./fields { allow_only, integer, list, parse_object, require_all, text, valid }
+import ./fields { allow_only, integer, list, parse_fields, parse_object, require_all, text, valid }
 import ./permit { AmendmentTerms, PermitTerms, Sellers, Subwatershed }
 import ./reads { Cursor, PageSize, Paging }
 import ./refusal { Refusal }
@@ -16,8 +16,7 @@ const bank_fields: [Str] = ["ref", "name", "sponsor", "watershed", "total", "mil
 const milestone_fields: [Str] = ["name", "percent"]
 
 pub fn bank_terms(body: [u8]) -> BankTerms {
-  doc = parse_object(body)
-  require_all(doc.root(), bank_fields)
+  doc = parse_object(body, required: bank_fields)
   if doc.at("milestones").as_list() is some(items) {
     for item in items {
       if item.as_object() is not none { require_all(item, milestone_fields) }
@@ -26,11 +25,11 @@ pub fn bank_terms(body: [u8]) -> BankTerms {
 
   allow_only(doc.root(), bank_fields)
   BankTerms {
-    ref: valid(Ref.of(text(doc.at("ref")))),
-    name: valid(Label.of(text(doc.at("name")))),
+    ref: ref_in(doc),
+    name: label(doc.at("name")),
     sponsor: party(doc.at("sponsor")),
     watershed: valid(Watershed.of(text(doc.at("watershed")))),
-    total: valid(Amount.of(integer(doc.at("total")))),
+    total: amount(doc.at("total")),
     milestones: valid(Schedule.of(list(doc.at("milestones"), milestone))),
   }
 }
@@ -38,7 +37,7 @@ pub fn bank_terms(body: [u8]) -> BankTerms {
 fn milestone(object: Node) -> Milestone {
   allow_only(object, milestone_fields)
   Milestone {
-    name: valid(Label.of(text(object.at("name")))),
+    name: label(object.at("name")),
     percent: valid(Percent.of(integer(object.at("percent")))),
   }
 }
@@ -46,8 +45,7 @@ fn milestone(object: Node) -> Milestone {
 type MilestoneNumber = Int where 1 <= it <= 20
 
 pub fn survey_terms(body: [u8]) -> SurveyTerms {
-  doc = parse_object(body)
-  require_all(doc.root(), ["ref", "result"])
+  doc = parse_object(body, required: ["ref", "result"])
   finding: Finding = match text(doc.at("result")) {
     "pass" => {
       require_all(doc.root(), ["milestone"])
@@ -64,76 +62,67 @@ pub fn survey_terms(body: [u8]) -> SurveyTerms {
   }
 
   SurveyTerms {
-    ref: valid(Ref.of(text(doc.at("ref")))),
+    ref: ref_in(doc),
     finding,
     note: if doc.root().get("note") is some(note) { valid(Note.of(text(note))) } else { "" },
   }
 }
 
-const permit_fields: [Str] = ["ref", "holder", "watershed", "required", "sellers"]
-
 pub fn permit_terms(body: [u8]) -> PermitTerms {
-  doc = parse_object(body)
-  require_all(doc.root(), permit_fields)
-  allow_only(doc.root(), permit_fields)
+  doc = parse_fields(body, ["ref", "holder", "watershed", "required", "sellers"])
   PermitTerms {
-    ref: valid(Ref.of(text(doc.at("ref")))),
+    ref: ref_in(doc),
     holder: party(doc.at("holder")),
     watershed: valid(Subwatershed.of(text(doc.at("watershed")))),
-    required: valid(Amount.of(integer(doc.at("required")))),
+    required: amount(doc.at("required")),
     sellers: sellers(doc.at("sellers")),
   }
 }
 
-const amendment_fields: [Str] = ["ref", "sellers"]
-
 pub fn amendment_terms(body: [u8]) -> AmendmentTerms {
-  doc = parse_object(body)
-  require_all(doc.root(), amendment_fields)
-  allow_only(doc.root(), amendment_fields)
-  AmendmentTerms { ref: valid(Ref.of(text(doc.at("ref")))), sellers: sellers(doc.at("sellers")) }
+  doc = parse_fields(body, ["ref", "sellers"])
+  AmendmentTerms { ref: ref_in(doc), sellers: sellers(doc.at("sellers")) }
 }
 
-fn sellers(node: Node) -> Sellers { valid(Sellers.of(list(node, party))) }
-fn party(node: Node) -> Party { valid(Party.of(text(node))) }
-
-const sale_fields: [Str] = ["ref", "bank", "permit", "units"]
-
-pub fn sale_terms(body: [u8]) -> SaleTerms {
-  doc = parse_object(body)
-  require_all(doc.root(), sale_fields)
-  allow_only(doc.root(), ["ref", "bank", "permit", "units", "reservation"])
-  SaleTerms {
-    ref: valid(Ref.of(text(doc.at("ref")))),
-    bank: valid(Id.of(integer(doc.at("bank")))),
-    permit: valid(Id.of(integer(doc.at("permit")))),
-    units: valid(Amount.of(integer(doc.at("units")))),
-    reservation: if doc.root().get("reservation") is some(id) {
-      valid(Id.of(integer(id)))
-    } else {
-      none
-    },
-  }
-}
+// A sale has the fields of a reservation, and may also name one.
+const reservation_fields: [Str] = ["ref", "bank", "permit", "units"]
+const sale_fields: [Str] = reservation_fields + ["reservation"]
 
 pub fn reservation_terms(body: [u8]) -> ReservationTerms {
-  doc = parse_object(body)
-  require_all(doc.root(), sale_fields)
+  trade_in(parse_fields(body, reservation_fields))
+}
+
+pub fn sale_terms(body: [u8]) -> SaleTerms {
+  doc = parse_object(body, required: reservation_fields)
   allow_only(doc.root(), sale_fields)
+  ReservationTerms { ref, bank, permit, units } = take trade_in(doc)
+  reservation: Id? = if doc.root().get("reservation") is some(named) {
+    record_id(named)
+  } else {
+    none
+  }
+
+  SaleTerms { ref, bank, permit, units, reservation }
+}
+
+fn trade_in(doc: Doc) -> ReservationTerms {
   ReservationTerms {
-    ref: valid(Ref.of(text(doc.at("ref")))),
-    bank: valid(Id.of(integer(doc.at("bank")))),
-    permit: valid(Id.of(integer(doc.at("permit")))),
-    units: valid(Amount.of(integer(doc.at("units")))),
+    ref: ref_in(doc),
+    bank: record_id(doc.at("bank")),
+    permit: record_id(doc.at("permit")),
+    units: amount(doc.at("units")),
   }
 }
 
-pub fn cancellation_ref(body: [u8]) -> Ref {
-  doc = parse_object(body)
-  require_all(doc.root(), ["ref"])
-  allow_only(doc.root(), ["ref"])
-  valid(Ref.of(text(doc.at("ref"))))
-}
+pub fn cancellation_ref(body: [u8]) -> Ref { ref_in(parse_fields(body, ["ref"])) }
+
+// The values that several fields have.
+fn ref_in(doc: Doc) -> Ref { valid(Ref.of(text(doc.at("ref")))) }
+fn record_id(node: Node) -> Id { valid(Id.of(integer(node))) }
+fn amount(node: Node) -> Amount { valid(Amount.of(integer(node))) }
+fn label(node: Node) -> Label { valid(Label.of(text(node))) }
+fn party(node: Node) -> Party { valid(Party.of(text(node))) }
+fn sellers(node: Node) -> Sellers { valid(Sellers.of(list(node, party))) }
 
 // `routes.SpecOrder` has checked the id's form. One that's too large for an Int names no record.
 pub fn path_id(digits: Str) -> Int { digits.to_int() else fail Refusal.not_found }
