@@ -11,6 +11,7 @@ import server/http
 import server/saved_state
 import ./callers { Callers }
 import ./guarantee  // so that its claims are proved
+import ./limits { Limits, Quota }
 import ./memory
 import ./privacy  // likewise
 import ./replies
@@ -20,21 +21,22 @@ import ./writes
 
 // Every route gives its write the limits in SPEC.md. The writes' own claims say that they refuse
 // exactly at the limit that they're given.
-claim before writes.add_bank(quota: given) { given.in_all == 10_000 and given.per_caller == 2_000 }
+claim before writes.add_bank(limits: given) { are_as_specified(given) }
+claim before writes.add_survey(limits: given) { are_as_specified(given) }
+claim before writes.add_permit(limits: given) { are_as_specified(given) }
+claim before writes.amend_permit(limits: given) { are_as_specified(given) }
+claim before writes.add_sale(limits: given) { are_as_specified(given) }
+claim before writes.add_reservation(limits: given) { are_as_specified(given) }
 
-claim before writes.add_permit(quota: given) {
-  given.in_all == 100_000 and given.per_caller == 20_000
+// This repeats the numbers, so that a slip in src/limits.stet doesn't change the claims too.
+spec fn are_as_specified(given: Limits) -> Bool {
+  given.banks == Quota { in_all: 10_000, per_caller: 2_000 }
+    and given.permits == Quota { in_all: 100_000, per_caller: 20_000 }
+    and given.sales == Quota { in_all: 1_000_000, per_caller: 100_000 }
+    and given.reservations == Quota { in_all: 1_000_000, per_caller: 100_000 }
+    and given.surveys_per_bank == 2_000
+    and given.amendments_per_permit == 100
 }
-
-claim before writes.add_sale(quota: given) {
-  given.in_all == 1_000_000 and given.per_caller == 100_000
-}
-
-claim before writes.add_reservation(quota: given) {
-  given.in_all == 1_000_000 and given.per_caller == 100_000
-}
-
-claim before writes.add_survey(limit: given) { given == 2_000 }
 
 // No route gets at the stored data in any other way than these.
 claim never uses saved_state.Database.read except [routes.show]

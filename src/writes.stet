@@ -3,6 +3,7 @@
 // give its exact answer, so none can refuse a write that the spec accepts.
 import ./bank { Bank, BankTerms, Survey, SurveyTerms, survey }
 import ./callers { Callers, is_regulator }
+import ./limits { Limits }
 import ./permit { Amendment, AmendmentTerms, Permit, PermitTerms }
 import ./refusal { Refusal }
 import ./reservation {
@@ -16,24 +17,6 @@ import ./values { Party, Ref, Stamp }
 // The record that a write made, or that the write it repeats had made. A freeze is a `fail` that
 // has just frozen an active bank.
 pub data Written { record: RecordId, is_repeat: Bool, is_freeze: Bool = false }
-
-// How many records of one kind there may be. The limits are parameters so that a test can reach
-// them.
-pub data Quota { in_all: Int, per_caller: Int }
-
-const bank_quota = Quota { in_all: 10_000, per_caller: 2_000 }
-const permit_quota = Quota { in_all: 100_000, per_caller: 20_000 }
-const sale_quota = Quota { in_all: 1_000_000, per_caller: 100_000 }
-const surveys_per_bank = 2_000
-const amendments_per_permit = 100
-
-fn Quota.require_room(self, all: Int, by_caller: Int) {
-  if all >= @in_all or by_caller >= @per_caller { fail Refusal.limit_reached }
-}
-
-spec fn Quota.is_used_up(self, all: Int, by_caller: Int) -> Bool {
-  all >= @in_all or by_caller >= @per_caller
-}
 
 // R2.
 spec fn may_be_named(known: Callers, name: Str) -> Bool {
@@ -55,7 +38,7 @@ pub fn add_bank(
   stamp: Stamp,
   terms: BankTerms,
   known: Callers,
-  quota: Quota = bank_quota,
+  limits: Limits = Limits {},
 ) -> Written {
   spec before = old state
   claim if not stamp.by.starts_with("reg-") {
@@ -68,7 +51,7 @@ pub fn add_bank(
     }
   } else if not may_be_named(known, terms.sponsor) {
     fails Refusal.unknown_party
-  } else if quota.is_used_up(before.banks.size(), before.banks_made_by(stamp.by)) {
+  } else if limits.banks.is_used_up(before.banks.size(), before.banks_made_by(stamp.by)) {
     fails Refusal.limit_reached
   } else {
     succeeds
@@ -88,7 +71,7 @@ pub fn add_bank(
   }
 
   if not known.is_party(terms.sponsor) { fail Refusal.unknown_party }
-  quota.require_room(state.banks.size(), state.banks_made_by(stamp.by))
+  limits.banks.require_room(state.banks.size(), state.banks_made_by(stamp.by))
 
   id = state.banks.size() + 1
   state.banks.insert(id, Bank(terms, stamp))
@@ -100,7 +83,7 @@ pub fn add_survey(
   stamp: Stamp,
   bank_id: Int,
   terms: SurveyTerms,
-  limit: Int = surveys_per_bank,
+  limits: Limits = Limits {},
 ) -> Written {
   spec before = old state
   claim if before.banks.row(bank_id) is some(was) {
@@ -116,7 +99,7 @@ pub fn add_survey(
       }
     } else if survey(was, terms.finding).verdict is :refused(refusal) {
       fails Refusal(word) and word == refusal
-    } else if before.surveys.count_under(bank_id) >= limit
+    } else if before.surveys.count_under(bank_id) >= limits.surveys_per_bank
         and not (terms.finding == :failure and was.status == :active) {
       fails Refusal.limit_reached
     } else {
@@ -157,7 +140,7 @@ pub fn add_survey(
 
   id = state.surveys.count_under(bank_id) + 1
   is_freeze = bank.status == :active and terms.finding == :failure
-  if id > limit and not is_freeze { fail Refusal.limit_reached }
+  if id > limits.surveys_per_bank and not is_freeze { fail Refusal.limit_reached }
 
   state.surveys.insert((bank_id, id), Survey { terms, stamp, units })
   state.banks.put(bank_id, surveyed.bank)
@@ -169,7 +152,7 @@ pub fn add_permit(
   stamp: Stamp,
   terms: PermitTerms,
   known: Callers,
-  quota: Quota = permit_quota,
+  limits: Limits = Limits {},
 ) -> Written {
   spec before = old state
   claim if not stamp.by.starts_with("reg-") {
@@ -183,7 +166,7 @@ pub fn add_permit(
   } else if not may_be_named(known, terms.holder)
       or any seller in terms.sellers { not may_be_named(known, seller) } {
     fails Refusal.unknown_party
-  } else if quota.is_used_up(before.permits.size(), before.permits_made_by(stamp.by)) {
+  } else if limits.permits.is_used_up(before.permits.size(), before.permits_made_by(stamp.by)) {
     fails Refusal.limit_reached
   } else {
     succeeds
@@ -207,7 +190,7 @@ pub fn add_permit(
     fail Refusal.unknown_party
   }
 
-  quota.require_room(state.permits.size(), state.permits_made_by(stamp.by))
+  limits.permits.require_room(state.permits.size(), state.permits_made_by(stamp.by))
 
   id = state.permits.size() + 1
   state.permits.insert(id, Permit(terms, stamp))
@@ -220,6 +203,7 @@ pub fn amend_permit(
   permit_id: Int,
   terms: AmendmentTerms,
   known: Callers,
+  limits: Limits = Limits {},
 ) -> Written {
   spec before = old state
   claim if before.permits.row(permit_id) is some(was) {
@@ -239,7 +223,7 @@ pub fn amend_permit(
       fails Refusal.unknown_party
     } else if before.has_unlisted_maker(permit_id, terms.sellers) {
       fails Refusal.has_reservation
-    } else if before.amendments.count_under(permit_id) >= 100
+    } else if before.amendments.count_under(permit_id) >= limits.amendments_per_permit
         and not only_removes(was.sellers(), terms.sellers) {
       fails Refusal.limit_reached
     } else {
@@ -283,7 +267,7 @@ pub fn amend_permit(
 
   if state.has_unlisted_maker(permit_id, terms.sellers) { fail Refusal.has_reservation }
   id = state.amendments.count_under(permit_id) + 1
-  if id > amendments_per_permit and not permit.is_narrowed_to(terms.sellers) {
+  if id > limits.amendments_per_permit and not permit.is_narrowed_to(terms.sellers) {
     fail Refusal.limit_reached
   }
 
@@ -297,7 +281,7 @@ pub fn add_sale(
   edit state: State,
   stamp: Stamp,
   terms: SaleTerms,
-  quota: Quota = sale_quota,
+  limits: Limits = Limits {},
 ) -> Written {
   spec before = old state
   spec named = if terms.reservation is some(id) { before.reservations.row(id) } else { none }
@@ -316,7 +300,7 @@ pub fn add_sale(
       fails Refusal(word) and word == refusal
     } else if named is none and sell(from, to, terms.units).verdict is :refused(refusal) {
       fails Refusal(word) and word == refusal
-    } else if quota.is_used_up(before.sales.size(), before.sales_made_by(stamp.by)) {
+    } else if limits.sales.is_used_up(before.sales.size(), before.sales_made_by(stamp.by)) {
       fails Refusal.limit_reached
     } else {
       succeeds
@@ -346,12 +330,12 @@ pub fn add_sale(
 
   if terms.reservation is some(reservation_id) {
     deal = sell_reserved(state.reservation(reservation_id), bank, permit, terms)
-    quota.require_room(state.sales.size(), state.sales_made_by(stamp.by))
+    limits.sales.require_room(state.sales.size(), state.sales_made_by(stamp.by))
     put_deal(edit state, reservation_id, deal)
   } else {
     sold = sell(bank, permit, terms.units)
     if sold.verdict is :refused(refusal) { fail refusal }
-    quota.require_room(state.sales.size(), state.sales_made_by(stamp.by))
+    limits.sales.require_room(state.sales.size(), state.sales_made_by(stamp.by))
     state.banks.put(terms.bank, sold.bank)
     state.permits.put(terms.permit, sold.permit)
   }
@@ -361,14 +345,15 @@ pub fn add_sale(
   use_ref(edit state, stamp.by, terms.ref, :sale(id))
 }
 
-// Reservations have the same quota as sales, counted separately, and need room under both.
+// A new reservation needs room for a sale too, or it could never be sold.
 pub fn add_reservation(
   edit state: State,
   stamp: Stamp,
   terms: ReservationTerms,
-  quota: Quota = sale_quota,
+  limits: Limits = Limits {},
 ) -> Written {
   spec before = old state
+  spec made_by_caller = before.reservations_made_by(stamp.by)
   claim if before.banks.row(terms.bank) is some(from)
       and before.permits.row(terms.permit) is some(to) {
     if stamp.by != from.terms.sponsor {
@@ -381,8 +366,8 @@ pub fn add_reservation(
       }
     } else if sell(from, to, terms.units).verdict is :refused(refusal) {
       fails Refusal(word) and word == refusal
-    } else if quota.is_used_up(before.reservations.size(), before.reservations_made_by(stamp.by))
-        or quota.is_used_up(before.sales.size(), before.sales_made_by(stamp.by)) {
+    } else if limits.reservations.is_used_up(before.reservations.size(), made_by_caller)
+        or limits.sales.is_used_up(before.sales.size(), before.sales_made_by(stamp.by)) {
       fails Refusal.limit_reached
     } else {
       succeeds
@@ -408,8 +393,8 @@ pub fn add_reservation(
   }
 
   reserved = reserve(bank, permit, terms.units)
-  quota.require_room(state.reservations.size(), state.reservations_made_by(stamp.by))
-  quota.require_room(state.sales.size(), state.sales_made_by(stamp.by))
+  limits.reservations.require_room(state.reservations.size(), state.reservations_made_by(stamp.by))
+  limits.sales.require_room(state.sales.size(), state.sales_made_by(stamp.by))
 
   id = state.reservations.size() + 1
   state.reservations.insert(id, Reservation(terms, stamp, permit.terms.holder))

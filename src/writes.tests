@@ -1,9 +1,18 @@
 import ./bank { Finding }
+import ./limits { Quota }
 import ./permit { Sellers }
 import ./samples { bank_terms, permit_terms, stamp_of }
 import ./values { Amount, Party, Ref }
 
-const small = Quota { in_all: 3, per_caller: 2 }
+const few = Quota { in_all: 3, per_caller: 2 }
+
+const small = Limits {
+  banks: few,
+  permits: few,
+  sales: few,
+  reservations: few,
+  surveys_per_bank: 2,
+}
 
 fn known() -> Callers {
   Callers { names: Set.of(["reg-ida", "reg-joe", "ann", "bob", "cyd"]) }
@@ -18,9 +27,9 @@ fn register_permit(edit state: State, by: Str, ref: Ref, holder: Party = "bob") 
   add_permit(edit state, stamp_of(by), terms, known(), small)
 }
 
-// A bank may have two surveys here.
 fn file_survey(edit state: State, bank_id: Int, ref: Ref, finding: Finding) -> Written {
-  add_survey(edit state, stamp_of("reg-ida"), bank_id, SurveyTerms { ref, finding, note: "" }, 2)
+  terms = SurveyTerms { ref, finding, note: "" }
+  add_survey(edit state, stamp_of("reg-ida"), bank_id, terms, small)
 }
 
 // Ann sells from bank 1, and Cyd from bank 2.
