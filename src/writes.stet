@@ -7,7 +7,7 @@ import ./limits { Limits }
 import ./permit { Amendment, AmendmentTerms, Permit, PermitTerms }
 import ./refusal { Refusal }
 import ./reservation {
-  Cancellation, Deal, Reservation, ReservationTerms, cancel, reserve, reserved_sale_refusal,
+  Cancellation, Reservation, ReservationTerms, cancel, reserve, reserved_sale_refusal,
   sell_reserved,
 }
 import ./sale { Sale, SaleTerms, sell }
@@ -319,30 +319,41 @@ pub fn add_sale(
 
   bank = state.bank(terms.bank)
   permit = state.permit(terms.permit)
-  if terms.reservation is some(id) and state.reservation(id).stamp.by != stamp.by {
-    fail Refusal.forbidden
-  }
+  reservation = if terms.reservation is some(id) { some(state.reservation(id)) } else { none }
 
-  if stamp.by != bank.terms.sponsor { fail Refusal.forbidden }
+  is_anothers = reservation is some(it) and it.stamp.by != stamp.by
+  if stamp.by != bank.terms.sponsor or is_anothers { fail Refusal.forbidden }
   if state.refs.get((stamp.by, terms.ref)) is some(earlier) {
     return repeat_of(earlier, is_same: earlier is :sale(id) and state.sale(id).terms == terms)
   }
 
-  if terms.reservation is some(reservation_id) {
-    deal = sell_reserved(state.reservation(reservation_id), bank, permit, terms)
-    limits.sales.require_room(state.sales.size(), state.sales_made_by(stamp.by))
-    put_deal(edit state, reservation_id, deal)
-  } else {
-    sold = sell(bank, permit, terms.units)
-    if sold.verdict is :refused(refusal) { fail refusal }
-    limits.sales.require_room(state.sales.size(), state.sales_made_by(stamp.by))
-    state.banks.put(terms.bank, sold.bank)
-    state.permits.put(terms.permit, sold.permit)
-  }
+  sold = after_sale(bank, permit, reservation, terms)
+  limits.sales.require_room(state.sales.size(), state.sales_made_by(stamp.by))
 
   id = state.sales.size() + 1
   state.sales.insert(id, Sale { terms, stamp, holder: permit.terms.holder })
+  state.banks.put(terms.bank, sold.bank)
+  state.permits.put(terms.permit, sold.permit)
+  if terms.reservation is some(reservation_id) and sold.reservation is some(drawn_on) {
+    state.reservations.put(reservation_id, drawn_on)
+  }
+
   use_ref(edit state, stamp.by, terms.ref, :sale(id))
+}
+
+// The records that a sale names, as it leaves them.
+data AfterSale { bank: Bank, permit: Permit, reservation: Reservation? }
+
+// A sale follows R14 if it names a reservation, and otherwise R7 and R8.
+fn after_sale(bank: Bank, permit: Permit, named: Reservation?, terms: SaleTerms) -> AfterSale {
+  if named is some(reservation) {
+    deal = sell_reserved(reservation, bank, permit, terms)
+    return AfterSale { bank: deal.bank, permit: deal.permit, reservation: deal.reservation }
+  }
+
+  sold = sell(bank, permit, terms.units)
+  if sold.verdict is :refused(refusal) { fail refusal }
+  AfterSale { bank: sold.bank, permit: sold.permit, reservation: none }
 }
 
 // A new reservation needs room for a sale too, or it could never be sold.
@@ -439,14 +450,11 @@ pub fn cancel_reservation(edit state: State, stamp: Stamp, id: Int, ref: Ref) ->
 
   bank = state.banks.get(reservation.terms.bank) else panic("no bank is deleted")
   permit = state.permits.get(reservation.terms.permit) else panic("no permit is deleted")
-  put_deal(edit state, id, cancel(reservation, bank, permit, Cancellation { ref, stamp }))
+  cancelled = cancel(reservation, bank, permit, Cancellation { ref, stamp })
+  state.banks.put(reservation.terms.bank, cancelled.bank)
+  state.permits.put(reservation.terms.permit, cancelled.permit)
+  state.reservations.put(id, cancelled.reservation)
   use_ref(edit state, stamp.by, ref, :cancellation(id))
-}
-
-fn put_deal(edit state: State, reservation_id: Int, deal: Deal) {
-  state.banks.put(deal.reservation.terms.bank, deal.bank)
-  state.permits.put(deal.reservation.terms.permit, deal.permit)
-  state.reservations.put(reservation_id, deal.reservation)
 }
 
 // R10: a ref that's been used answers only for the same write again.
