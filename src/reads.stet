@@ -1,4 +1,5 @@
 // What a caller may see (R1). Every caller sees all banks and surveys.
+import server/store
 import ./bank { Bank, Survey }
 import ./callers { is_regulator }
 import ./permit { Permit }
@@ -164,73 +165,76 @@ pub fn survey_page(state: State, bank_id: Int, paging: Paging) -> Page<Survey> {
   page_of(rows, paging)
 }
 
+// These three differ only in their table. Each needs its own copy of the step that its index
+// `party` lists just what R1 allows, since the prover has to read that table's `add_keys`. The step
+// follows the call, whose claim is what tells the prover that `add_keys` returns.
 pub fn permit_page(state: State, viewer: Str, paging: Paging) -> Page<Permit> {
-  claim every item in result.items { may_see_permit(viewer, item.1) }
   claim result.is_right(paging, id => permit_seen(state, viewer, id))
 
-  rows = if is_regulator(viewer) {
-    state.permits.all().after(paging.after).limit(paging.rows_to_read()).to_list()
-  } else {
-    later = state.permits.all_with_key(it => it.party, viewer).after(paging.after)
-    prove every id: Int {
-      if later.plan.rows.get(id) is not none { id > paging.after }
-    }
-
-    prove every id: Int {
-      if id > paging.after {
-        identical(later.plan.rows.get(id), permit_seen(state, viewer, id))
-      }
-    }
-
-    later.limit(paging.rows_to_read()).to_list()
+  page = visible_page(state.permits, it => it.party, viewer, paging)
+  prove every id: Int {
+    identical(row_seen(state.permits, it => it.party, viewer, id), permit_seen(state, viewer, id))
   }
 
-  prove every row in rows { identical(permit_seen(state, viewer, row.0), some(row.1)) }
-  proof cutting_gives_the_page(rows, paging, id => permit_seen(state, viewer, id))
-  page_of(rows, paging)
+  page
 }
 
 pub fn sale_page(state: State, viewer: Str, paging: Paging) -> Page<Sale> {
-  claim every item in result.items { may_see_sale(viewer, item.1) }
   claim result.is_right(paging, id => sale_seen(state, viewer, id))
 
-  rows = if is_regulator(viewer) {
-    state.sales.all().after(paging.after).limit(paging.rows_to_read()).to_list()
-  } else {
-    later = state.sales.all_with_key(it => it.party, viewer).after(paging.after)
-    prove every id: Int {
-      if later.plan.rows.get(id) is not none { id > paging.after }
-    }
-
-    prove every id: Int {
-      if id > paging.after {
-        identical(later.plan.rows.get(id), sale_seen(state, viewer, id))
-      }
-    }
-
-    later.limit(paging.rows_to_read()).to_list()
+  page = visible_page(state.sales, it => it.party, viewer, paging)
+  prove every id: Int {
+    identical(row_seen(state.sales, it => it.party, viewer, id), sale_seen(state, viewer, id))
   }
 
-  prove every row in rows { identical(sale_seen(state, viewer, row.0), some(row.1)) }
-  proof cutting_gives_the_page(rows, paging, id => sale_seen(state, viewer, id))
-  page_of(rows, paging)
+  page
 }
 
 pub fn reservation_page(state: State, viewer: Str, paging: Paging) -> Page<Reservation> {
-  claim every item in result.items { may_see_reservation(viewer, item.1) }
   claim result.is_right(paging, id => reservation_seen(state, viewer, id))
 
+  page = visible_page(state.reservations, it => it.party, viewer, paging)
+  prove every id: Int {
+    identical(
+      row_seen(state.reservations, it => it.party, viewer, id),
+      reservation_seen(state, viewer, id),
+    )
+  }
+
+  page
+}
+
+// A regulator is shown the whole table, and anyone else the rows that the index `party` has under
+// their name.
+spec fn row_seen<T: Copy + Owned, By: store.Indexes<Int, T>>(
+  table: store.Table<Int, T, store.InMemory, By>,
+  party: pure fn(By) -> store.Index<Text>,
+  viewer: Str,
+  id: Int,
+) -> T? {
+  if is_regulator(viewer) { table.row(id) } else { table.rows_with(party, viewer).get(id) }
+}
+
+// The steps restate what the store says of a walk in the terms of `are_next`.
+fn visible_page<T: Equal + Copy + Owned, By: store.Indexes<Int, T>>(
+  table: store.Table<Int, T, store.InMemory, By>,
+  party: pure fn(By) -> store.Index<Text>,
+  viewer: Str,
+  paging: Paging,
+) -> Page<T> {
+  claim result.is_right(paging, id => row_seen(table, party, viewer, id))
+
   rows = if is_regulator(viewer) {
-    state.reservations.all().after(paging.after).limit(paging.rows_to_read()).to_list()
+    table.all().after(paging.after).limit(paging.rows_to_read()).to_list()
   } else {
-    later = state.reservations.all_with_key(it => it.party, viewer).after(paging.after)
+    later = table.all_with_key(party, viewer).after(paging.after)
     prove every id: Int {
       if later.plan.rows.get(id) is not none { id > paging.after }
     }
 
     prove every id: Int {
       if id > paging.after {
-        identical(later.plan.rows.get(id), reservation_seen(state, viewer, id))
+        identical(later.plan.rows.get(id), row_seen(table, party, viewer, id))
       }
     }
 
@@ -238,9 +242,9 @@ pub fn reservation_page(state: State, viewer: Str, paging: Paging) -> Page<Reser
   }
 
   prove every row in rows {
-    identical(reservation_seen(state, viewer, row.0), some(row.1))
+    identical(row_seen(table, party, viewer, row.0), some(row.1))
   }
 
-  proof cutting_gives_the_page(rows, paging, id => reservation_seen(state, viewer, id))
+  proof cutting_gives_the_page(rows, paging, id => row_seen(table, party, viewer, id))
   page_of(rows, paging)
 }

@@ -50,7 +50,7 @@ BankIndexes is store.Indexes<Int, Bank> {
   fn add_keys(edit self, _id: Int, bank: Bank) { @maker.add(bank.stamp.by) }
 }
 
-PermitIndexes is store.Indexes<Int, Permit> {
+pub PermitIndexes is store.Indexes<Int, Permit> {
   fn add_keys(edit self, _id: Int, permit: Permit) {
     claim every name: Text {
       @party.has(name)
@@ -78,7 +78,7 @@ PermitIndexes is store.Indexes<Int, Permit> {
   }
 }
 
-SaleIndexes is store.Indexes<Int, Sale> {
+pub SaleIndexes is store.Indexes<Int, Sale> {
   fn add_keys(edit self, _id: Int, sale: Sale) {
     @maker.add(sale.stamp.by)
     @party.add(sale.stamp.by)
@@ -86,7 +86,7 @@ SaleIndexes is store.Indexes<Int, Sale> {
   }
 }
 
-ReservationIndexes is store.Indexes<Int, Reservation> {
+pub ReservationIndexes is store.Indexes<Int, Reservation> {
   fn add_keys(edit self, _id: Int, reservation: Reservation) {
     @maker.add(reservation.stamp.by)
     @party.add(reservation.stamp.by)
