@@ -37,15 +37,31 @@ pub proof fn no_read_reveals(one: State, other: State, viewer: Str, get: Get) {
   require look_alike(one, other, viewer)
   claim outcome_of_get(one, viewer, get) == outcome_of_get(other, viewer, get)
 
+  // The same step is written for each list, since their records have different types.
   match get {
     :permits(query) => if query.paging() returns paging {
-      permit_pages_agree(one, other, viewer, paging)
+      only_one_page_is_right(
+        reads.permit_page(one, viewer, paging),
+        reads.permit_page(other, viewer, paging),
+        paging,
+        id => permit_seen(one, viewer, id),
+      )
     }
     :sales(query) => if query.paging() returns paging {
-      sale_pages_agree(one, other, viewer, paging)
+      only_one_page_is_right(
+        reads.sale_page(one, viewer, paging),
+        reads.sale_page(other, viewer, paging),
+        paging,
+        id => sale_seen(one, viewer, id),
+      )
     }
     :reservations(query) => if query.paging() returns paging {
-      reservation_pages_agree(one, other, viewer, paging)
+      only_one_page_is_right(
+        reads.reservation_page(one, viewer, paging),
+        reads.reservation_page(other, viewer, paging),
+        paging,
+        id => reservation_seen(one, viewer, id),
+      )
     }
     else => {}
   }
@@ -77,7 +93,7 @@ pub fn no_sale_reveals(
   proved require look_alike(one, other, stamp.by) and have_same_refs(one, other, stamp.by)
   claim result
 
-  proof own_sales_agree(one, other, stamp.by)
+  proof own_counts_agree(one, other, stamp.by)
   in_one = outcome_of_write(edit one, state => writes.add_sale(edit state, stamp, terms))
   in_other = outcome_of_write(edit other, state => writes.add_sale(edit state, stamp, terms))
   proof_only(in_one == in_other and look_alike(one, other, stamp.by))
@@ -92,8 +108,7 @@ pub fn no_reservation_reveals(
   proved require look_alike(one, other, stamp.by) and have_same_refs(one, other, stamp.by)
   claim result
 
-  proof own_reservations_agree(one, other, stamp.by)
-  proof own_sales_agree(one, other, stamp.by)
+  proof own_counts_agree(one, other, stamp.by)
   in_one = outcome_of_write(edit one, state => writes.add_reservation(edit state, stamp, terms))
   in_other = outcome_of_write(edit other, state => writes.add_reservation(edit state, stamp, terms))
   proof_only(in_one == in_other and look_alike(one, other, stamp.by))
@@ -116,67 +131,27 @@ pub fn no_cancellation_reveals(
   proof_only(in_one == in_other and look_alike(one, other, stamp.by))
 }
 
-proof fn own_sales_agree(one: State, other: State, name: Str) {
+// A caller sees all that they've made, so their limits count the same in both.
+proof fn own_counts_agree(one: State, other: State, name: Str) {
   require look_alike(one, other, name)
   claim one.sales_made_by(name) == other.sales_made_by(name)
-
-  mine = one.sales.contents().filter((_, sale) => sale.stamp.by == name)
-  theirs = other.sales.contents().filter((_, sale) => sale.stamp.by == name)
-  prove every id: Int { identical(mine.get(id), theirs.get(id)) }
-
-  prove mine == theirs
-  prove mine.size() == theirs.size()
-}
-
-proof fn own_reservations_agree(one: State, other: State, name: Str) {
-  require look_alike(one, other, name)
   claim one.reservations_made_by(name) == other.reservations_made_by(name)
 
-  mine = one.reservations.contents().filter((_, reservation) => reservation.stamp.by == name)
-  theirs = other.reservations.contents().filter((_, reservation) => reservation.stamp.by == name)
-  prove every id: Int { identical(mine.get(id), theirs.get(id)) }
-
-  prove mine == theirs
-  prove mine.size() == theirs.size()
-}
-
-proof fn permit_pages_agree(one: State, other: State, viewer: Str, paging: Paging) {
-  require look_alike(one, other, viewer)
-  claim identical(reads.permit_page(one, viewer, paging), reads.permit_page(other, viewer, paging))
-
-  only_one_page_is_right(
-    reads.permit_page(one, viewer, paging),
-    reads.permit_page(other, viewer, paging),
-    paging,
-    id => permit_seen(one, viewer, id),
+  sizes_agree(
+    one.sales.contents().filter((_, sale) => sale.stamp.by == name),
+    other.sales.contents().filter((_, sale) => sale.stamp.by == name),
+  )
+  sizes_agree(
+    one.reservations.contents().filter((_, made) => made.stamp.by == name),
+    other.reservations.contents().filter((_, made) => made.stamp.by == name),
   )
 }
 
-proof fn sale_pages_agree(one: State, other: State, viewer: Str, paging: Paging) {
-  require look_alike(one, other, viewer)
-  claim identical(reads.sale_page(one, viewer, paging), reads.sale_page(other, viewer, paging))
+proof fn sizes_agree<T: Equal>(one: SpecMap<Int, T>, other: SpecMap<Int, T>) {
+  require every id: Int { identical(one.get(id), other.get(id)) }
+  claim one.size() == other.size()
 
-  only_one_page_is_right(
-    reads.sale_page(one, viewer, paging),
-    reads.sale_page(other, viewer, paging),
-    paging,
-    id => sale_seen(one, viewer, id),
-  )
-}
-
-proof fn reservation_pages_agree(one: State, other: State, viewer: Str, paging: Paging) {
-  require look_alike(one, other, viewer)
-  claim identical(
-    reads.reservation_page(one, viewer, paging),
-    reads.reservation_page(other, viewer, paging),
-  )
-
-  only_one_page_is_right(
-    reads.reservation_page(one, viewer, paging),
-    reads.reservation_page(other, viewer, paging),
-    paging,
-    id => reservation_seen(one, viewer, id),
-  )
+  prove one == other
 }
 
 proof fn only_one_page_is_right<T: Equal>(
