@@ -1,8 +1,9 @@
 // Changes of a permit's sellers, a request at a time.
 import server/scenarios { kill, start, wait }
 import ./client {
-  balances, bank_body, caller, cancel_body, create, open_market, pass_body, permit_body, refusal,
-  reserved_sale_body, sale_body, sellers_body, survey_body, tokens_setting, with_server,
+  bank_body, caller, cancel_body, create, open_market, open_second_bank, pass_body, permit_body,
+  refusal, reservation_body, reserved_sale_body, sale_body, sellers_body, survey_body,
+  tokens_setting, trade_body, with_server,
 }
 
 with scenarios
@@ -33,8 +34,7 @@ test "the new list decides who sells, who reserves and who sees, and sales stand
   with_server(() => {
     (ann, dee) = (caller("ann"), caller("dee"))
     open_market()
-    create("reg-ida", "/banks", bank_body("b2", sponsor: "dee"))
-    create("reg-ida", "/banks/2/surveys", pass_body("v2", 1))
+    open_second_bank(sponsor: "dee")
     sale = ann.post("/sales", sale_body("s1", 100))
     changed = caller("reg-ida").post(path, sellers_body("a1", ["dee"]))
     expect changed.int_at("covered") == 100
@@ -54,8 +54,8 @@ test "the new list decides who sells, who reserves and who sees, and sales stand
     }
 
     for trade in ["/sales", "/reservations"] {
-      expect refusal(ann.post(trade, sale_body("x", 1))) == "409 not_seller"
-      expect dee.post(trade, sale_body(trade[1..], 1, bank: 2)).status() == 201
+      expect refusal(ann.post(trade, trade_body("x", 1))) == "409 not_seller"
+      expect dee.post(trade, trade_body(trade[1..], 1, bank: 2)).status() == 201
     }
 
     again = ann.post("/sales", sale_body("s1", 100))
@@ -71,12 +71,11 @@ test "each maker's open reservations on that permit block a change, and no other
     ida = caller("reg-ida")
     open_market()
     create("reg-ida", "/permits", permit_body("p2"))
-    create("reg-ida", "/banks", bank_body("b2", sponsor: "cyd"))
-    create("reg-ida", "/banks/2/surveys", pass_body("v2", 1))
-    create("ann", "/reservations", sale_body("r1", 40))
-    create("ann", "/reservations", sale_body("r2", 10))
-    create("cyd", "/reservations", sale_body("r3", 10, bank: 2))
-    create("ann", "/reservations", sale_body("r4", 10, permit: 2))
+    open_second_bank()
+    create("ann", "/reservations", reservation_body("r1", 40))
+    create("ann", "/reservations", reservation_body("r2", 10))
+    create("cyd", "/reservations", reservation_body("r3", 10, bank: 2))
+    create("ann", "/reservations", reservation_body("r4", 10, permit: 2))
     expect refusal(ida.post(path, sellers_body("a1", ["ann", "dee"]))) == "409 has_reservation"
 
     create("ann", "/reservations/2/cancel", cancel_body("c1"))
@@ -151,7 +150,7 @@ test "a fully covered permit whose parties have left TOKENS can be changed, and 
 test "a maker who has left TOKENS can be kept, and can't be dropped while their reservation is open" {
   with_server(() => {
     open_market()
-    create("ann", "/reservations", sale_body("r1", 40))
+    create("ann", "/reservations", reservation_body("r1", 40))
     kill()
     start([tokens_setting(["reg-ida", "dee"])])
     expect refusal(caller("reg-ida").post(path, sellers_body("a1", ["dee"])))
@@ -172,7 +171,7 @@ test "each permit can have 100 changes, whoever makes them" {
       create(if n <= 50 { "reg-ida" } else { "reg-joe" }, path, sellers_body("a{n}", ["ann"]))
     }
 
-    create("ann", "/reservations", sale_body("r1", 1))
+    create("ann", "/reservations", reservation_body("r1", 1))
     expect refusal(ida.post(path, sellers_body("more", ["cyd"]))) == "409 has_reservation"
     expect refusal(ida.post(path, sellers_body("more", ["eve"]))) == "422 unknown_party"
     expect refusal(ida.post(path, sellers_body("more", ["ann"]))) == "409 limit_reached"
@@ -190,7 +189,7 @@ test "after 100 changes, sellers can still be struck off, down to the last" {
       create("reg-ida", path, sellers_body("a{n}", ["ann", "cyd", "dee"]))
     }
 
-    create("ann", "/reservations", sale_body("r1", 1))
+    create("ann", "/reservations", reservation_body("r1", 1))
     create("reg-ida", path, sellers_body("x1", ["cyd", "ann"]))
     expect refusal(ida.post(path, sellers_body("x2", ["cyd"]))) == "409 has_reservation"
     create("reg-ida", "/reservations/1/cancel", cancel_body("c1"))
@@ -239,13 +238,10 @@ test "a repeat shows the permit as it now stands, and brings back no older list"
 test "a seller is struck off only once their reservation is cancelled, which frees the permit" {
   with_server(() => {
     (ida, ann, to_cyd) = (caller("reg-ida"), caller("ann"), sellers_body("a1", ["cyd"]))
-    create("reg-ida", "/permits", permit_body("p1", sellers: ["ann", "cyd"], required: 500))
-    for i, sponsor in ["ann", "cyd"] {
-      create("reg-ida", "/banks", bank_body("b{i}", sponsor, total: 9000))
-      create("reg-ida", "/banks/{i + 1}/surveys", pass_body("v{i}", 1))
-    }
-
-    create("ann", "/reservations", sale_body("r1", 500))
+    open_market()
+    open_second_bank()
+    create("reg-ida", "/banks/1/surveys", pass_body("v2", 2))
+    create("ann", "/reservations", reservation_body("r1", 400))
     if each(false, true) {
       kill()
       start([])
@@ -258,7 +254,7 @@ test "a seller is struck off only once their reservation is cancelled, which fre
     create("reg-ida", "/reservations/1/cancel", cancel_body("c1"))
     create("reg-ida", path, to_cyd)
     create("cyd", "/sales", sale_body("s1", 1, bank: 2))
-    expect refusal(ann.post("/sales", reserved_sale_body("s1", 500))) == "409 not_open"
+    expect refusal(ann.post("/sales", reserved_sale_body("s1", 400))) == "409 not_open"
   })
 }
 
@@ -268,12 +264,12 @@ test "an open reservation blocks only a new change that leaves out its maker" {
     ida = caller("reg-ida")
     open_market()
     create("ann", "/sales", sale_body("s1", 125))
-    create("ann", "/reservations", sale_body("r1", 15))
+    create("ann", "/reservations", reservation_body("r1", 15))
     create("bob", "/reservations/1/cancel", cancel_body("c1"))
     create("reg-ida", path, sellers_body("a1", ["bob"]))
     create("reg-ida", path, sellers_body("a2", ["bob", "ann"]))
 
-    create("ann", "/reservations", sale_body("r2", 20))
+    create("ann", "/reservations", reservation_body("r2", 20))
     expect refusal(ida.post(path, sellers_body("a3", ["bob"]))) == "409 has_reservation"
     expect refusal(ida.post(path, sellers_body("a3", ["bob", "zed"]))) == "422 unknown_party"
     kept = ida.post(path, sellers_body("a3", ["ann"]))

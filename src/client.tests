@@ -73,13 +73,21 @@ pub fn sellers_body(ref: Str, sellers: [Text]) -> Text {
   json.object().text("ref", ref).texts("sellers", sellers).finish()
 }
 
+fn trade_fields(ref: Str, units: Int, bank: Int, permit: Int) -> json.Writer {
+  json.object().text("ref", ref).int("bank", bank).int("permit", permit).int("units", units)
+}
+
+// For a test that sends the same body to /sales and to /reservations.
+pub fn trade_body(ref: Str, units: Int, bank: Int = 1, permit: Int = 1) -> Text {
+  trade_fields(ref, units, bank, permit).finish()
+}
+
 pub fn sale_body(ref: Str, units: Int, bank: Int = 1, permit: Int = 1) -> Text {
-  json.object()
-    .text("ref", ref)
-    .int("bank", bank)
-    .int("permit", permit)
-    .int("units", units)
-    .finish()
+  trade_body(ref, units, bank, permit)
+}
+
+pub fn reservation_body(ref: Str, units: Int, bank: Int = 1, permit: Int = 1) -> Text {
+  trade_body(ref, units, bank, permit)
 }
 
 pub fn reserved_sale_body(
@@ -89,7 +97,7 @@ pub fn reserved_sale_body(
   bank: Int = 1,
   permit: Int = 1,
 ) -> Text {
-  sale_body(ref, units, bank, permit).trim_suffix("}") + ",\"reservation\":{reservation}}"
+  trade_fields(ref, units, bank, permit).int("reservation", reservation).finish()
 }
 
 pub fn cancel_body(ref: Str) -> Text { json.object().text("ref", ref).finish() }
@@ -112,4 +120,10 @@ pub fn open_market() {
   create("reg-ida", "/banks", bank_body("b1"))
   create("reg-ida", "/permits", permit_body("p1", sellers: ["ann", "cyd"]))
   create("reg-ida", "/banks/1/surveys", pass_body("v1", 1))
+}
+
+// After `open_market`, this adds bank 2, with 15% of its total available.
+pub fn open_second_bank(sponsor: Str = "cyd", total: Int = 1001) {
+  create("reg-ida", "/banks", bank_body("b2", sponsor, total: total))
+  create("reg-ida", "/banks/2/surveys", pass_body("b2-v1", 1))
 }

@@ -3,8 +3,9 @@
 import tasks
 import server/scenarios { Reply, power_loss, start }
 import ./client {
-  balances, bank_body, caller, cancel_body, create, open_market, pass_body, permit_body,
-  reserved_sale_body, sale_body, sellers_body, survey_body, with_server,
+  balances, bank_body, caller, cancel_body, create, open_market, open_second_bank, pass_body,
+  permit_body, reservation_body, reserved_sale_body, sale_body, sellers_body, survey_body,
+  with_server,
 }
 
 with scenarios
@@ -18,7 +19,7 @@ fn sale(by: Str, ref: Str, units: Int, bank: Int = 1, permit: Int = 1) -> Write 
 }
 
 fn reservation(by: Str, ref: Str, units: Int, bank: Int = 1) -> Write {
-  Write { by, path: "/reservations", body: sale_body(ref, units, bank) }
+  Write { by, path: "/reservations", body: reservation_body(ref, units, bank) }
 }
 
 fn reserved_sale(ref: Str, units: Int) -> Write {
@@ -40,7 +41,7 @@ fn freeze() -> Write {
 // Reservation 1 holds 40 of bank 1's 150 units.
 fn open_deal() {
   open_market()
-  create("ann", "/reservations", sale_body("r1", 40))
+  create("ann", "/reservations", reservation_body("r1", 40))
 }
 
 // Any of these works after `open_deal`.
@@ -120,8 +121,7 @@ test "simultaneous sales don't oversell a bank" {
 test "simultaneous sales from two banks don't overfill a permit" {
   with_server(() => {
     open_market()
-    create("reg-ida", "/banks", bank_body("b2", sponsor: "cyd", total: 9000))
-    create("reg-ida", "/banks/2/surveys", pass_body("v2", 1))
+    open_second_bank(total: 9000)
     expect race([sale("ann", "s1", 150), sale("cyd", "s1", 251, bank: 2)])
       == ["201", "over_requirement"]
     expect_books_to_balance()
@@ -147,8 +147,7 @@ test "reservations and sales that race don't share credits, or room in a permit"
     expect race([reservation("ann", "r1", 60), sale("ann", "s1", 60), reservation("ann", "r2", 60)])
       == ["201", "201", "insufficient_credits"]
 
-    create("reg-ida", "/banks", bank_body("b2", sponsor: "cyd", total: 9000))
-    create("reg-ida", "/banks/2/surveys", pass_body("v2", 1))
+    open_second_bank(total: 9000)
     expect race([reservation("ann", "r3", 30), sale("cyd", "s1", 251, bank: 2)])
       == ["201", "over_requirement"]
     expect_books_to_balance()

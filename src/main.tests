@@ -4,7 +4,7 @@ import runtime
 import server/scenarios { anonymous, kill, send_sigterm, set_disk_fault, start, wait }
 import ./client {
   balances, bank_body, caller, create, everyone, open_market, pass_body, permit_body, refusal,
-  sale_body, survey_body, token_of, tokens_setting, with_server,
+  reservation_body, sale_body, survey_body, token_of, tokens_setting, with_server,
 }
 
 with scenarios
@@ -417,7 +417,7 @@ test "lists of permits, sales and reservations have just what the caller may see
     create("reg-ida", "/permits", permit_body("p3", holder: "cyd", sellers: ["ann"]))
     for permit in 1..=3 {
       create("ann", "/sales", sale_body("s{permit}", 1, permit: permit))
-      create("ann", "/reservations", sale_body("r{permit}", 1, permit: permit))
+      create("ann", "/reservations", reservation_body("r{permit}", 1, permit: permit))
     }
 
     for path in ["/permits", "/sales", "/reservations"] {

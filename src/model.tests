@@ -5,7 +5,7 @@ import random
 import time
 import server/scenarios { Reply, kill, start, wait }
 import ./client {
-  balances, bank_body, caller, cancel_body, everyone, pass_body, permit_body, refusal,
+  bank_body, caller, cancel_body, everyone, pass_body, permit_body, refusal, reservation_body,
   reserved_sale_body, sale_body, sellers_body, survey_body, tokens_setting, with_server,
 }
 
@@ -412,7 +412,8 @@ fn Write.body(self) -> Text {
     :sellers(change) => sellers_body(@ref, change.sellers)
     :sale(sale) if sale.reservation is some(id) =>
       reserved_sale_body(@ref, sale.units, id, sale.bank, sale.permit)
-    :sale(sale) | :reservation(sale) => sale_body(@ref, sale.units, sale.bank, sale.permit)
+    :sale(sale) => sale_body(@ref, sale.units, sale.bank, sale.permit)
+    :reservation(made) => reservation_body(@ref, made.units, made.bank, made.permit)
     :cancel(_) => cancel_body(@ref)
   }
 }

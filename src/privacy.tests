@@ -3,8 +3,8 @@
 import server/scenarios { anonymous }
 import server/two_worlds
 import ./client {
-  bank_body, caller, cancel_body, create, open_market, pass_body, permit_body, refusal,
-  reserved_sale_body, sale_body, sellers_body, survey_body, with_server,
+  caller, cancel_body, create, open_market, open_second_bank, permit_body, reservation_body,
+  reserved_sale_body, sale_body, sellers_body, survey_body, trade_body, with_server,
 }
 
 with scenarios
@@ -34,10 +34,10 @@ test "nothing tells an outsider a permit's terms, not even a refused sale" {
 
     // Were Ann a seller, these would be told apart by the watershed, or by what's required.
     for path in ["/sales", "/reservations"] {
-      for units in [1, 6, 151, 401] { _ = ann.post(path, sale_body("s1", units, permit: 2)) }
+      for units in [1, 6, 151, 401] { _ = ann.post(path, trade_body("s1", units, permit: 2)) }
     }
 
-    create("ann", "/reservations", sale_body("r1", 10))
+    create("ann", "/reservations", reservation_body("r1", 10))
     _ = ann.post("/sales", reserved_sale_body("s1", 1, permit: 2))
     create("bob", "/reservations/1/cancel", cancel_body("c1"))
     _ = caller("bob").post("/sales", sale_body("s1", 1, permit: 2))
@@ -55,8 +55,7 @@ test "nothing tells a seller the ref or the amount of a rival's sale" {
   two_worlds.run(with_server, worlds => {
     (ann, cyd) = (caller("ann"), caller("cyd"))
     open_market()
-    create("reg-ida", "/banks", bank_body("b2", sponsor: "cyd"))
-    create("reg-ida", "/banks/2/surveys", pass_body("v2", 1))
+    open_second_bank()
     create("cyd", "/sales", sale_body("s1", 1, bank: 2))
 
     // Cyd sees bank 1's `sold` and permit 1's `covered`, so those end up the same in both.
@@ -74,7 +73,10 @@ test "nothing tells a seller the ref or the amount of a rival's sale" {
     )
 
     for ref in ["s2", "x3", "s2"] { _ = cyd.post("/sales", sale_body(ref, 10, bank: 2)) }
-    for ref in ["s3", "x2"] { _ = cyd.post("/reservations", sale_body(ref, 10, bank: 2)) }
+    for ref in ["s3", "x2"] {
+      _ = cyd.post("/reservations", reservation_body(ref, 10, bank: 2))
+    }
+
     create("cyd", "/reservations/1/cancel", cancel_body("c1"))
     try_to_list_themselves(["cyd", "dee"], permit: 1)
     worlds.also_get(pages_of("/sales") + ["/sales/2", "/sales/3"])
@@ -86,21 +88,20 @@ test "nothing tells a seller the ref, the amount or the status of a rival's rese
   two_worlds.run(with_server, worlds => {
     (ann, cyd) = (caller("ann"), caller("cyd"))
     open_market()
-    create("reg-ida", "/banks", bank_body("b2", sponsor: "cyd", total: 9000))
-    create("reg-ida", "/banks/2/surveys", pass_body("v2", 1))
+    open_second_bank(total: 9000)
 
     // Cyd sees bank 1's and permit 1's `reserved`, so those end up the same in both.
     _ = worlds.secretly_either(
       owner: ann,
       outsiders: [cyd, caller("dee"), anonymous()],
       () => {
-        create("ann", "/reservations", sale_body("r1", 10))
-        ann.post("/reservations", sale_body("r2", 30))
+        create("ann", "/reservations", reservation_body("r1", 10))
+        ann.post("/reservations", reservation_body("r2", 30))
       },
       () => {
-        create("ann", "/reservations", sale_body("x1", 99))
+        create("ann", "/reservations", reservation_body("x1", 99))
         create("ann", "/reservations/1/cancel", cancel_body("c1"))
-        ann.post("/reservations", sale_body("x2", 40))
+        ann.post("/reservations", reservation_body("x2", 40))
       },
     )
 
@@ -113,7 +114,7 @@ test "nothing tells a seller the ref, the amount or the status of a rival's rese
     }
 
     for units in [361, 300] {
-      _ = cyd.post("/reservations", sale_body("r1", units, bank: 2))
+      _ = cyd.post("/reservations", reservation_body("r1", units, bank: 2))
     }
 
     create("cyd", "/sales", reserved_sale_body("x1", 1, 3, bank: 2))
@@ -128,7 +129,7 @@ test "nothing tells a seller who was struck off what became of the permit's sell
   two_worlds.run(with_server, worlds => {
     (ida, ann, path) = (caller("reg-ida"), caller("ann"), "/permits/1/sellers")
     open_market()
-    create("ann", "/reservations", sale_body("r1", 40))
+    create("ann", "/reservations", reservation_body("r1", 40))
     create("reg-ida", "/reservations/1/cancel", cancel_body("c1"))
     _ = worlds.secretly_either(
       owner: ida,
@@ -140,7 +141,7 @@ test "nothing tells a seller who was struck off what became of the permit's sell
       },
     )
 
-    for trade in ["/sales", "/reservations"] { _ = ann.post(trade, sale_body("s1", 1)) }
+    for trade in ["/sales", "/reservations"] { _ = ann.post(trade, trade_body("s1", 1)) }
     for units in [41, 10] { _ = ann.post("/sales", reserved_sale_body("s1", units)) }
     _ = ann.post("/reservations/1/cancel", cancel_body("c1"))
     try_to_list_themselves(["ann"], permit: 1)

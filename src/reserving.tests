@@ -1,8 +1,9 @@
-// The API's reservations, a request at a time. A reservation's body is the same as a sale's.
+// The API's reservations, a request at a time.
 import server/scenarios { kill, start, wait }
 import ./client {
-  balances, bank_body, caller, cancel_body, create, open_market, pass_body, permit_body, refusal,
-  reserved_sale_body, sale_body, survey_body, tokens_setting, with_server,
+  balances, bank_body, caller, cancel_body, create, open_market, open_second_bank, permit_body,
+  refusal, reservation_body, reserved_sale_body, sale_body, survey_body, tokens_setting, trade_body,
+  with_server,
 }
 
 with scenarios
@@ -23,11 +24,10 @@ test "a reservation keeps its credits, and the room for them, from every other d
   with_server(() => {
     (ann, cyd) = (caller("ann"), caller("cyd"))
     open_market()
-    create("reg-ida", "/banks", bank_body("b2", sponsor: "cyd", total: 9000))
-    create("reg-ida", "/banks/2/surveys", pass_body("v2", 1))
+    open_second_bank(total: 9000)
     create("ann", "/sales", sale_body("s1", 10))
 
-    made = ann.post("/reservations", sale_body("r1", 100))
+    made = ann.post("/reservations", reservation_body("r1", 100))
     expect made.status() == 201
     expect made.body
       == `{"id":1,"ref":"r1","by":"ann","at":"2027-03-01T09:00:00Z",`
@@ -36,9 +36,9 @@ test "a reservation keeps its credits, and the room for them, from every other d
     expect permit_balances() == "covered=10 reserved=100"
 
     path = each("/sales", "/reservations")
-    expect refusal(ann.post(path, sale_body("x", 41))) == "409 insufficient_credits"
-    expect refusal(cyd.post(path, sale_body("x", 291, bank: 2))) == "409 over_requirement"
-    expect cyd.post(path, sale_body("x", 290, bank: 2)).int_at("id") == 2
+    expect refusal(ann.post(path, trade_body("x", 41))) == "409 insufficient_credits"
+    expect refusal(cyd.post(path, trade_body("x", 291, bank: 2))) == "409 over_requirement"
+    expect cyd.post(path, trade_body("x", 290, bank: 2)).int_at("id") == 2
   })
 }
 
@@ -49,23 +49,23 @@ test "a reservation is refused in the spec's order, and its repeat is answered e
     create("reg-ida", "/permits", permit_body("p2", sellers: ["cyd"]))
     create("reg-ida", "/permits", permit_body("p3", watershed: "020700100101"))
     create("ann", "/sales", sale_body("s1", 1))
-    first = ann.post(path, sale_body("r1", 1))
+    first = ann.post(path, reservation_body("r1", 1))
 
-    expect refusal(cyd.post(path, sale_body("r1", 0, bank: 9))) == "400 invalid_field"
-    expect refusal(cyd.post(path, sale_body("r1", 1, bank: 9))) == "404 not_found"
-    expect refusal(cyd.post(path, sale_body("r1", 1, permit: 9))) == "404 not_found"
-    expect refusal(cyd.post(path, sale_body("r1", 1))) == "403 forbidden"
-    expect refusal(caller("reg-ida").post(path, sale_body("b1", 1))) == "403 forbidden"
-    expect refusal(ann.post(path, sale_body("r1", 1, permit: 2))) == "409 ref_conflict"
-    expect refusal(ann.post(path, sale_body("s1", 1))) == "409 ref_conflict"
+    expect refusal(cyd.post(path, reservation_body("r1", 0, bank: 9))) == "400 invalid_field"
+    expect refusal(cyd.post(path, reservation_body("r1", 1, bank: 9))) == "404 not_found"
+    expect refusal(cyd.post(path, reservation_body("r1", 1, permit: 9))) == "404 not_found"
+    expect refusal(cyd.post(path, reservation_body("r1", 1))) == "403 forbidden"
+    expect refusal(caller("reg-ida").post(path, reservation_body("b1", 1))) == "403 forbidden"
+    expect refusal(ann.post(path, reservation_body("r1", 1, permit: 2))) == "409 ref_conflict"
+    expect refusal(ann.post(path, reservation_body("s1", 1))) == "409 ref_conflict"
     expect refusal(ann.post("/sales", sale_body("r1", 1))) == "409 ref_conflict"
-    expect refusal(ann.post(path, sale_body("r2", 999, permit: 3))) == "409 wrong_watershed"
-    expect refusal(ann.post(path, sale_body("r2", 999))) == "409 insufficient_credits"
+    expect refusal(ann.post(path, reservation_body("r2", 999, permit: 3))) == "409 wrong_watershed"
+    expect refusal(ann.post(path, reservation_body("r2", 999))) == "409 insufficient_credits"
 
     create("reg-ida", "/banks/1/surveys", survey_body("v2", "fail"))
-    expect refusal(ann.post(path, sale_body("r2", 999, permit: 2))) == "409 not_seller"
-    expect refusal(ann.post(path, sale_body("r2", 999, permit: 3))) == "409 frozen"
-    again = ann.post(path, sale_body("r1", 1))
+    expect refusal(ann.post(path, reservation_body("r2", 999, permit: 2))) == "409 not_seller"
+    expect refusal(ann.post(path, reservation_body("r2", 999, permit: 3))) == "409 frozen"
+    again = ann.post(path, reservation_body("r1", 1))
     expect again.status() == 200 and again.body == first.body
   })
 }
@@ -73,7 +73,7 @@ test "a reservation is refused in the spec's order, and its repeat is answered e
 test "a reservation is seen by regulators, its maker and its holder" {
   with_server(() => {
     open_market()
-    made = caller("ann").post("/reservations", sale_body("r1", 40))
+    made = caller("ann").post("/reservations", reservation_body("r1", 40))
     for name in ["reg-joe", "ann", "bob"] {
       expect caller(name).get("/reservations/1").body == made.body
       expect caller(name).get("/reservations").json_at("items") == "[{made.body}]"
@@ -96,7 +96,7 @@ test "a reservation is sold in parts, waits out a freeze, and is completed when 
   with_server(() => {
     (ida, ann) = (caller("reg-ida"), caller("ann"))
     open_market()
-    create("ann", "/reservations", sale_body("r1", 100))
+    create("ann", "/reservations", reservation_body("r1", 100))
 
     first = ann.post("/sales", reserved_sale_body("s1", 60))
     expect first.status() == 201
@@ -119,7 +119,7 @@ test "a reservation is sold in parts, waits out a freeze, and is completed when 
 
     again = ann.post("/sales", reserved_sale_body("s1", 60))
     expect again.status() == 200 and again.body == first.body
-    now = ann.post("/reservations", sale_body("r1", 100))
+    now = ann.post("/reservations", reservation_body("r1", 100))
     expect now.status() == 200 and now.text_at("status") == "completed"
   })
 }
@@ -128,7 +128,7 @@ test "a reservation can be sold when it has all of the bank's credits and all of
   with_server(() => {
     open_market()
     create("reg-ida", "/permits", permit_body("p2", required: 150))
-    create("ann", "/reservations", sale_body("r1", 150, permit: 2))
+    create("ann", "/reservations", reservation_body("r1", 150, permit: 2))
     create("ann", "/sales", reserved_sale_body("s1", 150, permit: 2))
   })
 }
@@ -138,11 +138,10 @@ test "a sale from a reservation is refused in the spec's order" {
     (ann, cyd) = (caller("ann"), caller("cyd"))
     open_market()
     create("reg-ida", "/permits", permit_body("p2", sellers: ["cyd"]))
-    create("reg-ida", "/banks", bank_body("b2", sponsor: "cyd"))
+    open_second_bank()
     create("reg-ida", "/banks", bank_body("b3"))
-    create("reg-ida", "/banks/2/surveys", pass_body("v2", 1))
-    for ref in ["r1", "r2"] { create("ann", "/reservations", sale_body(ref, 10)) }
-    create("cyd", "/reservations", sale_body("r3", 10, bank: 2))
+    for ref in ["r1", "r2"] { create("ann", "/reservations", reservation_body(ref, 10)) }
+    create("cyd", "/reservations", reservation_body("r3", 10, bank: 2))
     create("ann", "/sales", reserved_sale_body("s1", 10, 2))
 
     expect refusal(cyd.post("/sales", reserved_sale_body("r3", 1, 0))) == "400 invalid_field"
@@ -171,8 +170,8 @@ test "its maker, its holder or a regulator cancels a reservation, which frees wh
   name = each("ann", "bob", "reg-joe")
   with_server(() => {
     open_market()
-    create("ann", "/reservations", sale_body("r1", 100))
-    create("ann", "/reservations", sale_body("r2", 7))
+    create("ann", "/reservations", reservation_body("r1", 100))
+    create("ann", "/reservations", reservation_body("r2", 7))
     create("ann", "/sales", reserved_sale_body("s1", 60))
 
     wait(1m)
@@ -187,7 +186,7 @@ test "its maker, its holder or a regulator cancels a reservation, which frees wh
     wait(1m)
     repeats = [
       caller(name).post("/reservations/1/cancel", cancel_body("c1")),
-      caller("ann").post("/reservations", sale_body("r1", 100)),
+      caller("ann").post("/reservations", reservation_body("r1", 100)),
     ]
 
     for again in repeats {
@@ -204,7 +203,7 @@ test "a cancellation is refused in the spec's order" {
   with_server(() => {
     (ann, cyd, body) = (caller("ann"), caller("cyd"), cancel_body("c1"))
     open_market()
-    for ref in ["r1", "r2", "r3"] { create("ann", "/reservations", sale_body(ref, 10)) }
+    for ref in ["r1", "r2", "r3"] { create("ann", "/reservations", reservation_body(ref, 10)) }
     create("ann", "/reservations/1/cancel", body)
     create("ann", "/sales", reserved_sale_body("s1", 10, 2))
 
@@ -222,7 +221,7 @@ test "a cancellation is refused in the spec's order" {
 
     expect refusal(ann.post("/reservations/1/cancel", cancel_body("r1"))) == "409 ref_conflict"
     expect refusal(ann.post("/reservations/3/cancel", body)) == "409 ref_conflict"
-    expect refusal(ann.post("/reservations", sale_body("c1", 10))) == "409 ref_conflict"
+    expect refusal(ann.post("/reservations", reservation_body("c1", 10))) == "409 ref_conflict"
     for id in 1..=2 {
       expect refusal(caller("bob").post("/reservations/{id}/cancel", body)) == "409 not_open"
     }
@@ -234,12 +233,12 @@ test "a cancellation is refused in the spec's order" {
 test "a reservation never expires, and outlasts its maker's or its holder's token" {
   with_server(() => {
     open_market()
-    create("ann", "/reservations", sale_body("r1", 10))
+    create("ann", "/reservations", reservation_body("r1", 10))
     kill()
     wait(24h * 4000)
     start([tokens_setting(["ann"])])
     create("ann", "/sales", reserved_sale_body("s1", 1))
-    create("ann", "/reservations", sale_body("r2", 10))
+    create("ann", "/reservations", reservation_body("r2", 10))
 
     kill()
     start([tokens_setting(["bob"])])
@@ -254,7 +253,7 @@ test "what's cancelled in a frozen bank is frozen until the bank is cleared" {
     open_market()
     create("ann", "/sales", sale_body("s1", 100))
 
-    made = ann.post("/reservations", sale_body("r1", 40))
+    made = ann.post("/reservations", reservation_body("r1", 40))
     expect (made.status(), made.int_at("id"), progress(1)) == (201, 1, "open sold=0")
     expect refusal(ann.post("/sales", sale_body("s2", 11))) == "409 insufficient_credits"
 
