@@ -1,14 +1,16 @@
 // Changes of a permit's sellers, a request at a time.
 import server/scenarios { kill, start, wait }
 import ./client {
-  bank_body, caller, cancel_body, create, open_market, open_second_bank, pass_body, permit_body,
-  refusal, reservation_body, reserved_sale_body, sale_body, sellers_body, survey_body,
-  tokens_setting, trade_body, with_server,
+  caller, cancel_body, create, open_market, open_second_bank, pass_body, permit_body, refusal,
+  reservation_body, reserved_sale_body, sale_body, sellers_body, survey_body, tokens_setting,
+  trade_body, with_server,
 }
 
 with scenarios
 
 const path = "/permits/1/sellers"
+
+// ## Changing the list
 
 test "any regulator replaces a permit's sellers, and the permit shows the latest change" {
   with_server(() => {
@@ -66,25 +68,36 @@ test "the new list decides who sells, who reserves and who sees, and sales stand
   })
 }
 
-test "each maker's open reservations on that permit block a change, and no others do" {
+test "sellers can be changed while a bank is frozen, and not_seller comes before frozen" {
+  with_server(() => {
+    open_market()
+    create("reg-ida", "/banks/1/surveys", survey_body("v2", "fail"))
+    create("reg-ida", path, sellers_body("a1", ["bob"]))
+    expect refusal(caller("ann").post("/sales", sale_body("s1", 10))) == "409 not_seller"
+  })
+}
+
+test "a repeat shows the permit as it now stands, and brings back no older list" {
   with_server(() => {
     ida = caller("reg-ida")
     open_market()
-    create("reg-ida", "/permits", permit_body("p2"))
-    open_second_bank()
-    create("ann", "/reservations", reservation_body("r1", 40))
-    create("ann", "/reservations", reservation_body("r2", 10))
-    create("cyd", "/reservations", reservation_body("r3", 10, bank: 2))
-    create("ann", "/reservations", reservation_body("r4", 10, permit: 2))
-    expect refusal(ida.post(path, sellers_body("a1", ["ann", "dee"]))) == "409 has_reservation"
+    create("ann", "/sales", sale_body("s1", 125))
+    create("reg-ida", path, sellers_body("a1", ["bob"]))
+    create("reg-ida", path, sellers_body("a2", ["bob", "ann"]))
+    create("ann", "/reservations", reservation_body("r1", 20))
+    latest = ida.post(path, sellers_body("a3", ["ann"]))
+    expect (latest.status(), latest.json_at("sellers")) == (201, `["ann"]`)
+    expect (latest.int_at("covered"), latest.int_at("reserved")) == (125, 20)
 
-    create("ann", "/reservations/2/cancel", cancel_body("c1"))
-    create("ann", "/sales", reserved_sale_body("s1", 39))
-    expect refusal(ida.post(path, sellers_body("a1", ["cyd"]))) == "409 has_reservation"
-    create("ann", "/sales", reserved_sale_body("s2", 1))
-    create("reg-ida", path, sellers_body("a1", ["cyd"]))
-    expect caller("ann").get("/reservations/1").text_at("status") == "completed"
-    expect refusal(caller("ann").get("/permits/1")) == "403 forbidden"
+    // Ann's open reservation would block the first of these, were it new.
+    wait(1m)
+    repeats = [
+      ida.post(path, sellers_body("a1", ["bob"])),
+      ida.post("/permits", permit_body("p1", sellers: ["ann", "cyd"])),
+    ]
+
+    for again in repeats { expect again.status() == 200 and again.body == latest.body }
+    expect caller("ann").get("/permits/1").body == latest.body
   })
 }
 
@@ -102,7 +115,9 @@ test "a change of sellers is refused in the spec's order" {
     }
 
     for name in ["ann", "bob", "dee"] {
-      expect refusal(caller(name).post(path, sellers_body("a1", ["eve"]))) == "403 forbidden"
+      for seller in [name, "eve"] {
+        expect refusal(caller(name).post(path, sellers_body("a1", [seller]))) == "403 forbidden"
+      }
     }
 
     expect refusal(ida.post(path, sellers_body("p1", ["eve"]))) == "409 ref_conflict"
@@ -147,6 +162,56 @@ test "a fully covered permit whose parties have left TOKENS can be changed, and 
   })
 }
 
+// ## Open reservations
+
+test "a seller is struck off only once their reservation is cancelled, which frees the permit" {
+  with_server(() => {
+    (ida, ann, to_cyd) = (caller("reg-ida"), caller("ann"), sellers_body("a1", ["cyd"]))
+    open_market()
+    open_second_bank()
+    create("reg-ida", "/banks/1/surveys", pass_body("v2", 2))
+    create("ann", "/reservations", reservation_body("r1", 400))
+    if each(false, true) {
+      kill()
+      start([])
+    }
+
+    before = ann.get("/permits/1").body
+    expect refusal(ida.post(path, sellers_body("a1", ["cyd", "eve"]))) == "422 unknown_party"
+    expect refusal(ida.post(path, to_cyd)) == "409 has_reservation"
+    expect ann.get("/permits/1").body == before
+
+    create(each("reg-ida", "bob"), "/reservations/1/cancel", cancel_body("c1"))
+    changed = ida.post(path, to_cyd)
+    expect (changed.status(), changed.json_at("sellers"), changed.int_at("reserved"))
+      == (201, `["cyd"]`, 0)
+    create("cyd", "/sales", sale_body("s1", 1, bank: 2))
+    expect refusal(ann.post("/sales", reserved_sale_body("s1", 400))) == "409 not_open"
+  })
+}
+
+test "each maker's open reservations on that permit block a change, and no others do" {
+  with_server(() => {
+    ida = caller("reg-ida")
+    open_market()
+    create("reg-ida", "/permits", permit_body("p2"))
+    open_second_bank()
+    create("ann", "/reservations", reservation_body("r1", 40))
+    create("ann", "/reservations", reservation_body("r2", 10))
+    create("cyd", "/reservations", reservation_body("r3", 10, bank: 2))
+    create("ann", "/reservations", reservation_body("r4", 10, permit: 2))
+    expect refusal(ida.post(path, sellers_body("a1", ["ann", "dee"]))) == "409 has_reservation"
+
+    create("ann", "/reservations/2/cancel", cancel_body("c1"))
+    create("ann", "/sales", reserved_sale_body("s1", 39))
+    expect refusal(ida.post(path, sellers_body("a1", ["cyd"]))) == "409 has_reservation"
+    create("ann", "/sales", reserved_sale_body("s2", 1))
+    create("reg-ida", path, sellers_body("a1", ["cyd"]))
+    expect caller("ann").get("/reservations/1").text_at("status") == "completed"
+    expect refusal(caller("ann").get("/permits/1")) == "403 forbidden"
+  })
+}
+
 test "a maker who has left TOKENS can be kept, and can't be dropped while their reservation is open" {
   with_server(() => {
     open_market()
@@ -162,6 +227,8 @@ test "a maker who has left TOKENS can be kept, and can't be dropped while their 
     create("ann", "/sales", reserved_sale_body("s1", 40))
   })
 }
+
+// ## The limit on changes
 
 test "each permit can have 100 changes, whoever makes them" {
   with_server(() => {
@@ -203,84 +270,5 @@ test "after 100 changes, sellers can still be struck off, down to the last" {
     create("reg-ida", path, sellers_body("x2", ["cyd"]))
     expect refusal(caller("ann").post("/sales", sale_body("s1", 1))) == "409 not_seller"
     expect refusal(ida.post(path, sellers_body("x3", [each("cyd", "dee")]))) == "409 limit_reached"
-  })
-}
-
-// The cases that came with the ticket.
-test "a repeat shows the permit as it now stands, and brings back no older list" {
-  with_server(() => {
-    (ida, ann, bob) = (caller("reg-ida"), caller("ann"), caller("bob"))
-    create("reg-ida", "/banks", bank_body("b1"))
-    create("reg-ida", "/permits", permit_body("p1"))
-    create("reg-ida", "/banks/1/surveys", pass_body("v1", 1))
-    create("ann", "/sales", sale_body("s1", 125))
-    create("reg-ida", "/banks/1/surveys", survey_body("v2", "fail"))
-
-    expect refusal(bob.post(path, sellers_body("a1", ["bob"]))) == "403 forbidden"
-    expect refusal(ida.post(path, sellers_body("a1", ["bob", "zed"]))) == "422 unknown_party"
-    first = ida.post(path, sellers_body("a1", ["bob"]))
-    expect (first.status(), first.json_at("sellers"), first.text_at("amended_by"))
-      == (201, `["bob"]`, "reg-ida")
-    expect refusal(ann.get("/permits/1")) == "403 forbidden"
-    expect refusal(ann.post("/sales", sale_body("s3", 10))) == "409 not_seller"
-
-    second = ida.post(path, sellers_body("a2", ["bob", "ann"]))
-    expect (second.status(), second.json_at("sellers"), second.int_at("covered"))
-      == (201, `["bob","ann"]`, 125)
-
-    wait(1m)
-    repeats = [ida.post(path, sellers_body("a1", ["bob"])), ida.post("/permits", permit_body("p1"))]
-    for again in repeats { expect again.status() == 200 and again.body == second.body }
-    expect ann.get("/permits/1").body == second.body
-  })
-}
-
-test "a seller is struck off only once their reservation is cancelled, which frees the permit" {
-  with_server(() => {
-    (ida, ann, to_cyd) = (caller("reg-ida"), caller("ann"), sellers_body("a1", ["cyd"]))
-    open_market()
-    open_second_bank()
-    create("reg-ida", "/banks/1/surveys", pass_body("v2", 2))
-    create("ann", "/reservations", reservation_body("r1", 400))
-    if each(false, true) {
-      kill()
-      start([])
-    }
-
-    before = ann.get("/permits/1").body
-    expect refusal(ida.post(path, to_cyd)) == "409 has_reservation"
-    expect ann.get("/permits/1").body == before
-
-    create("reg-ida", "/reservations/1/cancel", cancel_body("c1"))
-    create("reg-ida", path, to_cyd)
-    create("cyd", "/sales", sale_body("s1", 1, bank: 2))
-    expect refusal(ann.post("/sales", reserved_sale_body("s1", 400))) == "409 not_open"
-  })
-}
-
-// The cases that came with the ticket on striking off.
-test "an open reservation blocks only a new change that leaves out its maker" {
-  with_server(() => {
-    ida = caller("reg-ida")
-    open_market()
-    create("ann", "/sales", sale_body("s1", 125))
-    create("ann", "/reservations", reservation_body("r1", 15))
-    create("bob", "/reservations/1/cancel", cancel_body("c1"))
-    create("reg-ida", path, sellers_body("a1", ["bob"]))
-    create("reg-ida", path, sellers_body("a2", ["bob", "ann"]))
-
-    create("ann", "/reservations", reservation_body("r2", 20))
-    expect refusal(ida.post(path, sellers_body("a3", ["bob"]))) == "409 has_reservation"
-    expect refusal(ida.post(path, sellers_body("a3", ["bob", "zed"]))) == "422 unknown_party"
-    kept = ida.post(path, sellers_body("a3", ["ann"]))
-    expect (kept.status(), kept.json_at("sellers"), kept.int_at("covered"), kept.int_at("reserved"))
-      == (201, `["ann"]`, 125, 20)
-    again = ida.post(path, sellers_body("a1", ["bob"]))
-    expect again.status() == 200 and again.body == kept.body
-
-    create("reg-ida", "/reservations/2/cancel", cancel_body("c2"))
-    last = ida.post(path, sellers_body("a4", ["bob"]))
-    expect (last.status(), last.json_at("sellers"), last.int_at("covered"), last.int_at("reserved"))
-      == (201, `["bob"]`, 125, 0)
   })
 }

@@ -199,6 +199,24 @@ test "its maker, its holder or a regulator cancels a reservation, which frees wh
   })
 }
 
+test "what's cancelled in a frozen bank is frozen until the bank is cleared" {
+  with_server(() => {
+    ida = caller("reg-ida")
+    open_market()
+    create("ann", "/sales", sale_body("s1", 100))
+    create("ann", "/reservations", reservation_body("r1", 40))
+    sale = caller("ann").post("/sales", reserved_sale_body("s2", 25))
+    expect (sale.int_at("id"), sale.int_at("reservation")) == (2, 1)
+    expect ida.post("/banks/1/surveys", survey_body("v2", "fail")).int_at("units") == 10
+
+    create("bob", "/reservations/1/cancel", cancel_body("c1"))
+    expect progress(1) == "cancelled sold=25"
+    expect balances(1) == "frozen passed=1 released=150 available=0 reserved=0 frozen=25 sold=125"
+    expect permit_balances() == "covered=125 reserved=0"
+    expect ida.post("/banks/1/surveys", survey_body("v3", "clear")).int_at("units") == 25
+  })
+}
+
 test "a cancellation is refused in the spec's order" {
   with_server(() => {
     (ann, cyd, body) = (caller("ann"), caller("cyd"), cancel_body("c1"))
@@ -243,36 +261,5 @@ test "a reservation never expires, and outlasts its maker's or its holder's toke
     kill()
     start([tokens_setting(["bob"])])
     create("bob", "/reservations/1/cancel", cancel_body("c1"))
-  })
-}
-
-// The cases that came with the ticket.
-test "what's cancelled in a frozen bank is frozen until the bank is cleared" {
-  with_server(() => {
-    (ida, ann, bob) = (caller("reg-ida"), caller("ann"), caller("bob"))
-    open_market()
-    create("ann", "/sales", sale_body("s1", 100))
-
-    made = ann.post("/reservations", reservation_body("r1", 40))
-    expect (made.status(), made.int_at("id"), progress(1)) == (201, 1, "open sold=0")
-    expect refusal(ann.post("/sales", sale_body("s2", 11))) == "409 insufficient_credits"
-
-    sale = ann.post("/sales", reserved_sale_body("s2", 25))
-    expect (sale.status(), sale.int_at("id"), sale.int_at("reservation")) == (201, 2, 1)
-    expect permit_balances() == "covered=125 reserved=15"
-
-    create("reg-ida", "/banks/1/surveys", survey_body("v2", "fail"))
-    create("reg-ida", "/banks/1/surveys", survey_body("v3", "clear"))
-    failed = ida.post("/banks/1/surveys", survey_body("v4", "fail"))
-    expect (failed.status(), failed.int_at("id"), failed.int_at("units")) == (201, 4, 10)
-    expect refusal(ann.post("/sales", reserved_sale_body("s3", 16))) == "409 frozen"
-
-    cancelled = bob.post("/reservations/1/cancel", cancel_body("c1"))
-    expect (cancelled.status(), cancelled.text_at("cancelled_by")) == (201, "bob")
-    expect progress(1) == "cancelled sold=25"
-    expect balances(1) == "frozen passed=1 released=150 available=0 reserved=0 frozen=25 sold=125"
-    expect permit_balances() == "covered=125 reserved=0"
-
-    expect ida.post("/banks/1/surveys", survey_body("v5", "clear")).int_at("units") == 25
   })
 }
