@@ -68,6 +68,30 @@ test "the new list decides who sells, who reserves and who sees, and sales stand
   })
 }
 
+test "a seller who's listed again can reserve and sell just the room that's left" {
+  with_server(() => {
+    ann = caller("ann")
+    open_market()
+    create("reg-ida", "/banks/1/surveys", pass_body("v2", 2))
+    create("ann", "/sales", sale_body("s1", 125))
+    create("ann", "/reservations", reservation_body("r1", 20))
+    create("reg-ida", "/reservations/1/cancel", cancel_body("c1"))
+    create("reg-ida", path, sellers_body("a1", ["bob"]))
+    listed = caller("reg-ida").post(path, sellers_body("a2", ["ann"]))
+    expect (listed.status(), listed.json_at("sellers")) == (201, `["ann"]`)
+    expect (listed.int_at("covered"), listed.int_at("reserved")) == (125, 0)
+
+    expect refusal(ann.post("/reservations", reservation_body("r2", 276))) == "409 over_requirement"
+    made = ann.post("/reservations", reservation_body("r2", 275))
+    expect (made.status(), made.text_at("status"), made.int_at("sold")) == (201, "open", 0)
+    sale = ann.post("/sales", reserved_sale_body("s2", 275, 2))
+    expect (sale.status(), sale.text_at("holder"), sale.int_at("reservation")) == (201, "bob", 2)
+    again = ann.post("/reservations", reservation_body("r2", 275))
+    expect (again.status(), again.text_at("status"), again.int_at("sold"))
+      == (200, "completed", 275)
+  })
+}
+
 test "sellers can be changed while a bank is frozen, and not_seller comes before frozen" {
   with_server(() => {
     open_market()

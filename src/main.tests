@@ -205,6 +205,21 @@ test "any regulator's surveys release, freeze and unfreeze a bank's credits" {
   })
 }
 
+test "a clear passes no milestone, so the next pass can't skip one" {
+  with_server(() => {
+    (ida, path) = (caller("reg-ida"), "/banks/1/surveys")
+    open_market()
+    for i, result in ["fail", "clear", "fail", "clear"] {
+      create("reg-ida", path, survey_body("v{i + 2}", result))
+    }
+
+    expect refusal(ida.post(path, pass_body("v6", 3))) == "409 wrong_milestone"
+    passed = ida.post(path, pass_body("v6", 2))
+    expect passed.status() == 201
+    expect ["id", "bank", "milestone", "units"].map(name => passed.int_at(name)) == [6, 1, 2, 350]
+  })
+}
+
 test "a survey is refused in the spec's order" {
   with_server(() => {
     (ida, ann) = (caller("reg-ida"), caller("ann"))

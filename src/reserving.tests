@@ -90,6 +90,25 @@ test "a reservation is seen by regulators, its maker and its holder" {
   })
 }
 
+test "a holder's list keeps the reservations that are cancelled or completed" {
+  with_server(() => {
+    open_market()
+    for id in 1..=3 {
+      create("ann", "/reservations", reservation_body("r{id}", 10))
+    }
+
+    for id in 1..=2 {
+      create("bob", "/reservations/{id}/cancel", cancel_body("c{id}"))
+    }
+
+    create("ann", "/sales", reserved_sale_body("s1", 10, 3))
+
+    page = caller("bob").get("/reservations?after=1&limit=1")
+    expect (page.text_at("items.0.status"), page.int_at("next")) == ("cancelled", 2)
+    expect caller("bob").get("/reservations?after=2").text_at("items.0.status") == "completed"
+  })
+}
+
 // ## Selling from one
 
 test "a reservation is sold in parts, waits out a freeze, and is completed when nothing is left" {
