@@ -44,17 +44,35 @@ fn open_deal() {
   create("ann", "/reservations", reservation_body("r1", 40))
 }
 
+// Where a write shows once it has taken effect.
+type Evidence = listed(viewer: Text, path: Text) | cancelled(reservation: Int)
+
+// How many such writes have taken effect.
+fn Evidence.count(self) -> Int {
+  match self {
+    :listed(viewer, path) => caller(viewer).get(path).int_at("items.size")
+    :cancelled(id) => {
+      status = caller("reg-ida").get("/reservations/{id}").text_at("status")
+      if status == "cancelled" { 1 } else { 0 }
+    }
+  }
+}
+
+fn with_its_list(write: Write) -> (Write, Evidence) { (write, :listed("reg-ida", write.path)) }
+
 // Any of these works after `open_deal`.
-fn one_of_each_kind() -> List<Write> {
+fn one_of_each_kind() -> List<(Write, Evidence)> {
   [
-    Write { by: "reg-ida", path: "/banks", body: bank_body("b2") },
-    Write { by: "reg-ida", path: "/permits", body: permit_body("p2") },
-    Write { by: "reg-ida", path: "/banks/1/surveys", body: pass_body("v2", 2) },
-    sale("ann", "s1", 100),
-    reservation("ann", "r2", 10),
-    reserved_sale("s2", 25),
-    cancellation("bob"),
-    amendment("reg-joe", "a1", ["ann", "dee"]),
+    with_its_list(Write { by: "reg-ida", path: "/banks", body: bank_body("b2") }),
+    with_its_list(Write { by: "reg-ida", path: "/permits", body: permit_body("p2") }),
+    with_its_list(Write { by: "reg-ida", path: "/banks/1/surveys", body: pass_body("v2", 2) }),
+    with_its_list(sale("ann", "s1", 100)),
+    with_its_list(reservation("ann", "r2", 10)),
+    with_its_list(reserved_sale("s2", 25)),
+    (cancellation("bob"), :cancelled(1)),
+
+    // No path lists changes of sellers. This one adds Dee, who until then sees no permit.
+    (amendment("reg-joe", "a1", ["ann", "dee"]), :listed("dee", "/permits")),
   ]
 }
 
@@ -67,13 +85,6 @@ fn race(writes: [Write]) -> List<Text> {
 }
 
 fn count_of(path: Str) -> Int { caller("reg-ida").get(path).int_at("items.size") }
-
-// How many writes like this one have taken effect.
-fn Write.count(self) -> Int {
-  if @path.ends_with("/sellers") { return caller("dee").get("/permits").int_at("items.size") }
-  if not @path.ends_with("/cancel") { return count_of(@path) }
-  if caller("reg-ida").get("/reservations/1").text_at("status") == "cancelled" { 1 } else { 0 }
-}
 
 // Returns a number from each item of a list.
 fn column(list: Reply, name: Str) -> List<Int> {
@@ -232,12 +243,12 @@ test "a repeat that races a newer change of sellers doesn't bring back its list"
 }
 
 test "identical writes at once make one record" {
-  write = one_of_each_kind()[each(0..8)]
+  (write, evidence) = one_of_each_kind()[each(0..8)]
   with_server(() => {
     open_deal()
-    before = write.count()
+    before = evidence.count()
     expect race([write, write, write]) == ["200", "200", "201"]
-    expect write.count() == before + 1
+    expect evidence.count() == before + 1
   })
 }
 
@@ -252,10 +263,10 @@ test "of different writes that race for a ref, one gets it" {
 
 test "whatever fails, an acknowledged write survives, and any other is whole or absent" {
   set_time_limit(120s)
-  write = one_of_each_kind()[each(0..8)]
+  (write, evidence) = one_of_each_kind()[each(0..8)]
   with_server(() => {
     open_deal()
-    before = write.count()
+    before = evidence.count()
 
     // It's sent twice, since a repeat's 200 acknowledges the write too.
     replies = simulate(() => tasks.map_index(2, _ => write.send()))
@@ -263,12 +274,12 @@ test "whatever fails, an acknowledged write survives, and any other is whole or 
     start([])
 
     expect_books_to_balance()
-    is_present = write.count() > before
+    is_present = evidence.count() > before
     expect caller("ann").get("/banks/1").int_at("passed") == count_of("/banks/1/surveys")
 
     again = write.send()
     expect again.status() == if is_present { 200 } else { 201 }
-    expect write.count() == before + 1
+    expect evidence.count() == before + 1
     for reply in replies {
       if reply.end is :status(200 | 201) { expect is_present and again.body == reply.body }
     }
