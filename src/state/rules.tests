@@ -266,12 +266,10 @@ fn force_deal(edit state: State, deal: Deal) {
   state.permits.put(1, deal.permit)
 }
 
-// Takes 10 units from reservation 1, whoever its permit lists, and saves a sale of them that names
-// `named`.
+// Takes 10 units from reservation 1, and saves a sale of them that names `named`.
 fn force_reserved_sale(edit state: State, named: Id?) {
   terms = SaleTerms { ref: "s2", bank: 1, permit: 1, units: 10, reservation: named }
-  deal = sell_reserved(state.reservation(1), state.bank(1), new_permit().after_reserving(30), terms)
-  force_deal(edit state, Deal { ..deal, permit: state.permit(1).after_buying_reserved(10) })
+  force_deal(edit state, sell_reserved(state.reservation(1), state.bank(1), state.permit(1), terms))
   state.sales.insert(2, Sale { terms, stamp: stamp_of("ann"), holder: "bob" })
   state.refs.put(("ann", "s2"), :sale(2))
 }
@@ -282,15 +280,6 @@ test "a reservation's credits go only to a sale that names it" {
   expect broken_rule("ann", state => force_reserved_sale(edit state, 1), before) == ""
   expect broken_rule("ann", state => force_reserved_sale(edit state, each(none, 2, 3)), before)
     == "sold and covered are the sums of their sales"
-}
-
-test "a reservation can't be sold if its maker isn't one of the permit's sellers now" {
-  var before = reserved_market()
-  before.permits.put(1, new_permit(seller: "cyd").after_buying(10).after_reserving(30))
-  expect broken_rule("ann", state => force_reserved_sale(edit state, 1), before)
-    == "only a sponsor sells, where they may"
-  expect broken_rule("ann", state => force_sale(edit state, "ann", "s2", 1), before)
-    == "only a sponsor sells, where they may"
 }
 
 test "a sale's reservation is its maker's, with the same bank and permit" {
@@ -354,11 +343,15 @@ fn move_sellers(edit state: State, amendment: Amendment) {
   state.permits.put(1, state.permit(1).after_amending(amendment))
 }
 
-// Permit 1's seller was Ann, then Dee, and is now Cyd.
-fn amended_market() -> State {
-  var state = reserved_market()
+// Changes permit 1's seller to Dee, and then to Cyd.
+fn strike_off_ann(edit state: State) {
   force_amendment(edit state, amendment_to("dee"))
   force_amendment(edit state, amendment_to("cyd"), 2)
+}
+
+fn amended_market() -> State {
+  var state = reserved_market()
+  strike_off_ann(edit state)
   state
 }
 
@@ -402,11 +395,15 @@ test "a change of sellers takes a new ref of its caller's, and is never deleted"
 }
 
 test "a seller who was struck off neither sells nor reserves" {
-  before = amended_market()
-  expect broken_rule("ann", state => force_reserved_sale(edit state, 1), before)
-    == "only a sponsor sells, where they may"
-  expect broken_rule("ann", state => force_sale(edit state, "ann", "s2", 1), before)
-    == "only a sponsor sells, where they may"
+  (rule, before) = ("only a sponsor sells, where they may", amended_market())
+  expect broken_rule("ann", state => force_sale(edit state, "ann", "s2", 1), before) == rule
   expect broken_rule("ann", state => force_reservation(edit state, id: 2), before)
     == "only a sponsor reserves, where they may"
+
+  // `sell_reserved` would refuse her now, so this sale is worked out while she's still listed.
+  expect broken_rule("ann", state => {
+    state = reserved_market()
+    force_reserved_sale(edit state, 1)
+    strike_off_ann(edit state)
+  }, before) == rule
 }
