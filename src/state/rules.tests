@@ -7,6 +7,16 @@ import ../sale { SaleTerms }
 import ../samples { bank_terms, new_bank, new_permit, stamp_of }
 import ../values { Party, Ref, Units }
 
+// Returns the name of the first rule that a change breaks, or "".
+fn broken_rule(by: Str, change: fn(edit State) fails Refusal, before: State = market()) -> Text {
+  var after = copy before, tx = saved_state.fake_tx(by, Moment.epoch())
+  change(edit after)
+  saved_state.run_rules(before, after, edit tx)
+  if tx.broken_rule is some(rule) { "{rule.text()}" } else { "" }
+}
+
+// ## The states that the tests start from
+
 // Ann's bank 1 has released 150 units, and she has sold 10 of them to permit 1. She isn't one of
 // permit 2's sellers, and permit 3 is in another watershed.
 fn market() -> State {
@@ -20,7 +30,27 @@ fn market() -> State {
   state
 }
 
-// These two save a write without asking whether it's allowed.
+// The market once its 490 unsold units are frozen.
+fn frozen_market() -> State {
+  var state = market()
+  force_survey(edit state, "reg-ida", "v2", :failure)
+  state
+}
+
+fn reserved_market() -> State {
+  var state = market()
+  force_reservation(edit state)
+  state
+}
+
+fn amended_market() -> State {
+  var state = reserved_market()
+  strike_off_ann(edit state)
+  state
+}
+
+// ## Writes that are saved without asking whether they're allowed
+
 fn force_sale(edit state: State, by: Str, ref: Ref, permit_id: Int) {
   id = state.sales.size() + 1
   terms = SaleTerms { ref, bank: 1, permit: permit_id, units: 10 }
@@ -57,25 +87,62 @@ fn move_bank(edit state: State, findings: [Finding]) {
   for finding in findings { state.banks.put(1, survey(state.bank(1), finding).bank) }
 }
 
-// The same market once its 490 unsold units are frozen.
-fn frozen_market() -> State {
-  var state = market()
-  force_survey(edit state, "reg-ida", "v2", :failure)
-  state
+// Reserves 30 units.
+fn force_reservation(edit state: State, by: Str = "ann", permit_id: Int = 1, id: Int = 1) {
+  terms = ReservationTerms { ref: "r{id}", bank: 1, permit: permit_id, units: 30 }
+  state.reservations.insert(id, Reservation(terms, stamp_of(by), "bob"))
+  state.banks.put(1, state.bank(1).after_reserving(30))
+  state.permits.put(permit_id, state.permit(permit_id).after_reserving(30))
+  state.refs.put((by, terms.ref), :reservation(id))
 }
 
-// Returns the name of the first rule that a change breaks, or "".
-fn broken_rule(by: Str, change: fn(edit State) fails Refusal, before: State = market()) -> Text {
-  var after = copy before, tx = saved_state.fake_tx(by, Moment.epoch())
-  change(edit after)
-  saved_state.run_rules(before, after, edit tx)
-  if tx.broken_rule is some(rule) { "{rule.text()}" } else { "" }
+fn force_deal(edit state: State, deal: Deal) {
+  state.reservations.put(1, deal.reservation)
+  state.banks.put(1, deal.bank)
+  state.permits.put(1, deal.permit)
+}
+
+// Takes 10 units from reservation 1, and saves a sale of them that names `named`.
+fn force_reserved_sale(edit state: State, named: Id?) {
+  terms = SaleTerms { ref: "s2", bank: 1, permit: 1, units: 10, reservation: named }
+  force_deal(edit state, sell_reserved(state.reservation(1), state.bank(1), state.permit(1), terms))
+  state.sales.insert(2, Sale { terms, stamp: stamp_of("ann"), holder: "bob" })
+  state.refs.put(("ann", "s2"), :sale(2))
+}
+
+fn force_cancellation(edit state: State, by: Str) {
+  cancellation = Cancellation { ref: "c", stamp: stamp_of(by) }
+  force_deal(edit state, cancel(state.reservation(1), state.bank(1), state.permit(1), cancellation))
+  state.refs.put((by, "c"), :cancellation(1))
+}
+
+fn amendment_to(seller: Party, by: Str = "reg-ida") -> Amendment {
+  Amendment { terms: AmendmentTerms { ref: "to-{seller}", sellers: [seller] }, stamp: stamp_of(by) }
+}
+
+// Changes permit 1's sellers.
+fn force_amendment(edit state: State, amendment: Amendment, id: Int = 1) {
+  state.amendments.insert((1, id), amendment)
+  move_sellers(edit state, amendment)
+  state.refs.put((amendment.stamp.by, amendment.terms.ref), :amendment(1, id))
+}
+
+fn move_sellers(edit state: State, amendment: Amendment) {
+  state.permits.put(1, state.permit(1).after_amending(amendment))
+}
+
+// Changes permit 1's seller to Dee, and then to Cyd.
+fn strike_off_ann(edit state: State) {
+  force_amendment(edit state, amendment_to("dee"))
+  force_amendment(edit state, amendment_to("cyd"), 2)
 }
 
 test "the rules allow a sale and a survey" {
   expect broken_rule("ann", state => force_sale(edit state, "ann", "s2", 1)) == ""
   expect broken_rule("reg-joe", state => force_survey(edit state, "reg-joe", "v1", :failure)) == ""
 }
+
+// ## History, refs and ids
 
 test "no record is deleted or rewritten" {
   rule = "no record is deleted or rewritten"
@@ -87,11 +154,101 @@ test "no record is deleted or rewritten" {
   expect broken_rule("reg-ida", state => state.banks.put(1, new_bank(bank_terms(total: 5)))) == rule
 }
 
+test "a cancelled reservation is never reopened" {
+  var cancelled = reserved_market()
+  force_cancellation(edit cancelled, "bob")
+  expect broken_rule("ann", state => {
+    state.reservations.remove(1)
+    force_reservation(edit state)
+  }, cancelled) == "no record is deleted or rewritten"
+}
+
+test "each record uses up a ref" {
+  rule = "each record uses up a ref"
+  expect broken_rule("reg-ida", state => state.banks.insert(2, new_bank())) == rule
+  expect broken_rule("reg-ida", state => state.permits.insert(4, new_permit())) == rule
+  expect broken_rule("reg-joe", state => force_survey(edit state, "reg-ida", "v2", :failure))
+    == rule
+  expect broken_rule("ann", state => {
+    force_sale(edit state, "ann", "s1", 1)
+    state.refs.put(("ann", "s1"), :sale(1))
+  }) == rule
+}
+
+test "ids count from 1 without gaps" {
+  (rule, gap) = ("ids count from 1 without gaps", each(0, 1, -9))
+  expected = if gap == 0 { "" } else { rule }
+  expect broken_rule("reg-ida", state => {
+    state.banks.insert(2 + gap, new_bank())
+    state.refs.put(("reg-ida", "b"), :bank(2 + gap))
+  }) == expected
+
+  expect broken_rule("reg-ida", state => {
+    state.permits.insert(4 + gap, new_permit())
+    state.refs.put(("reg-ida", "p"), :permit(4 + gap))
+  }) == expected
+
+  expect broken_rule("ann", state => {
+    force_sale(edit state, "ann", "s2", 1)
+    sale = state.sale(2)
+    state.sales.remove(2)
+    state.sales.insert(2 + gap, sale)
+    state.refs.put(("ann", "s2"), :sale(2 + gap))
+  }) == expected
+}
+
+test "a reservation takes a ref and the next id, and is never deleted or rewritten" {
+  expect broken_rule("ann", state => {
+    force_reservation(edit state)
+    state.refs.remove(("ann", "r1"))
+  }) == "each record uses up a ref"
+
+  expect broken_rule("ann", state => force_reservation(edit state, id: 2))
+    == "ids count from 1 without gaps"
+
+  (rule, before) = ("no record is deleted or rewritten", reserved_market())
+  for_cyd = Reservation(before.reservation(1).terms, stamp_of("ann"), "cyd")
+  expect broken_rule("ann", state => state.reservations.remove(1), before) == rule
+  expect broken_rule("ann", state => state.reservations.put(1, for_cyd), before) == rule
+}
+
+test "a change of sellers takes a new ref of its caller's, and is never deleted" {
+  (rule, before) = ("each record uses up a ref", amended_market())
+  expect broken_rule("reg-joe", state => force_amendment(edit state, amendment_to("cyd"))) == rule
+  expect broken_rule("reg-ida", state => {
+    force_amendment(edit state, amendment_to("dee"), 3)
+    state.refs.put(("reg-ida", "to-dee"), :amendment(1, 1))
+  }, before) == rule
+
+  expect broken_rule("reg-ida", state => state.amendments.remove((1, 1)), before)
+    == "no record is deleted or rewritten"
+}
+
+// ## Totals
+
 test "sold and covered move only with a sale" {
   rule = "sold and covered are the sums of their sales"
   expect broken_rule("ann", state => state.banks.put(1, state.bank(1).after_selling(1))) == rule
   expect broken_rule("ann", state => state.permits.put(1, state.permit(1).after_buying(1))) == rule
 }
+
+test "a reservation's credits go only to a sale that names it" {
+  var before = reserved_market()
+  force_reservation(edit before, id: 2)
+  expect broken_rule("ann", state => force_reserved_sale(edit state, 1), before) == ""
+  expect broken_rule("ann", state => force_reserved_sale(edit state, each(none, 2, 3)), before)
+    == "sold and covered are the sums of their sales"
+}
+
+test "reserved moves only with what reservations hold" {
+  rule = "reserved is what reservations hold"
+  expect broken_rule("ann", state => force_reservation(edit state)) == ""
+  expect broken_rule("ann", state => state.banks.put(1, state.bank(1).after_reserving(1))) == rule
+  expect broken_rule("ann", state => state.permits.put(1, state.permit(1).after_reserving(1)))
+    == rule
+}
+
+// ## Who may make a write
 
 test "only a regulator registers or surveys" {
   rule = "only a regulator registers or surveys"
@@ -114,17 +271,60 @@ test "only a sponsor sells, from an active bank to a permit that may buy from it
   expect not sales_are_lawful(frozen_market(), traded, "ann")
 }
 
-test "each record uses up a ref" {
-  rule = "each record uses up a ref"
-  expect broken_rule("reg-ida", state => state.banks.insert(2, new_bank())) == rule
-  expect broken_rule("reg-ida", state => state.permits.insert(4, new_permit())) == rule
-  expect broken_rule("reg-joe", state => force_survey(edit state, "reg-ida", "v2", :failure))
-    == rule
-  expect broken_rule("ann", state => {
-    force_sale(edit state, "ann", "s1", 1)
-    state.refs.put(("ann", "s1"), :sale(1))
-  }) == rule
+test "only a sponsor reserves, from an active bank for a permit that may buy from it" {
+  rule = "only a sponsor reserves, where they may"
+  expect broken_rule("cyd", state => force_reservation(edit state, "cyd")) == rule
+  expect broken_rule("ann", state => force_reservation(edit state, "ann", each(2, 3))) == rule
+
+  var reserved = market()
+  force_reservation(edit reserved)
+  expect not reservations_are_lawful(frozen_market(), reserved, "ann")
 }
+
+test "a seller who was struck off neither sells nor reserves" {
+  (rule, before) = ("only a sponsor sells, where they may", amended_market())
+  expect broken_rule("ann", state => force_sale(edit state, "ann", "s2", 1), before) == rule
+  expect broken_rule("ann", state => force_reservation(edit state, id: 2), before)
+    == "only a sponsor reserves, where they may"
+
+  // `sell_reserved` would refuse her now, so this sale is worked out while she's still listed.
+  expect broken_rule("ann", state => {
+    state = reserved_market()
+    force_reserved_sale(edit state, 1)
+    strike_off_ann(edit state)
+  }, before) == rule
+}
+
+test "a sale's reservation is its maker's, with the same bank and permit" {
+  var before = reserved_market()
+  force_reservation(edit before, "cyd", id: 2)
+  sale = before.sale(1)
+  own = SaleTerms { ..sale.terms, reservation: 1 }
+  expect may_use_its_reservation(before, "ann", Sale { ..sale, terms: own })
+
+  terms = each(
+    SaleTerms { ..own, reservation: 2 },
+    SaleTerms { ..own, bank: 2 },
+    SaleTerms { ..own, permit: 2 },
+  )
+  expect not may_use_its_reservation(before, "ann", Sale { ..sale, terms })
+}
+
+test "only a party or a regulator cancels, in their own name and with a new ref" {
+  (before, by) = (reserved_market(), each("ann", "bob", "reg-joe"))
+  expect broken_rule(by, state => force_cancellation(edit state, by), before) == ""
+  expect broken_rule("cyd", state => force_cancellation(edit state, "cyd"), before)
+    == "only a party or a regulator cancels"
+
+  rule = "each record uses up a ref"
+  expect broken_rule("reg-ida", state => force_cancellation(edit state, by), before) == rule
+  expect broken_rule(by, state => {
+    force_cancellation(edit state, by)
+    state.refs.remove((by, "c"))
+  }, before) == rule
+}
+
+// ## A bank follows its surveys
 
 const follows_surveys = "a bank follows its surveys"
 
@@ -188,172 +388,7 @@ test "a survey is the next one of a bank that exists" {
     == follows_surveys
 }
 
-test "ids count from 1 without gaps" {
-  (rule, gap) = ("ids count from 1 without gaps", each(0, 1, -9))
-  expected = if gap == 0 { "" } else { rule }
-  expect broken_rule("reg-ida", state => {
-    state.banks.insert(2 + gap, new_bank())
-    state.refs.put(("reg-ida", "b"), :bank(2 + gap))
-  }) == expected
-
-  expect broken_rule("reg-ida", state => {
-    state.permits.insert(4 + gap, new_permit())
-    state.refs.put(("reg-ida", "p"), :permit(4 + gap))
-  }) == expected
-
-  expect broken_rule("ann", state => {
-    force_sale(edit state, "ann", "s2", 1)
-    sale = state.sale(2)
-    state.sales.remove(2)
-    state.sales.insert(2 + gap, sale)
-    state.refs.put(("ann", "s2"), :sale(2 + gap))
-  }) == expected
-}
-
-// ## Reservations
-
-// Saves a reservation of 30 units without asking whether it's allowed.
-fn force_reservation(edit state: State, by: Str = "ann", permit_id: Int = 1, id: Int = 1) {
-  terms = ReservationTerms { ref: "r{id}", bank: 1, permit: permit_id, units: 30 }
-  state.reservations.insert(id, Reservation(terms, stamp_of(by), "bob"))
-  state.banks.put(1, state.bank(1).after_reserving(30))
-  state.permits.put(permit_id, state.permit(permit_id).after_reserving(30))
-  state.refs.put((by, terms.ref), :reservation(id))
-}
-
-fn reserved_market() -> State {
-  var state = market()
-  force_reservation(edit state)
-  state
-}
-
-test "reserved moves only with what reservations hold" {
-  rule = "reserved is what reservations hold"
-  expect broken_rule("ann", state => force_reservation(edit state)) == ""
-  expect broken_rule("ann", state => state.banks.put(1, state.bank(1).after_reserving(1))) == rule
-  expect broken_rule("ann", state => state.permits.put(1, state.permit(1).after_reserving(1)))
-    == rule
-}
-
-test "only a sponsor reserves, from an active bank for a permit that may buy from it" {
-  rule = "only a sponsor reserves, where they may"
-  expect broken_rule("cyd", state => force_reservation(edit state, "cyd")) == rule
-  expect broken_rule("ann", state => force_reservation(edit state, "ann", each(2, 3))) == rule
-
-  var reserved = market()
-  force_reservation(edit reserved)
-  expect not reservations_are_lawful(frozen_market(), reserved, "ann")
-}
-
-test "a reservation takes a ref and the next id, and is never deleted or rewritten" {
-  expect broken_rule("ann", state => {
-    force_reservation(edit state)
-    state.refs.remove(("ann", "r1"))
-  }) == "each record uses up a ref"
-
-  expect broken_rule("ann", state => force_reservation(edit state, id: 2))
-    == "ids count from 1 without gaps"
-
-  (rule, before) = ("no record is deleted or rewritten", reserved_market())
-  for_cyd = Reservation(before.reservation(1).terms, stamp_of("ann"), "cyd")
-  expect broken_rule("ann", state => state.reservations.remove(1), before) == rule
-  expect broken_rule("ann", state => state.reservations.put(1, for_cyd), before) == rule
-}
-
-fn force_deal(edit state: State, deal: Deal) {
-  state.reservations.put(1, deal.reservation)
-  state.banks.put(1, deal.bank)
-  state.permits.put(1, deal.permit)
-}
-
-// Takes 10 units from reservation 1, and saves a sale of them that names `named`.
-fn force_reserved_sale(edit state: State, named: Id?) {
-  terms = SaleTerms { ref: "s2", bank: 1, permit: 1, units: 10, reservation: named }
-  force_deal(edit state, sell_reserved(state.reservation(1), state.bank(1), state.permit(1), terms))
-  state.sales.insert(2, Sale { terms, stamp: stamp_of("ann"), holder: "bob" })
-  state.refs.put(("ann", "s2"), :sale(2))
-}
-
-test "a reservation's credits go only to a sale that names it" {
-  var before = reserved_market()
-  force_reservation(edit before, id: 2)
-  expect broken_rule("ann", state => force_reserved_sale(edit state, 1), before) == ""
-  expect broken_rule("ann", state => force_reserved_sale(edit state, each(none, 2, 3)), before)
-    == "sold and covered are the sums of their sales"
-}
-
-test "a sale's reservation is its maker's, with the same bank and permit" {
-  var before = reserved_market()
-  force_reservation(edit before, "cyd", id: 2)
-  sale = before.sale(1)
-  own = SaleTerms { ..sale.terms, reservation: 1 }
-  expect may_use_its_reservation(before, "ann", Sale { ..sale, terms: own })
-
-  terms = each(
-    SaleTerms { ..own, reservation: 2 },
-    SaleTerms { ..own, bank: 2 },
-    SaleTerms { ..own, permit: 2 },
-  )
-  expect not may_use_its_reservation(before, "ann", Sale { ..sale, terms })
-}
-
-fn force_cancellation(edit state: State, by: Str) {
-  cancellation = Cancellation { ref: "c", stamp: stamp_of(by) }
-  force_deal(edit state, cancel(state.reservation(1), state.bank(1), state.permit(1), cancellation))
-  state.refs.put((by, "c"), :cancellation(1))
-}
-
-test "only a party or a regulator cancels, in their own name and with a new ref" {
-  (before, by) = (reserved_market(), each("ann", "bob", "reg-joe"))
-  expect broken_rule(by, state => force_cancellation(edit state, by), before) == ""
-  expect broken_rule("cyd", state => force_cancellation(edit state, "cyd"), before)
-    == "only a party or a regulator cancels"
-
-  rule = "each record uses up a ref"
-  expect broken_rule("reg-ida", state => force_cancellation(edit state, by), before) == rule
-  expect broken_rule(by, state => {
-    force_cancellation(edit state, by)
-    state.refs.remove((by, "c"))
-  }, before) == rule
-}
-
-test "a cancelled reservation is never reopened" {
-  var cancelled = reserved_market()
-  force_cancellation(edit cancelled, "bob")
-  expect broken_rule("ann", state => {
-    state.reservations.remove(1)
-    force_reservation(edit state)
-  }, cancelled) == "no record is deleted or rewritten"
-}
-
-// ## Changes of sellers
-
-fn amendment_to(seller: Party, by: Str = "reg-ida") -> Amendment {
-  Amendment { terms: AmendmentTerms { ref: "to-{seller}", sellers: [seller] }, stamp: stamp_of(by) }
-}
-
-// Saves a change of permit 1's sellers without asking whether it's allowed.
-fn force_amendment(edit state: State, amendment: Amendment, id: Int = 1) {
-  state.amendments.insert((1, id), amendment)
-  move_sellers(edit state, amendment)
-  state.refs.put((amendment.stamp.by, amendment.terms.ref), :amendment(1, id))
-}
-
-fn move_sellers(edit state: State, amendment: Amendment) {
-  state.permits.put(1, state.permit(1).after_amending(amendment))
-}
-
-// Changes permit 1's seller to Dee, and then to Cyd.
-fn strike_off_ann(edit state: State) {
-  force_amendment(edit state, amendment_to("dee"))
-  force_amendment(edit state, amendment_to("cyd"), 2)
-}
-
-fn amended_market() -> State {
-  var state = reserved_market()
-  strike_off_ann(edit state)
-  state
-}
+// ## A permit's sellers follow its changes
 
 const follows_amendments = "sellers move only with a regulator's change"
 
@@ -380,30 +415,4 @@ test "without a new change, not even a regulator moves a permit's sellers, forwa
     state.permits.insert(4, new_permit().after_amending(amendment))
     state.refs.put(("reg-ida", "p"), :permit(4))
   }) == follows_amendments
-}
-
-test "a change of sellers takes a new ref of its caller's, and is never deleted" {
-  (rule, before) = ("each record uses up a ref", amended_market())
-  expect broken_rule("reg-joe", state => force_amendment(edit state, amendment_to("cyd"))) == rule
-  expect broken_rule("reg-ida", state => {
-    force_amendment(edit state, amendment_to("dee"), 3)
-    state.refs.put(("reg-ida", "to-dee"), :amendment(1, 1))
-  }, before) == rule
-
-  expect broken_rule("reg-ida", state => state.amendments.remove((1, 1)), before)
-    == "no record is deleted or rewritten"
-}
-
-test "a seller who was struck off neither sells nor reserves" {
-  (rule, before) = ("only a sponsor sells, where they may", amended_market())
-  expect broken_rule("ann", state => force_sale(edit state, "ann", "s2", 1), before) == rule
-  expect broken_rule("ann", state => force_reservation(edit state, id: 2), before)
-    == "only a sponsor reserves, where they may"
-
-  // `sell_reserved` would refuse her now, so this sale is worked out while she's still listed.
-  expect broken_rule("ann", state => {
-    state = reserved_market()
-    force_reserved_sale(edit state, 1)
-    strike_off_ann(edit state)
-  }, before) == rule
 }
