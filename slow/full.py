@@ -10,11 +10,10 @@ import time
 
 sys.path.insert(0, os.path.join(os.path.dirname(os.path.abspath(__file__)), "..", "test"))
 from support.registry import (
-    REGULATORS, SPONSORS, Client, Server, bank, create_many, first_pass, permit,
+    HAS_RESERVATION, LIMIT_REACHED, REGULATORS, SPONSORS, Client, Server, bank, create_many,
+    first_pass, permit,
 )
 
-LIMIT_REACHED = (409, {"error": "limit_reached"})
-HAS_RESERVATION = (409, {"error": "has_reservation"})
 started = time.monotonic()
 
 

@@ -6,7 +6,7 @@ import os
 from pathlib import Path
 
 from support.registry import (
-    LARGE_SCHEDULE, REGULATORS, Client, Server, bank, create_many, first_pass, permit,
+    LARGE_SCHEDULE, REGULATORS, Client, Server, bank, create_many, fill_with, first_pass, permit,
     use_least_memory,
 )
 
@@ -25,9 +25,7 @@ with Server():
         create_many(name, "/banks", (limit - 32) * 8, lambda n: bank(f"b{n}", **large))
 
     registrars = itertools.cycle([Client(name) for name in names])
-    replies = (next(registrars).post("/permits", permit(f"{n:064}")) for n in itertools.count())
-    refusal = next(reply for reply in replies if reply[0] != 201)
-    assert refusal == (507, {"error": "storage_full"}), refusal
+    fill_with(next(registrars).post("/permits", permit(f"{n:064}")) for n in itertools.count())
 
     regulator.create("/banks/1/surveys", dict(ref="freeze", result="fail", note="n" * 2000))
     assert regulator.call("GET", "/banks/1")[1]["status"] == "frozen"

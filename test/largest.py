@@ -2,10 +2,9 @@
 """Takes the built program to its limits on banks, surveys and changes of sellers, and reads the
 largest pages."""
 from support.registry import (
-    REGULATORS, SPONSORS, Client, Server, bank, create_many, first_pass, permit,
+    BAD_JSON, LIMIT_REACHED, REGULATORS, SPONSORS, TOO_LARGE, Client, Server, bank, create_many,
+    first_pass, permit,
 )
-
-LIMIT_REACHED = (409, {"error": "limit_reached"})
 
 # A control character is the longest in JSON, at six bytes.
 label, note = "\x01" * 200, "\x01" * 2000
@@ -43,5 +42,5 @@ with Server():
     for n in range(1, 20):
         regulator.create(sellers, dict(ref=f"strike{n}", sellers=SPONSORS[n:]))
     assert regulator.post(sellers, dict(ref="more", sellers=SPONSORS[:1])) == LIMIT_REACHED
-    assert reader.call("POST", "/sales", b" " * 65_536) == (400, {"error": "bad_json"})
-    assert reader.call("POST", "/sales", b" " * 65_537) == (413, {"error": "too_large"})
+    assert reader.call("POST", "/sales", b" " * 65_536) == BAD_JSON
+    assert reader.call("POST", "/sales", b" " * 65_537) == TOO_LARGE

@@ -3,11 +3,9 @@
 import itertools
 
 from support.registry import (
-    LARGE_SCHEDULE, SPONSORS, Client, Server, bank, create_many, first_pass, permit,
+    LARGE_SCHEDULE, SPONSORS, Client, Server, bank, create_many, fill_with, first_pass, permit,
     use_least_memory,
 )
-
-STORAGE_FULL = (507, {"error": "storage_full"})
 
 # The ids of banks. The large ones are the first of those that fill the memory.
 FROZEN, ACTIVE, LARGE = range(1, 1001), range(1001, 2001), range(2001, 2101)
@@ -17,12 +15,6 @@ refs = (f"r{n}" for n in itertools.count())
 def survey(bank_id, result, note="", **fields):
     fields |= dict(ref=next(refs), result=result, note=note)
     return regulator.post(f"/banks/{bank_id}/surveys", fields)
-
-
-def fill_with(replies):
-    """Makes writes until one is refused, which has to be for lack of room."""
-    refusal = next((reply for reply in replies if reply[0] != 201), "none was refused")
-    assert refusal == STORAGE_FULL, refusal
 
 
 def freeze_with_notes_of_all_sizes(bank_ids):

@@ -11,6 +11,13 @@ REGULATORS = [f"reg-{n}" for n in range(6)]
 SPONSORS = [f"sponsor-{n}" for n in range(20)]
 LARGE_SCHEDULE = [{"name": "🦆" * 200, "percent": 5}] * 20  # 16 KB
 
+# Refusals, as `Client.call` returns them.
+BAD_JSON = (400, {"error": "bad_json"})
+HAS_RESERVATION = (409, {"error": "has_reservation"})
+LIMIT_REACHED = (409, {"error": "limit_reached"})
+TOO_LARGE = (413, {"error": "too_large"})
+STORAGE_FULL = (507, {"error": "storage_full"})
+
 
 def token(name):
     return f"token-of-{name}-0123456789"
@@ -111,6 +118,12 @@ def create_many(name, path, count, fields_of, connections=16):
 
     with ThreadPoolExecutor(connections) as pool:
         list(pool.map(create_share, range(connections)))
+
+
+def fill_with(replies):
+    """Makes writes until one is refused, which has to be for lack of room."""
+    refusal = next((reply for reply in replies if reply[0] != 201), "none was refused")
+    assert refusal == STORAGE_FULL, refusal
 
 
 def bank(ref, sponsor=SPONSORS[0], **changes):
