@@ -3,8 +3,8 @@
 import itertools
 
 from support.registry import (
-    LARGE_SCHEDULE, SPONSORS, Client, Server, bank, create_many, fill_with, first_pass, permit,
-    use_least_memory,
+    LARGE_SCHEDULE, LEAST_MEMORY, SPONSORS, Client, Server, bank, create_many, fill_with,
+    first_pass, permit,
 )
 
 # The ids of banks. The large ones are the first of those that fill the memory.
@@ -25,8 +25,7 @@ def freeze_with_notes_of_all_sizes(bank_ids):
         assert regulator.call("GET", f"/banks/{bank_id}")[1]["status"] == "frozen"
 
 
-use_least_memory()
-with Server():
+with Server(LEAST_MEMORY):
     regulator, sponsor = Client("reg-0"), Client(SPONSORS[0])
     registrars = itertools.cycle([Client(f"reg-{n}") for n in range(1, 6)])
     create_many("reg-0", "/banks", 2000, lambda n: bank(f"b{n}"))
@@ -52,6 +51,6 @@ with Server():
 
     freeze_with_notes_of_all_sizes([*ACTIVE[:50], *LARGE[:50]])
 
-with Server():
+with Server(LEAST_MEMORY):
     regulator = Client("reg-0")
     freeze_with_notes_of_all_sizes([*ACTIVE[50:75], *LARGE[50:75]])

@@ -10,6 +10,7 @@ PORT = int(os.environ["PORT"])
 REGULATORS = [f"reg-{n}" for n in range(6)]
 SPONSORS = [f"sponsor-{n}" for n in range(20)]
 LARGE_SCHEDULE = [{"name": "🦆" * 200, "percent": 5}] * 20  # 16 KB
+LEAST_MEMORY = "128M"  # as SPEC.md says
 
 # Refusals, as `Client.call` returns them.
 BAD_JSON = (400, {"error": "bad_json"})
@@ -23,15 +24,23 @@ def token(name):
     return f"token-of-{name}-0123456789"
 
 
+def environment(memory=None):
+    """The program's settings, with its data in the folder `data` in the current one."""
+    tokens = ",".join(f"{name}:{token(name)}" for name in REGULATORS + SPONSORS + ["holder"])
+    settings = {"PORT": str(PORT), "DATA": "data", "TOKENS": tokens}
+    return os.environ | settings | ({"STET_MEMORY": memory} if memory else {})
+
+
 class Server:
-    """Runs for the length of a `with`, on the folder `data` in the current one."""
+    """Runs for the length of a `with`, under a memory limit if it's given one."""
+
+    def __init__(self, memory=None):
+        self.memory = memory
 
     def __enter__(self):
-        tokens = ",".join(f"{name}:{token(name)}" for name in REGULATORS + SPONSORS + ["holder"])
-        settings = {"PORT": str(PORT), "DATA": "data", "TOKENS": tokens}
         with open("server.log", "ab") as log:
             self.process = subprocess.Popen(
-                [os.environ["PROGRAM"]], env=os.environ | settings, stdout=log, stderr=log
+                [os.environ["PROGRAM"]], env=environment(self.memory), stdout=log, stderr=log
             )
         while self.process.poll() is None:
             try:
@@ -47,18 +56,6 @@ class Server:
     def kill(self):
         self.process.kill()
         self.process.wait()
-
-
-def use_least_memory():
-    """Sets STET_MEMORY to the lowest limit at which the program starts, and returns that in MiB."""
-    for limit in range(16, 129):
-        os.environ["STET_MEMORY"] = f"{limit}M"
-        try:
-            with Server():
-                return limit
-        except SystemExit:
-            assert not os.path.exists("data"), f"it made DATA, but didn't start with {limit}M"
-    raise SystemExit("the server doesn't start with 128M")
 
 
 class Client:
