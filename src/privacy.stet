@@ -150,8 +150,6 @@ proof fn own_counts_agree(one: State, other: State, name: Str) {
 proof fn sizes_agree<T: Equal>(one: SpecMap<Int, T>, other: SpecMap<Int, T>) {
   require every id: Int { identical(one.get(id), other.get(id)) }
   claim one.size() == other.size()
-
-  prove one == other
 }
 
 proof fn only_one_page_is_right<T: Equal>(

@@ -165,13 +165,14 @@ pub fn survey_page(state: State, bank_id: Int, paging: Paging) -> Page<Survey> {
   page_of(rows, paging)
 }
 
-// These three differ only in their table. Each needs its own copy of the step that its index
-// `party` lists just what R1 allows, since the prover has to read that table's `add_keys`. The step
-// follows the call, whose claim is what tells the prover that `add_keys` returns.
 pub fn permit_page(state: State, viewer: Str, paging: Paging) -> Page<Permit> {
   claim result.is_right(paging, id => permit_seen(state, viewer, id))
 
   page = visible_page(state.permits, it => it.party, viewer, paging)
+
+  // The index lists just what R1 allows. This and the next two pages each need a copy of the step,
+  // since the prover has to read their own table's `add_keys`. It follows the call, whose claim
+  // takes it as given that `add_keys` returns.
   prove every id: Int {
     identical(row_seen(state.permits, it => it.party, viewer, id), permit_seen(state, viewer, id))
   }
