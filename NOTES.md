@@ -20,8 +20,4 @@ None.
 - HEAD works wherever GET does, as RFC 9110 asks.
 - A permit whose holder has left TOKENS can buy, be reserved for and have its sellers changed.
 - Completed and cancelled reservations still count toward the limits on reservations.
-- A write, even a cancellation or a sale from a reservation, gets 507 `storage_full` if the disk is full, or if records fill 70% of the memory (the machine's, or STET_MEMORY). The next 5% is kept for freezes, which are `fail` surveys on active banks, with notes of any length. A full disk stops those too. Repeats are still answered, but a page of about a megabyte or more may get 503.
-- Other failures outside the spec's table keep the server library's status, in the same JSON form: `malformed` for what isn't valid HTTP or has a path over 4,096 bytes, `unavailable` under overload, and so on. After a 5xx, send the write again with the same ref.
-- PORT defaults to 8080 and DATA to `data`. It won't start without TOKENS, or if a token appears twice, or a name is over 255 bytes or has a quote, a control character or a space at either end. A name ends at its first colon. A token of under 16 characters works, with a warning in the log.
-- It answers to any host name, unless the operator lists its names in HOSTS.
-- The server library also reads its own optional settings, such as STET_MEMORY and BACKUP_SENT, and prints `ready` and the port to standard output.
+- Failures outside the spec's table keep the server library's status, in the same JSON form: `malformed` for what isn't valid HTTP or has a path over 4,096 bytes, `unavailable` under overload, and so on. After a 5xx, send the write again with the same ref.
